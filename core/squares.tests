@@ -1,0 +1,17 @@
+test "a set holds what was added and not removed, up to its corners" {
+  corners = [Square { x: 0, y: 0 }, Square { x: 63, y: 0 }, Square { x: 63, y: 63 }]
+  var set = Squares {}
+  expect set.is_empty()
+  for corner in corners { set.add(corner) }
+  expect set.list() == corners and set.count() == 3 and not set.is_empty()
+
+  set.remove(corners[1])
+  expect set.has(corners[0]) and not set.has(corners[1]) and set.has(corners[2])
+}
+
+test "no set has a square that's off the table" {
+  everything = Squares { rows: [u64.max_value(); 64] }
+  outside = each(-1, 64, Int.min_value(), Int.max_value())
+  expect not everything.has(Square { x: outside, y: 0 })
+  expect not everything.has(Square { x: 0, y: outside })
+}
