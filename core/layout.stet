@@ -53,3 +53,10 @@ pub fn Layout.parse(drawing: Str) -> Layout fails LayoutError {
 
   Layout.from_wall_rows(first.size, wall_rows)
 }
+
+// Returns every square of the table, whether it's floor or a wall.
+pub fn Layout.area(self) -> Squares {
+  var area = Squares {}
+  area.rows[..@height].fill(squares.span(0, @width - 1))
+  area
+}

@@ -1,0 +1,73 @@
+import random
+import /tests/plain
+import /tests/samples
+import ./layout { Layout }
+import ./robot { Heading }
+
+// Draws the view as the robot has it, with the robot in the middle of the bottom row.
+fn picture(view: View, depth: Int) -> List<Text> {
+  var lines = List<Text>()
+  for ahead in reverse 0..=depth {
+    var line = ""
+    for right in -depth..=depth {
+      line.push(match view.at(ahead, right) {
+        :unseen => ' '
+        :floor => '.'
+        :wall => '#'
+        :exit => 'E'
+      })
+    }
+
+    lines.push(line)
+  }
+
+  lines
+}
+
+fn view_of(drawing: Str, robot: Robot, exit: Square) -> View {
+  layout = Layout.parse(drawing)
+  look(robot, layout.floor, layout.area(), exit)
+}
+
+test "the camera sees down a corridor, and not around its corner" {
+  robot = Robot { square: Square { x: 0, y: 1 }, heading: :east }
+  view = view_of("####\n...#\n##.#\n##.#", robot, Square { x: 2, y: 3 })
+  expect picture(view, 3) == ["   ##  ", "  #..  ", "  #.#  ", "   .   "]
+  expect view.exit is none
+}
+
+test "a pillar casts a shadow, and the exit shows beside it" {
+  robot = Robot { square: Square { x: 2, y: 3 }, heading: :north }
+  view = view_of(".....\n..#..\n.....\n.....", robot, Square { x: 4, y: 0 })
+  expect picture(view, 3) == [" .. .E ", " ..#.. ", "  ...  ", "   .   "]
+  expect view.at(each(-1, 64, Int.max_value()), each(0, Int.min_value())) == :unseen
+}
+
+test "nothing shows through the crack between two corners" {
+  robot = Robot { square: Square { x: 0, y: 2 }, heading: :north }
+  view = view_of("#..\n.#.\n...", robot, Square { x: 2, y: 0 })
+  expect picture(view, 2) == ["  #  ", "  .# ", "  .  "]
+  expect not view.floor.has(Square { x: 1, y: 0 })
+}
+
+fn expect_plain_view(layout: Layout, robot: Robot) {
+  walls = layout.area().without(layout.floor).list()
+  view = look(robot, layout.floor, layout.area(), robot.square)
+  expect view.walls.list() == walls.filter(wall => plain.sees(robot, wall, walls))
+  expect view.floor.list() == layout.floor.list().filter(open => plain.sees(robot, open, walls))
+}
+
+test "the view is what plain geometry says" (seed: u64) {
+  var rng = random.new(seed)
+  (width, height) = samples.any_size(edit rng)
+  robot = samples.any_robot(edit rng, width, height)
+  percent = rng.below(40)
+  expect_plain_view(samples.scattered(edit rng, width, height, percent, [robot.square]), robot)
+}
+
+test "the view is right across the largest table, from its corners and its middle" {
+  var rng = random.new(1)
+  at = each(0, 31, 63)
+  robot = Robot { square: Square { x: at, y: at }, heading: each(Heading.all) }
+  expect_plain_view(samples.scattered(edit rng, 64, 64, each(0, 2), [robot.square]), robot)
+}

@@ -1,0 +1,51 @@
+// Slow, obvious versions of the rules, which work a square at a time and use no masks. They share
+// only types with the real code.
+import /core/robot { Heading, Robot }
+import /core/squares { Square }
+
+fn ahead_and_right(robot: Robot, square: Square) -> (Int, Int) {
+  east = square.x - robot.square.x
+  south = square.y - robot.square.y
+  match robot.heading {
+    :north => (-south, east)
+    :east => (east, south)
+    :south => (south, -east)
+    :west => (-east, -south)
+  }
+}
+
+// The range of slopes that a square covers, as seen by the robot. Equal fractions divide to equal
+// floats, and the others here are far apart, so comparing these is exact.
+fn shadow(ahead: Int, right: Int) -> (F64, F64) {
+  var low = F64.infinity(), high = -F64.infinity()
+  for along in [2 * ahead - 1, 2 * ahead + 1] {
+    for across in [2 * right - 1, 2 * right + 1] {
+      slope = F64(across) / F64(along)
+      (low, high) = (min(low, slope), max(high, slope))
+    }
+  }
+
+  (low, high)
+}
+
+// A square is seen if the shadows of the nearer walls leave some of it showing.
+pub fn sees(robot: Robot, square: Square, walls: [Square]) -> Bool {
+  (ahead, right) = ahead_and_right(robot, square)
+  if ahead < 1 { return square == robot.square }
+
+  var shadows = List<(F64, F64)>()
+  for wall in walls {
+    (wall_ahead, wall_right) = ahead_and_right(robot, wall)
+    if wall_ahead >= 1 and (wall_ahead, wall_right.abs()) < (ahead, right.abs()) {
+      shadows.push(shadow(wall_ahead, wall_right))
+    }
+  }
+
+  (low, high) = shadow(ahead, right)
+  var hidden_up_to = max(low, -1.0)
+  for (from, to) in shadows.sorted_by(range => range.0) {
+    if from <= hidden_up_to { hidden_up_to = max(hidden_up_to, to) }
+  }
+
+  hidden_up_to < min(high, 1.0)
+}

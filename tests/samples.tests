@@ -1,0 +1,34 @@
+// Random tables for the tests to share.
+import random { Rng }
+import /core/layout { Layout }
+import /core/robot { Heading, Robot }
+import /core/squares { Square }
+
+// Scatters walls over a table, and keeps the given squares clear.
+pub fn scattered(edit rng: Rng, width: Int, height: Int, percent: Int, clear: [Square]) -> Layout {
+  var rows = List.filled(height, u64(0))
+  for y in 0..height {
+    for x in 0..width {
+      if rng.below(100) < percent and not clear.has(Square { x, y }) { rows[y] |= u64(1) << x }
+    }
+  }
+
+  Layout.from_wall_rows(width, rows)
+}
+
+pub fn any_square(edit rng: Rng, width: Int, height: Int) -> Square {
+  Square { x: rng.below(width), y: rng.below(height) }
+}
+
+pub fn any_robot(edit rng: Rng, width: Int, height: Int) -> Robot {
+  Robot { square: any_square(edit rng, width, height), heading: Heading.all[rng.below(4)] }
+}
+
+// Most tables are small, to keep the plain versions quick. Some are as wide or as tall as can be.
+pub fn any_size(edit rng: Rng) -> (Int, Int) {
+  match rng.below(8) {
+    0 => (64, rng.between(1, 4))
+    1 => (rng.between(1, 4), 64)
+    else => (rng.between(1, 10), rng.between(1, 10))
+  }
+}
