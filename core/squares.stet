@@ -42,6 +42,18 @@ pub fn Squares.remove(edit self, square: Square) {
   @rows[square.y] &= ~(u64(1) << square.x)
 }
 
+// Returns the first square in reading order.
+pub fn Squares.first(self) -> Square? {
+  y = try @rows.find_where(row => row != 0)
+  Square { x: @rows[y].trailing_zeros(), y }
+}
+
+pub fn Squares.union(self, other: Squares) -> Squares {
+  var either = Squares {}
+  for y in 0..max_side { either.rows[y] = @rows[y] | other.rows[y] }
+  either
+}
+
 pub fn Squares.intersection(self, other: Squares) -> Squares {
   var both = Squares {}
   for y in 0..max_side { both.rows[y] = @rows[y] & other.rows[y] }
@@ -52,6 +64,15 @@ pub fn Squares.without(self, other: Squares) -> Squares {
   var rest = Squares {}
   for y in 0..max_side { rest.rows[y] = @rows[y] & ~other.rows[y] }
   rest
+}
+
+// Returns the squares that share a side with one of these.
+pub fn Squares.neighbors(self) -> Squares {
+  var beside = Squares {}
+  for y in 0..max_side { beside.rows[y] = (@rows[y] <<% 1) | (@rows[y] >> 1) }
+  for y in 1..max_side { beside.rows[y] |= @rows[y - 1] }
+  for y in 1..max_side { beside.rows[y - 1] |= @rows[y] }
+  beside
 }
 
 // Swaps x and y, by swapping the two off-diagonal quarters of ever smaller blocks.
@@ -86,6 +107,23 @@ pub fn span(first: Coordinate, last: Coordinate) -> u64 {
   claim every x in 0..64 { has_bit(result, x) == (first <= x <= last) } by bits
 
   (u64.max_value() <<% first) & (u64.max_value() >> (63 - last))
+}
+
+// Extends each seed eastward for as long as there's floor. The seeds have to be floor. Adding a
+// seed to its run of floor carries through the rest of that run.
+pub inline fn fill_east(seeds: u64, floor: u64) -> u64 {
+  seeds | (((floor +% seeds) ^ floor) & floor)
+}
+
+// The same westward, where a carry can't help, so the distance doubles at each step.
+pub inline fn fill_west(seeds: u64, floor: u64) -> u64 {
+  var filled = seeds, clear = floor
+  for step in 0..6 {
+    filled |= (filled >> (1 << step)) & clear
+    clear &= clear >> (1 << step)
+  }
+
+  filled
 }
 
 pub inline fn each_bit(row: u64, visit: fn(Coordinate)) {

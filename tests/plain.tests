@@ -49,3 +49,31 @@ pub fn sees(robot: Robot, square: Square, walls: [Square]) -> Bool {
 
   hidden_up_to < min(high, 1.0)
 }
+
+fn beside(square: Square) -> [Square; 4] {
+  Square { x, y } = square
+  [Square { x: x - 1, y }, Square { x: x + 1, y }, Square { x, y: y - 1 }, Square { x, y: y + 1 }]
+}
+
+// Returns the fewest costly squares that a route has to cross, or none if there's no route.
+pub fn route_cost(floor: Set<Square>, costly: Set<Square>, from: Square, to: Square) -> Int? {
+  var costs = Map<Square, Int>(), queue = Deque<(Square, Int)>()
+  queue.push_back((from, 0))
+  while queue.pop_front() is some((square, cost)) {
+    if not floor.has(square) or costs.has(square) { continue }
+    costs[square] = cost
+    for next in beside(square) {
+      if costly.has(next) {
+        queue.push_back((next, cost + 1))
+      } else {
+        queue.push_front((next, cost))
+      }
+    }
+  }
+
+  costs.get(to)
+}
+
+pub fn has_route(floor: Set<Square>, from: Square, to: Square) -> Bool {
+  route_cost(floor, Set(), from, to) is not none
+}
