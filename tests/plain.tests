@@ -1,6 +1,6 @@
 // Slow, obvious versions of the rules, which work a square at a time and use no masks. They share
 // only types with the real code.
-import /core/robot { Heading, Robot }
+import /core/robot { Command, Heading, Robot }
 import /core/squares { Square }
 
 fn ahead_and_right(robot: Robot, square: Square) -> (Int, Int) {
@@ -76,4 +76,60 @@ pub fn route_cost(floor: Set<Square>, costly: Set<Square>, from: Square, to: Squ
 
 pub fn has_route(floor: Set<Square>, from: Square, to: Square) -> Bool {
   route_cost(floor, Set(), from, to) is not none
+}
+
+// Returns where a command would take the robot if nothing were in its way.
+pub fn attempt(robot: Robot, command: Command) -> Robot {
+  clockwise = [Heading.north, Heading.east, Heading.south, Heading.west]
+  turns = clockwise.find(robot.heading) else panic("every heading is listed")
+  [west, east, north, south] = beside(robot.square)
+  squares = [north, east, south, west]
+  match command {
+    :wait => robot
+    :forward => Robot { ..robot, square: squares[turns] }
+    :back => Robot { ..robot, square: squares[(turns + 2) % 4] }
+    :turn_right => Robot { ..robot, heading: clockwise[(turns + 1) % 4] }
+    :turn_left => Robot { ..robot, heading: clockwise[(turns + 3) % 4] }
+  }
+}
+
+// Tries every command at every tick. Returns each pose, and each square that's driven at.
+pub fn futures(robot: Robot, floor: Set<Square>, ticks: Int) -> (Set<Robot>, Set<Square>) {
+  var poses = Set.of([robot]), touched = Set.of([robot.square]), newest: List<Robot> = [robot]
+  for _ in 0..ticks {
+    for pose in replace(edit newest, []) {
+      for command in Command.all {
+        next = attempt(pose, command)
+        touched.add(next.square)
+        if floor.has(next.square) and poses.add(next) { newest.push(next) }
+      }
+    }
+  }
+
+  (poses, touched)
+}
+
+// Returns what the controller assumes that a robot might see: the end of each chain of floor whose
+// steps go ahead or to one side, and never to the side twice in a row.
+pub fn might_see(robot: Robot, floor: Set<Square>) -> Set<Square> {
+  var seen = Set.of([robot.square])
+  for turn in [Command.turn_left, Command.turn_right] {
+    var entered = Set.of([attempt(robot, :forward).square])
+    while not entered.is_empty() {
+      for square in replace(edit entered, Set()) {
+        seen.add(square)
+        if not floor.has(square) { continue }
+
+        side = attempt(attempt(Robot { ..robot, square }, turn), :forward).square
+        seen.add(side)
+        for from in [square, side] {
+          if floor.has(from) {
+            entered.add(attempt(Robot { ..robot, square: from }, :forward).square)
+          }
+        }
+      }
+    }
+  }
+
+  seen
 }
