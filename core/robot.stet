@@ -23,10 +23,12 @@ pub type Command = wait | forward | back | turn_left | turn_right
 
 pub data Robot { square: Square, heading: Heading }
 
-pub fn Robot.is_in_range(self) -> Bool { 0 <= @square.x < max_side and 0 <= @square.y < max_side }
+internal fn Robot.is_in_range(self) -> Bool {
+  0 <= @square.x < max_side and 0 <= @square.y < max_side
+}
 
 // Returns the square that's this far ahead of the robot and this far to its right.
-pub fn Robot.offset(self, ahead: Int, right: Int) -> Square {
+internal fn Robot.offset(self, ahead: Int, right: Int) -> Square {
   require @is_in_range(), -max_side < ahead < max_side, -max_side < right < max_side
 
   Square {
@@ -36,7 +38,7 @@ pub fn Robot.offset(self, ahead: Int, right: Int) -> Square {
 }
 
 // Returns false if the robot bumped into something, and so stayed where it was.
-pub fn Robot.obey(edit self, command: Command, floor: Squares) -> Bool {
+internal fn Robot.obey(edit self, command: Command, floor: Squares) -> Bool {
   require @is_in_range()
   claim @square == old @square or floor.has(@square)
 

@@ -1,0 +1,71 @@
+// The walls and their motors. A motor moves its wall one step in each tick, and never turns back.
+import ./layout { Layout }
+import ./squares { Square, Squares, max_side }
+
+// A height has to fit in a byte.
+pub const max_travel_ticks = 255
+
+pub type TravelTicks = Int where 1 <= it <= max_travel_ticks
+
+// Each square of the table is floor, rising, lowering or else a wall at its full height.
+pub type Walls {
+  // The height of a raised wall, which is also the number of ticks that a motor runs for.
+  pub readonly full_height: TravelTicks,
+
+  pub readonly area: Squares,
+  pub readonly floor: Squares,
+  pub readonly rising: Squares = Squares {},
+  pub readonly lowering: Squares = Squares {},
+  heights: [[u8; max_side]; max_side],
+}
+
+internal fn Walls.new(layout: Layout, full_height: TravelTicks) -> Walls {
+  area = layout.area()
+  var heights = [[u8(0); max_side]; max_side]
+  for y, row in area.without(layout.floor).rows {
+    squares.each_bit(row, x => heights[y][x] = u8(full_height))
+  }
+
+  Walls { full_height, area, floor: layout.floor, heights }
+}
+
+// Returns a height from 0 to full_height, or none for a square that's off the table.
+pub fn Walls.height(self, square: Square) -> Int? {
+  if @area.has(square) { Int(@heights[square.y][square.x]) } else { none }
+}
+
+pub fn Walls.moving(self) -> Squares { @rising.union(@lowering) }
+
+// Starts the motors of squares that are at rest. A square stops being floor at once, though its
+// height doesn't change until the next tick.
+internal fn Walls.start(edit self, started: Squares) {
+  @rising = @rising.union(started.intersection(@floor))
+  @lowering = @lowering.union(started.without(@floor))
+  @floor = @floor.without(started)
+}
+
+// Runs the motors for one tick. Returns true if a wall has finished lowering.
+internal fn Walls.advance(edit self) -> Bool {
+  var has_opened = false
+  for y in 0..max_side {
+    if @rising.rows[y] | @lowering.rows[y] == 0 { continue }
+
+    var raised: u64 = 0, lowered: u64 = 0
+    squares.each_bit(@rising.rows[y], x => {
+      @heights[y][x] += 1
+      if @heights[y][x] == @full_height { raised |= u64(1) << x }
+    })
+
+    squares.each_bit(@lowering.rows[y], x => {
+      @heights[y][x] -= 1
+      if @heights[y][x] == 0 { lowered |= u64(1) << x }
+    })
+
+    @rising.rows[y] &= ~raised
+    @lowering.rows[y] &= ~lowered
+    @floor.rows[y] |= lowered
+    if lowered != 0 { has_opened = true }
+  }
+
+  has_opened
+}
