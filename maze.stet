@@ -3,12 +3,32 @@
 
 pub module
 
+import ./core/camera
+import ./core/controller
 import ./core/layout
+import ./core/robot
 import ./core/squares
+import ./core/walls
 
-pub type Side = layout.Side
-
-pub type Square = squares.Square
-pub type Squares = squares.Squares
+// Make a Maze from a Layout, give it targets, and call `tick` with each Command.
+pub type Maze = controller.Maze
+pub type MazeError = controller.MazeError
 pub type Layout = layout.Layout
 pub type LayoutError = layout.LayoutError
+pub type Robot = robot.Robot
+pub type Heading = robot.Heading
+pub type Command = robot.Command
+
+// What a tick returns.
+pub type Frame = controller.Frame
+pub type View = camera.View
+pub type Sight = camera.Sight
+pub type Walls = walls.Walls
+pub type Postponed = controller.Postponed
+pub type Reason = controller.Reason
+
+// Places and sizes.
+pub type Square = squares.Square
+pub type Squares = squares.Squares
+pub type Side = layout.Side
+pub type TravelTicks = walls.TravelTicks

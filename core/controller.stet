@@ -1,0 +1,141 @@
+// Decides, at each tick, which walls may start to move.
+import ./camera { View }
+import ./forecast
+import ./layout { Layout }
+import ./robot { Command, Robot }
+import ./route
+import ./squares { Square, Squares }
+import ./walls { TravelTicks, Walls, max_travel_ticks }
+
+pub type Maze {
+  pub readonly walls: Walls,
+  pub readonly robot: Robot,
+  pub readonly exit: Square,
+
+  // The squares that differ from the current target, and whose motors haven't started.
+  pub readonly pending: Squares = Squares {},
+
+  // The floors of the targets after the current one.
+  queue: Deque<Squares> = Deque(),
+} where robot.is_in_range()
+
+pub type MazeError =
+  | travel_ticks_out_of_range
+  | robot_not_on_floor
+  | exit_not_on_floor
+  | no_route
+  | wrong_size
+
+MazeError is Shown {
+  fn text(self) -> Text {
+    match self {
+      :travel_ticks_out_of_range => "a wall has to take from 1 to {max_travel_ticks} ticks to move"
+      :robot_not_on_floor => "the robot has to start on floor"
+      :exit_not_on_floor => "the exit has to be floor in every layout"
+      :no_route => "the robot has to start with a route to the exit"
+      :wrong_size => "a target has to be the same size as the table"
+    }
+  }
+}
+
+// Why a change is postponed. If several apply, it's the first of them.
+pub type Reason = in_reach | in_sight | on_last_route
+
+// The pending squares, each in the set for its reason.
+pub data Postponed {
+  in_reach: Squares = Squares {},
+  in_sight: Squares = Squares {},
+  on_last_route: Squares = Squares {},
+}
+
+pub fn Postponed.all(self) -> Squares { @in_reach.union(@in_sight).union(@on_last_route) }
+
+pub fn Postponed.reason(self, square: Square) -> Reason? {
+  if @in_reach.has(square) { return :in_reach }
+  if @in_sight.has(square) { return :in_sight }
+  if @on_last_route.has(square) { :on_last_route } else { none }
+}
+
+// How things stand at the end of a tick.
+pub data Frame {
+  robot: Robot,
+  has_bumped: Bool,
+  is_at_exit: Bool,
+  view: View,
+  walls: Walls,
+  postponed: Postponed,
+
+  // This counts the target that's being built.
+  targets_left: Int,
+}
+
+// A wall takes travel_ticks to rise or to lower, and the robot takes one to cross a square.
+pub fn Maze.new(layout: Layout, robot: Robot, exit: Square, travel_ticks: Int) -> Maze
+    fails MazeError {
+  full_height = TravelTicks.of(travel_ticks) else fail :travel_ticks_out_of_range
+  if not layout.floor.has(robot.square) { fail :robot_not_on_floor }
+  if not layout.floor.has(exit) { fail :exit_not_on_floor }
+  if not route.are_joined(layout.floor, robot.square, exit) { fail :no_route }
+
+  Maze { walls: Walls.new(layout, full_height), robot, exit }
+}
+
+// Adds a layout to the end of the series. It may wall in the robot or cut it off from the exit, in
+// which case those changes wait for the robot to go elsewhere.
+pub fn Maze.add_target(edit self, target: Layout) fails MazeError {
+  if target.area() != @walls.area { fail :wrong_size }
+  if not target.floor.has(@exit) { fail :exit_not_on_floor }
+
+  @queue.push_back(target.floor)
+}
+
+pub fn Maze.view(self) -> View { camera.look(@robot, @walls.floor, @walls.area, @exit) }
+
+// Returns how many targets aren't finished.
+pub fn Maze.targets_left(self) -> Int { @queue.size + Int(not @is_settled()) }
+
+// The robot obeys the command, the motors run, and then every pending change starts if it can.
+pub fn Maze.tick(edit self, command: Command) -> Frame {
+  has_bumped = not @robot.obey(command, @walls.floor)
+  _ = @walls.advance()
+
+  if @is_settled() and @queue.pop_front() is some(target) {
+    @pending = target.without(@walls.floor).union(@walls.floor.without(target))
+  }
+
+  var postponed = Postponed {}
+  if not @pending.is_empty() {
+    postponed = @postpone()
+    waiting = postponed.all()
+    @walls.start(@pending.without(waiting))
+    @pending = waiting
+  }
+
+  Frame {
+    robot: @robot,
+    has_bumped,
+    is_at_exit: @robot.square == @exit,
+    view: @view(),
+    walls: @walls,
+    postponed,
+    targets_left: @targets_left(),
+  }
+}
+
+fn Maze.is_settled(self) -> Bool { @pending.union(@walls.moving()).is_empty() }
+
+// Picks out the pending changes that can't start now. The others are safe to start all together.
+fn Maze.postpone(self) -> Postponed {
+  // A wall that's lowering now will be down before one that starts now has stopped, so the forecast
+  // counts it as floor. No other wall can open that soon, since all motors take the same time.
+  ahead = forecast.predict(@robot, @walls.floor.union(@walls.lowering), @walls.full_height)
+  out_of_reach = @pending.without(ahead.reach)
+  closing = out_of_reach.without(ahead.sight).intersection(@walls.floor)
+
+  // The robot's own steps can't cut it off, since it can always go back the way it came.
+  Postponed {
+    in_reach: @pending.intersection(ahead.reach),
+    in_sight: out_of_reach.intersection(ahead.sight),
+    on_last_route: route.fewest_to_keep(@walls.floor, closing, @robot.square, @exit),
+  }
+}

@@ -1,0 +1,96 @@
+const origin = Square { x: 0, y: 0 }
+
+// The robot starts in the northwest corner, facing east.
+fn maze_of(drawing: Str, exit: Square, travel_ticks: Int) -> Maze {
+  Maze.new(Layout.parse(drawing), Robot { square: origin, heading: :east }, exit, travel_ticks)
+}
+
+fn drive(edit maze: Maze, commands: [Command]) {
+  for command in commands { _ = maze.tick(command) }
+}
+
+test "a maze that can't keep its promises is refused" {
+  exit = Square { x: 2, y: 0 }
+  expect maze_of("...", exit, each(-1, 0, 256)) fails MazeError.travel_ticks_out_of_range
+  expect maze_of("#..", exit, 1) fails MazeError.robot_not_on_floor
+  expect maze_of(each("..#", ".."), exit, 1) fails MazeError.exit_not_on_floor
+  expect maze_of(".#.", exit, 1) fails MazeError.no_route
+}
+
+test "a target that doesn't fit is refused, and changes nothing" {
+  var maze = maze_of("...", Square { x: 2, y: 0 }, 1)
+  expect maze.add_target(Layout.parse(each("....", "...\n###"))) fails MazeError.wrong_size
+  expect maze.add_target(Layout.parse("..#")) fails MazeError.exit_not_on_floor
+  expect maze.targets_left() == 0
+}
+
+test "a frame tells of the view, a bump and the exit" {
+  var maze = maze_of("..#", Square { x: 1, y: 0 }, 1)
+  start = maze.tick(:wait)
+  expect start.view.at(1, 0) == :exit and start.view.at(2, 0) == :wall and not start.is_at_exit
+  arrived = maze.tick(:forward)
+  expect arrived.is_at_exit and not arrived.has_bumped and arrived.view == maze.view()
+  expect maze.tick(:forward).has_bumped
+}
+
+test "targets are built in order, and each is complete before the next begins" {
+  var maze = maze_of(".#.#", origin, 2)
+  for drawing in [".###", ".#..", ".#.."] { maze.add_target(Layout.parse(drawing)) }
+
+  var history = List<(Int?, Int?, Int)>()
+  for _ in 0..6 {
+    frame = maze.tick(:wait)
+    walls = frame.walls
+    history.push(
+      (walls.height(Square { x: 2, y: 0 }), walls.height(Square { x: 3, y: 0 }), frame.targets_left)
+    )
+  }
+
+  expect history == [(0, 2, 3), (1, 2, 3), (2, 2, 2), (1, 1, 2), (0, 0, 0), (0, 0, 0)]
+}
+
+test "a wall waits until the robot has left it behind and looks away" {
+  var maze = maze_of("......", Square { x: 5, y: 0 }, 1)
+  maze.add_target(Layout.parse("#....."))
+  expect maze.tick(:wait).postponed.reason(origin) == :in_reach
+  expect maze.tick(:forward).postponed.reason(origin) == :in_reach
+  drive(edit maze, [:turn_left])
+  expect maze.walls.rising.is_empty()
+  drive(edit maze, [:turn_right])
+  frame = maze.tick(:forward)
+  expect frame.postponed.reason(origin) is none and frame.walls.rising.list() == [origin]
+}
+
+test "a wall that's too far to reach still waits while it could be seen" {
+  var maze = maze_of("......", origin, 1)
+  far_end = Square { x: 5, y: 0 }
+  maze.add_target(Layout.parse(".....#"))
+  expect maze.tick(:wait).postponed.reason(far_end) == :in_sight
+  expect maze.tick(:turn_left).postponed.reason(far_end) == :in_sight
+  expect maze.tick(:turn_left).walls.rising.list() == [far_end]
+}
+
+test "the old route stays open until the new one is all the way down" {
+  (old_door, new_door) = (Square { x: 3, y: 3 }, Square { x: 5, y: 3 })
+  var maze = maze_of("....##\n###.##\n###...\n###.##\n###...", Square { x: 4, y: 4 }, 2)
+  maze.add_target(Layout.parse("....##\n###.##\n###...\n#####.\n###..."))
+  for _ in 0..2 {
+    frame = maze.tick(:wait)
+    expect frame.postponed.reason(old_door) == :on_last_route and frame.walls.lowering.has(new_door)
+  }
+
+  frame = maze.tick(:wait)
+  expect frame.walls.floor.has(new_door) and frame.walls.rising.list() == [old_door]
+}
+
+test "a target that cuts the robot off stays unfinished until the robot is through" {
+  door = Square { x: 2, y: 2 }
+  var maze = maze_of("...\n##.\n##.\n##.\n##.", Square { x: 2, y: 4 }, 1)
+  maze.add_target(Layout.parse("...\n##.\n###\n##.\n##."))
+  for _ in 0..500 {
+    expect maze.tick(:wait).postponed.reason(door) == :on_last_route
+  }
+
+  drive(edit maze, [:forward, :forward, :turn_right, :forward, :forward, :forward, :forward, :wait])
+  expect maze.targets_left() == 0 and maze.walls.height(door) == 1
+}
