@@ -94,3 +94,26 @@ test "a target that cuts the robot off stays unfinished until the robot is throu
   drive(edit maze, [:forward, :forward, :turn_right, :forward, :forward, :forward, :forward, :wait])
   expect maze.targets_left() == 0 and maze.walls.height(door) == 1
 }
+
+test "canceling one change leaves the others pending" {
+  (near, far) = (Square { x: 1, y: 0 }, Square { x: 2, y: 0 })
+  var maze = maze_of("...", origin, 3)
+  maze.add_target(Layout.parse(".##"))
+  expect maze.tick(:wait).postponed.all().list() == [near, far]
+  expect maze.cancel(near) and not maze.cancel(near)
+  expect not maze.cancel(Square { x: -1, y: 64 })
+  expect maze.tick(:wait).postponed.all().list() == [far]
+}
+
+test "after a cancel, a moving wall finishes, and the next target asks for the change again" {
+  (near, hidden) = (Square { x: 1, y: 0 }, Square { x: 3, y: 0 })
+  var maze = maze_of("..#.", origin, 2)
+  for _ in 0..2 { maze.add_target(Layout.parse(".###")) }
+  expect maze.tick(:wait).walls.rising.has(hidden) and not maze.cancel(hidden)
+
+  maze.cancel_postponed()
+  expect maze.tick(:wait).postponed.all().is_empty()
+  frame = maze.tick(:wait)
+  expect frame.walls.height(hidden) == 2 and frame.postponed.all().list() == [near]
+  expect frame.targets_left == 1
+}

@@ -89,6 +89,17 @@ pub fn Maze.add_target(edit self, target: Layout) fails MazeError {
   @queue.push_back(target.floor)
 }
 
+// Gives up on one postponed change, so that its square stays as it is until a later target changes
+// it. Returns false if the square had none. A wall that has started always finishes.
+pub fn Maze.cancel(edit self, square: Square) -> Bool {
+  if not @pending.has(square) { return false }
+  @pending.remove(square)
+  true
+}
+
+// Gives up on all the postponed changes. The next target begins once the motors have stopped.
+pub fn Maze.cancel_postponed(edit self) { @pending = Squares {} }
+
 pub fn Maze.view(self) -> View { camera.look(@robot, @walls.floor, @walls.area, @exit) }
 
 // Returns how many targets aren't finished.
