@@ -1,0 +1,193 @@
+// Plays random games beside a plain model of the table, and checks each rule at every tick.
+import random { Rng }
+import /maze { Command, Frame, Layout, Maze, Reason, Robot, Square }
+import ./plain
+import ./samples
+
+// The model takes the controller's word for which motors start, and works out all the rest.
+type Table {
+  squares: List<Square>,
+  exit: Square,
+  travel_ticks: Int,
+  robot: Robot,
+  heights: Map<Square, Int>,
+
+  // Each running motor's change of height in a tick.
+  motors: Map<Square, Int> = Map(),
+
+  pending: Set<Square> = Set(),
+  targets: Deque<Layout> = Deque(),
+}
+
+fn Table.floor(self) -> Set<Square> {
+  Set.of(@squares.filter(square => @heights.get(square) == 0 and not @motors.has(square)))
+}
+
+fn Table.is_settled(self) -> Bool { @pending.is_empty() and @motors.is_empty() }
+
+// Moves the robot and then the motors. Returns true if the robot bumped into something.
+fn Table.move(edit self, command: Command) -> Bool {
+  floor = @floor()
+  next = plain.attempt(@robot, command)
+  expect not @motors.has(next.square)
+  if floor.has(next.square) { @robot = next }
+
+  walls = @squares.filter(square => not floor.has(square))
+  for square, step in @motors {
+    expect not plain.sees(@robot, square, walls)
+    @heights.get_or_insert(square, 0) += step
+  }
+
+  heights = @heights
+  full_height = @travel_ticks
+  @motors.retain((square, _) => heights.get(square) != 0 and heights.get(square) != full_height)
+  not floor.has(next.square)
+}
+
+fn Table.begin_target_if_due(edit self) {
+  if @is_settled() and @targets.pop_front() is some(target) {
+    floor = @floor()
+    @pending = Set.of(@squares.filter(square => target.floor.has(square) != floor.has(square)))
+  }
+}
+
+// Each pending change has either started or been reported, and each reason given is true.
+fn Table.check_decisions(edit self, frame: Frame) {
+  var soon_open = @floor()
+  for square, step in @motors {
+    if step < 0 { soon_open.add(square) }
+  }
+
+  (poses, touched) = plain.futures(@robot, soon_open, @travel_ticks)
+  var exposed = Set<Square>()
+  for pose in poses { exposed.add_all(plain.might_see(pose, soon_open)) }
+
+  for square in @pending.keys() {
+    reason = frame.postponed.reason(square)
+    expect (reason == :in_reach) == touched.has(square)
+    expect (reason == :in_sight) == (exposed.has(square) and not touched.has(square))
+    if reason is none {
+      _ = @pending.swap_remove(square)
+      @motors[square] = if @heights.get(square) == 0 { 1 } else { -1 }
+    }
+  }
+
+  floor = @floor()
+  expect plain.has_route(floor, @robot.square, @exit)
+  for square in frame.postponed.on_last_route.list() {
+    expect not plain.has_route(floor.difference(Set.of([square])), @robot.square, @exit)
+  }
+}
+
+fn Table.check_report(self, frame: Frame) {
+  expect frame.robot == @robot and frame.is_at_exit == (@robot.square == @exit)
+  expect Set.of(frame.postponed.all().list()) == @pending
+  expect frame.targets_left == @targets.size + Int(not @is_settled())
+
+  floor = @floor()
+  walls = @squares.filter(square => not floor.has(square))
+  for square in @squares {
+    expect frame.walls.height(square) == @heights.get(square)
+    expect frame.walls.floor.has(square) == floor.has(square)
+    expect frame.walls.rising.has(square) == (@motors.get(square) == 1)
+    expect frame.walls.lowering.has(square) == (@motors.get(square) == -1)
+
+    is_seen = plain.sees(@robot, square, walls)
+    expect frame.view.floor.has(square) == (is_seen and floor.has(square))
+    expect frame.view.walls.has(square) == (is_seen and not floor.has(square))
+    expect not (is_seen and @motors.has(square))
+  }
+}
+
+type Game { maze: Maze, table: Table, width: Int, height: Int }
+
+// Tries emptier and emptier tables until one has a route.
+fn Game.new(edit rng: Rng, width: Int, height: Int, travel_ticks: Int) -> Game {
+  robot = samples.any_robot(edit rng, width, height)
+  exit = samples.any_square(edit rng, width, height)
+  var percent = 45
+  loop {
+    layout = samples.scattered(edit rng, width, height, percent, [robot.square, exit])
+    if not plain.has_route(Set.of(layout.floor.list()), robot.square, exit) {
+      percent -= 3
+      continue
+    }
+
+    squares = List.filled_by(width * height, i => Square { x: i % width, y: i / width })
+    heights = Map.of(squares, at => (at, if layout.floor.has(at) { 0 } else { travel_ticks }))
+    maze = Maze.new(layout, robot, exit, travel_ticks)
+    return Game {
+      maze,
+      table: Table { squares, exit, travel_ticks, robot, heights },
+      width,
+      height,
+    }
+  }
+}
+
+fn Game.tick(edit self, command: Command) {
+  frame = @maze.tick(command)
+  expect frame.has_bumped == @table.move(command)
+  @table.begin_target_if_due()
+  @table.check_decisions(frame)
+  @table.check_report(frame)
+}
+
+// Does what a caller might do between two ticks.
+fn Game.meddle(edit self, edit rng: Rng) {
+  if @table.targets.size < 2 and rng.below(3) == 0 {
+    percent = rng.between(15, 60)
+    target = samples.scattered(edit rng, @width, @height, percent, [@table.exit])
+    @maze.add_target(target)
+    @table.targets.push_back(target)
+  }
+
+  square = samples.any_square(edit rng, @width, @height)
+  expect @maze.cancel(square) == @table.pending.has(square)
+  _ = @table.pending.swap_remove(square)
+
+  if rng.below(12) == 0 {
+    @maze.cancel_postponed()
+    @table.pending.clear()
+  }
+}
+
+// The robot mostly drives forward, so that it gets somewhere.
+fn any_command(edit rng: Rng) -> Command {
+  if rng.below(3) == 0 { :forward } else { Command.all[rng.below(Command.all.size)] }
+}
+
+test "every rule holds at every tick of a random game" (seed: u64) {
+  var rng = random.new(seed)
+  (width, height) = samples.any_size(edit rng)
+  travel_ticks = rng.between(1, 5)
+  var game = Game.new(edit rng, width, height, travel_ticks)
+  for _ in 0..30 {
+    game.meddle(edit rng)
+    game.tick(any_command(edit rng))
+  }
+}
+
+// A random robot seldom heads straight for a moving wall, so this tries every way of steering. It
+// uses the real camera, which is checked against plain geometry elsewhere.
+fn expect_no_steering_catches_a_wall(maze: Maze, ticks_left: Int) {
+  if ticks_left == 0 { return }
+
+  moving = maze.walls.moving()
+  for command in Command.all {
+    expect not moving.has(plain.attempt(maze.robot, command).square)
+    var future = copy maze
+    view = future.tick(command).view
+    expect view.floor.union(view.walls).intersection(moving).is_empty()
+    expect_no_steering_catches_a_wall(future, ticks_left - 1)
+  }
+}
+
+test "no way of steering sees or touches a moving wall" (seed: u64) {
+  var rng = random.new(seed)
+  travel_ticks = rng.between(1, 3)
+  var game = Game.new(edit rng, 9, 9, travel_ticks)
+  game.maze.add_target(samples.scattered(edit rng, 9, 9, 35, [game.table.exit]))
+  for _ in 0..rng.between(1, 4) { _ = game.maze.tick(any_command(edit rng)) }
+  expect_no_steering_catches_a_wall(game.maze, travel_ticks)
+}
