@@ -117,3 +117,16 @@ test "after a cancel, a moving wall finishes, and the next target asks for the c
   expect frame.walls.height(hidden) == 2 and frame.postponed.all().list() == [near]
   expect frame.targets_left == 1
 }
+
+test "a wall waits if another that's lowering would uncover it before it stopped" {
+  // The robot can see the southeast corner down the east side, and later along the south side.
+  (curtain, corner) = (Square { x: 2, y: 4 }, Square { x: 4, y: 4 })
+  robot = Robot { square: Square { x: 1, y: 0 }, heading: :west }
+  var maze = Maze.new(Layout.parse(".....\n.###.\n.###.\n.###.\n..#.."), robot, origin, 6)
+  maze.add_target(Layout.parse(".....\n.###.\n.###.\n.###.\n....#"))
+  expect maze.tick(:wait).walls.lowering.has(curtain)
+
+  drive(edit maze, [:forward, :turn_left])
+  frame = maze.tick(:forward)
+  expect frame.walls.lowering.has(curtain) and frame.postponed.reason(corner) == :in_sight
+}

@@ -191,3 +191,16 @@ test "no way of steering sees or touches a moving wall" (seed: u64) {
   for _ in 0..rng.between(1, 4) { _ = game.maze.tick(any_command(edit rng)) }
   expect_no_steering_catches_a_wall(game.maze, travel_ticks)
 }
+
+// A wall that's lowering seldom uncovers another in time to matter, so this plays many more games,
+// with a restless robot on tables where there's room to hide.
+test "every rule holds while the robot roams a cluttered table" {
+  set_time_limit(120s)
+  var rng = random.new(each(0..100))
+  travel_ticks = rng.between(2, 4)
+  var game = Game.new(edit rng, 10, 10, travel_ticks)
+  for _ in 0..60 {
+    game.meddle(edit rng)
+    game.tick(Command.all[rng.between(1, 4)])
+  }
+}
