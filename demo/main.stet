@@ -1,0 +1,98 @@
+// Steer a robot through a maze that changes behind its back, and watch its memory go stale.
+//
+// It reads lines of keys from standard input, and draws the table after each line. An argument
+// chooses another series of mazes.
+import io
+import maze { Command, Frame, Heading, Maze, Robot, Square }
+import random { Rng }
+import ./carve
+import ./draw { Memory }
+import ./wander
+
+const width = 19
+const height = 13
+const travel_ticks = 4
+const stretches_to_roam = 20
+const exit = Square { x: width - 2, y: height - 2 }
+const help = "Type keys, then Enter: w forward, s back, a left, d right, . wait, r roam, q quit"
+
+type Session { table: Maze, frame: Frame, rng: Rng, memory: Memory = Map(), ticks: Int = 0 }
+
+fn Session.new(seed: Int) -> Session {
+  var rng = random.new(seed)
+  layout = carve.random_layout(edit rng, width, height)
+  heading: Heading = if layout.floor.has(Square { x: 2, y: 1 }) { :east } else { :south }
+  robot = Robot { square: Square { x: 1, y: 1 }, heading }
+  var table = Maze.new(layout, robot, exit, travel_ticks)
+  frame = table.tick(:wait)
+  var session = Session { table, frame, rng }
+  session.remember_view()
+  session
+}
+
+fn Session.tick(edit self, command: Command) {
+  if @table.targets_left() == 0 {
+    @table.add_target(carve.random_layout(edit @rng, width, height))
+  }
+
+  @frame = @table.tick(command)
+  @ticks += 1
+  @remember_view()
+}
+
+fn Session.remember_view(edit self) {
+  for square in @frame.view.floor.list() { @memory[square] = true }
+  for square in @frame.view.walls.list() { @memory[square] = false }
+}
+
+fn Session.roam(edit self) {
+  for _ in 0..stretches_to_roam {
+    for command in wander.next_commands(edit @rng, @frame.view) {
+      @tick(command)
+      if @frame.is_at_exit { return }
+    }
+  }
+}
+
+fn Session.show(self) {
+  Console.print(draw.maps(@frame, @memory, exit, width, height))
+  Console.print(draw.camera(@frame))
+
+  stale = @memory.count((square, _) => draw.is_misremembered(@memory, @frame, square))
+  moving = @frame.walls.moving().count()
+  waiting = @frame.postponed.all().count()
+  Console.print("Tick {@ticks}: {moving} moving, {waiting} postponed, {stale} misremembered.")
+  if @frame.has_bumped { Console.print("Bump!") }
+  if @frame.is_at_exit { Console.print("The robot is home.") }
+}
+
+fn main() -> u8 {
+  seed = match Env.args() {
+    [] => 1
+    [word] => word.to_int() else return io.report(2, "the seed has to be a whole number")
+    else => return io.report(2, "usage: demo [SEED]")
+  }
+
+  var session = Session.new(seed), input = io.stdin()
+  Console.print("{help}\n{draw.legend}\n")
+  session.show()
+  while input.read_line() is some(keys) {
+    for key in keys {
+      match key {
+        'w' => session.tick(:forward)
+        's' => session.tick(:back)
+        'a' => session.tick(:turn_left)
+        'd' => session.tick(:turn_right)
+        '.' => session.tick(:wait)
+        'r' => session.roam()
+        'q' => return 0
+        else => Console.print(help)
+      }
+    }
+
+    Console.print("")
+    session.show()
+  }
+
+  0
+}

@@ -1,0 +1,33 @@
+import system { FakeEnv, FakeLog, FakeStdin, FakeStdout }
+
+test "it draws the table after each line of keys, until it's told to quit" {
+  var stdout = FakeStdout.new()
+  code = with Env = FakeEnv.new(),
+      Stdin = FakeStdin.new("ww\ndw\nq\nw\n"),
+      Console = edit stdout,
+      Log = FakeLog.new() {
+    main()
+  }
+
+  printed = stdout.out.utf8_lossy()
+  expect code == 0 and printed.count("The table") == 3 and printed.count("Bump!") == 1
+  expect printed.contains("Tick 4:")
+}
+
+test "a roaming robot sees its maze rebuilt many times, and its memory goes stale" {
+  var session = Session.new(each(1, 2, 3)), finished = 0, has_been_wrong = false
+  for _ in 0..3000 {
+    for command in wander.next_commands(edit session.rng, session.frame.view) {
+      session.tick(command)
+      expect not session.frame.has_bumped
+      if session.frame.targets_left == 0 { finished += 1 }
+    }
+
+    memory = session.memory
+    if memory.any((at, _) => draw.is_misremembered(memory, session.frame, at)) {
+      has_been_wrong = true
+    }
+  }
+
+  expect finished >= 10 and has_been_wrong
+}
