@@ -17,6 +17,10 @@ pub type Maze {
 
   // The floors of the targets after the current one.
   queue: Deque<Squares> = Deque(),
+
+  // Squares that every route to the exit is known to cross, which saves searching again at each
+  // tick. Only a wall that opens, or the robot's getting to one of them, can change that.
+  chokepoints: Squares = Squares {},
 } where robot.is_in_range()
 
 pub type MazeError =
@@ -108,7 +112,8 @@ pub fn Maze.targets_left(self) -> Int { @queue.size + Int(not @is_settled()) }
 // The robot obeys the command, the motors run, and then every pending change starts if it can.
 pub fn Maze.tick(edit self, command: Command) -> Frame {
   has_bumped = not @robot.obey(command, @walls.floor)
-  _ = @walls.advance()
+  @chokepoints.remove(@robot.square)
+  if @walls.advance() { @chokepoints = Squares {} }
 
   if @is_settled() and @queue.pop_front() is some(target) {
     @pending = target.without(@walls.floor).union(@walls.floor.without(target))
@@ -120,6 +125,7 @@ pub fn Maze.tick(edit self, command: Command) -> Frame {
     waiting = postponed.all()
     @walls.start(@pending.without(waiting))
     @pending = waiting
+    @chokepoints = @chokepoints.union(postponed.on_last_route)
   }
 
   Frame {
@@ -144,9 +150,15 @@ fn Maze.postpone(self) -> Postponed {
   closing = out_of_reach.without(ahead.sight).intersection(@walls.floor)
 
   // The robot's own steps can't cut it off, since it can always go back the way it came.
+  var kept = closing.intersection(@chokepoints)
+  if kept != closing {
+    kept =
+      kept.union(route.fewest_to_keep(@walls.floor, closing.without(kept), @robot.square, @exit))
+  }
+
   Postponed {
     in_reach: @pending.intersection(ahead.reach),
     in_sight: out_of_reach.intersection(ahead.sight),
-    on_last_route: route.fewest_to_keep(@walls.floor, closing, @robot.square, @exit),
+    on_last_route: kept,
   }
 }
