@@ -1,6 +1,6 @@
 // Predicts all that the robot could touch or see in the next few ticks, however it's steered.
 import ./robot { Robot }
-import ./squares { Coordinate, Squares, max_side }
+import ./squares { Square, Squares, max_side }
 
 pub data Forecast {
   // Exactly the squares that it could stand on or bump into.
@@ -14,11 +14,15 @@ pub data Forecast {
 pub fn predict(robot: Robot, floor: Squares, ticks: Size) -> Forecast {
   require robot.is_in_range()
 
-  var poses = Poses { top: robot.square.y, bottom: robot.square.y }, reach = Squares {}
-  poses.rows[robot.square.y][Int(robot.heading)] = u64(1) << robot.square.x
+  Square { x, y } = robot.square
+  var poses = Poses { occupied: u64(1) << y }, reach = Squares {}
+  poses.rows[y][Int(robot.heading)] = u64(1) << x
   reach.add(robot.square)
+
+  var grown = poses.occupied
   for _ in 0..ticks {
-    if not poses.step(floor, edit reach) { break }
+    grown = poses.step(grown, floor, edit reach)
+    if grown == 0 { break }
   }
 
   var sight = Squares {}
@@ -32,34 +36,40 @@ type PoseRow = [u64; 4]
 
 const no_poses: PoseRow = [0; 4]
 
-// Only the rows from top to bottom hold anything.
-type Poses { rows: [PoseRow; max_side] = [no_poses; max_side], top: Coordinate, bottom: Coordinate }
+// Bit y of `occupied` is set if row y holds anything. There are no gaps between those rows.
+type Poses { rows: [PoseRow; max_side] = [no_poses; max_side], occupied: u64 }
 
-// Adds every pose that one more command could lead to. Returns false if there were none.
-fn Poses.step(edit self, floor: Squares, edit reach: Squares) -> Bool {
-  var above = no_poses, gained: u64 = 0
-  for y in max(@top - 1, 0)..min(@bottom + 2, max_side) {
-    [north, east, south, west] = @rows[y]
+// Adds every pose that one more command could lead to. It takes a mask of the rows that grew in the
+// last step, since only they and their neighbors can grow now, and returns the same for this step.
+fn Poses.step(edit self, grown: u64, floor: Squares, edit reach: Squares) -> u64 {
+  // `above` is the last row that was visited, as it was before this step.
+  var above = no_poses, growing: u64 = 0
+  squares.each_bit(grown | sideways(grown), y => {
+    here = @rows[y]
     below = if y + 1 < max_side { @rows[y + 1] } else { no_poses }
 
+    // A row that didn't grow has nothing new to pass on, and may not have been visited.
+    if not squares.has_bit(grown <<% 1, y) { above = no_poses }
+
     // The robot can drive forward or back, so it moves both ways along its heading.
+    [north, east, south, west] = here
     driven = [above[0] | below[0], sideways(east), above[2] | below[2], sideways(west)]
     turned = [east | west, north | south, east | west, north | south]
-    above = @rows[y]
 
-    var row_gained: u64 = 0
+    var gained: u64 = 0
     for heading in 0..4 {
-      added = (turned[heading] | (driven[heading] & floor.rows[y])) & ~above[heading]
+      added = (turned[heading] | (driven[heading] & floor.rows[y])) & ~here[heading]
       @rows[y][heading] |= added
-      row_gained |= added
+      gained |= added
       reach.rows[y] |= driven[heading]
     }
 
-    if row_gained != 0 { (@top, @bottom) = (min(@top, y), max(@bottom, y)) }
-    gained |= row_gained
-  }
+    growing |= u64(Int(gained != 0)) << y
+    above = here
+  })
 
-  gained != 0
+  @occupied |= growing
+  growing
 }
 
 inline fn sideways(row: u64) -> u64 { (row <<% 1) | (row >> 1) }
@@ -76,12 +86,12 @@ inline fn Poses.shine(self, floor: Squares, dy: Int, edit sight: Squares) {
   // The light that enters the next row. It's named for the camera's heading, and for those that
   // look along a column, the side that it drifts to.
   var ahead_east: u64 = 0, ahead_west: u64 = 0, eastward: u64 = 0, westward: u64 = 0
-  var y = if dy == 1 { Int(@top) } else { Int(@bottom) }
+  var y = if dy == 1 { @occupied.trailing_zeros() } else { @occupied.bit_width() - 1 }
   while 0 <= y < max_side {
     decreases if dy == 1 { max_side - y } else { y }
 
     entering = ahead_east | ahead_west | eastward | westward
-    if entering == 0 and not (@top <= y <= @bottom) { break }
+    if entering == 0 and not squares.has_bit(@occupied, y) { break }
 
     [north, east, south, west] = @rows[y]
     open = floor.rows[y]
