@@ -22,6 +22,12 @@ pub type Maze {
   // tick. Only a wall that opens, or the robot's getting to one of them, can change that.
   chokepoints: Squares = Squares {},
 } where robot.is_in_range()
+  // The robot is never inside a wall or on one that's moving, and the exit never closes.
+  claim @walls.floor.has(@robot.square)
+  claim @walls.floor.has(@exit) and not @pending.has(@exit)
+  claim every target in @queue { target.has(@exit) }
+
+  tested claim route.are_joined(@walls.floor, @robot.square, @exit)
 
 pub type MazeError =
   | travel_ticks_out_of_range
@@ -87,6 +93,8 @@ pub fn Maze.new(layout: Layout, robot: Robot, exit: Square, travel_ticks: Int) -
 // Adds a layout to the end of the series. It may wall in the robot or cut it off from the exit, in
 // which case those changes wait for the robot to go elsewhere.
 pub fn Maze.add_target(edit self, target: Layout) fails MazeError {
+  claim @pending == old @pending
+
   if target.area() != @walls.area { fail :wrong_size }
   if not target.floor.has(@exit) { fail :exit_not_on_floor }
 
@@ -96,6 +104,11 @@ pub fn Maze.add_target(edit self, target: Layout) fails MazeError {
 // Gives up on one postponed change, so that its square stays as it is until a later target changes
 // it. Returns false if the square had none. A wall that has started always finishes.
 pub fn Maze.cancel(edit self, square: Square) -> Bool {
+  claim result == (old @pending).has(square)
+  claim every other: Square {
+    @pending.has(other) == ((old @pending).has(other) and other != square)
+  }
+
   if not @pending.has(square) { return false }
   @pending.remove(square)
   true
@@ -111,6 +124,25 @@ pub fn Maze.targets_left(self) -> Int { @queue.size + Int(not @is_settled()) }
 
 // The robot obeys the command, the motors run, and then every pending change starts if it can.
 pub fn Maze.tick(edit self, command: Command) -> Frame {
+  // No postponed change is forgotten. It has started, or else it's still pending and is reported.
+  claim every at: Square {
+    if (old @pending).has(at) {
+      @pending.has(at) or @walls.rising.has(at) or @walls.lowering.has(at)
+    }
+  }
+
+  claim every at: Square {
+    (result.postponed.reason(at) is not none) == @pending.has(at)
+  }
+
+  // The series doesn't move on while a change is pending.
+  claim every at: Square {
+    if (old @pending).has(at) { @queue == old @queue }
+  }
+
+  claim result.robot == @robot and result.walls == @walls
+  claim never allocates
+
   has_bumped = not @robot.obey(command, @walls.floor)
   @chokepoints.remove(@robot.square)
   if @walls.advance() { @chokepoints = Squares {} }

@@ -13,6 +13,7 @@ pub data Forecast {
 // The floor has to include the robot's square, and all that may be open at any of those ticks.
 pub fn predict(robot: Robot, floor: Squares, ticks: Size) -> Forecast {
   require robot.is_in_range()
+  claim result.reach.has(robot.square)
 
   Square { x, y } = robot.square
   var poses = Poses { occupied: u64(1) << y }, reach = Squares {}
@@ -42,6 +43,8 @@ type Poses { rows: [PoseRow; max_side] = [no_poses; max_side], occupied: u64 }
 // Adds every pose that one more command could lead to. It takes a mask of the rows that grew in the
 // last step, since only they and their neighbors can grow now, and returns the same for this step.
 fn Poses.step(edit self, grown: u64, floor: Squares, edit reach: Squares) -> u64 {
+  claim (old reach).is_within(reach)
+
   // `above` is the last row that was visited, as it was before this step.
   var above = no_poses, growing: u64 = 0
   squares.each_bit(grown | sideways(grown), y => {
@@ -80,7 +83,7 @@ inline fn sideways(row: u64) -> u64 { (row <<% 1) | (row >> 1) }
 // once. A ray within 45 degrees of the camera's heading passes through a chain of floor squares, in
 // which each step goes ahead or to one fixed side, and no two steps in a row go to the side. Light
 // follows every such chain, straight or not, so it reaches at least as far as the rays do.
-inline fn Poses.shine(self, floor: Squares, dy: Int, edit sight: Squares) {
+fn Poses.shine(self, floor: Squares, dy: Int, edit sight: Squares) {
   require dy == -1 or dy == 1
 
   // The light that enters the next row. It's named for the camera's heading, and for those that
@@ -88,8 +91,6 @@ inline fn Poses.shine(self, floor: Squares, dy: Int, edit sight: Squares) {
   var ahead_east: u64 = 0, ahead_west: u64 = 0, eastward: u64 = 0, westward: u64 = 0
   var y = if dy == 1 { @occupied.trailing_zeros() } else { @occupied.bit_width() - 1 }
   while 0 <= y < max_side {
-    decreases if dy == 1 { max_side - y } else { y }
-
     entering = ahead_east | ahead_west | eastward | westward
     if entering == 0 and not squares.has_bit(@occupied, y) { break }
 

@@ -5,6 +5,7 @@ pub type Side = Int where 1 <= it <= max_side
 
 // Each square is either floor or a wall. The table has a rim, so a layout needs no outer wall.
 pub type Layout { pub readonly width: Side, pub readonly height: Side, pub readonly floor: Squares }
+  tested claim @floor.without(@area()).is_empty()
 
 pub type LayoutError = empty | too_large | uneven_row(Int) | unknown_symbol(Square)
 

@@ -8,12 +8,16 @@ pub fn are_joined(floor: Squares, from: Square, to: Square) -> Bool {
 // Of the squares that are about to close, returns as few as possible that have to stay open for the
 // robot to reach the exit. The floor has to join those two, and neither can be closing.
 pub fn fewest_to_keep(floor: Squares, closing: Squares, robot: Square, exit: Square) -> Squares {
+  claim result.is_within(closing)
+
   lasting = floor.without(closing)
 
   // Ring n has the closing squares that the robot can get to by crossing n others, and no fewer.
   // Only rings that are next to each other have to be told apart, so three sets hold them all.
   var reached = flood_from(robot, lasting), rings = [Squares {}; 3], ring_count = 0
   while not reached.has(exit) {
+    invariant every i in 0..3 { rings[i].is_within(closing) }
+
     ring = reached.neighbors().intersection(closing).without(reached)
     if ring.is_empty() { panic("the robot had no route to the exit") }
 
@@ -25,6 +29,8 @@ pub fn fewest_to_keep(floor: Squares, closing: Squares, robot: Square, exit: Squ
   // Walk back from the exit, through one square of each ring.
   var kept = Squares {}, here = exit
   for n in reverse 0..ring_count {
+    invariant kept.is_within(closing)
+
     doors = flood_from(here, lasting).neighbors().intersection(rings[n % 3])
     here = doors.first() else panic("each ring is reached from the one before it")
     kept.add(here)

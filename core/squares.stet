@@ -15,7 +15,17 @@ pub fn Squares.has(self, square: Square) -> Bool {
   0 <= square.x < max_side and 0 <= square.y < max_side and has_bit(@rows[square.y], square.x)
 }
 
+pub spec fn Squares.is_within(self, other: Squares) -> Bool {
+  every at: Square {
+    if @has(at) { other.has(at) }
+  }
+}
+
 pub fn Squares.is_empty(self) -> Bool {
+  claim if result {
+    every at: Square { not @has(at) }
+  }
+
   var found: u64 = 0
   for row in @rows { found |= row }
   found == 0
@@ -44,23 +54,31 @@ pub fn Squares.remove(edit self, square: Square) {
 
 // Returns the first square in reading order.
 pub fn Squares.first(self) -> Square? {
+  claim if result is some(square) { @has(square) }
+
   y = try @rows.find_where(row => row != 0)
   Square { x: @rows[y].trailing_zeros(), y }
 }
 
 pub fn Squares.union(self, other: Squares) -> Squares {
+  claim every at: Square { result.has(at) == (@has(at) or other.has(at)) }
+
   var either = Squares {}
   for y in 0..max_side { either.rows[y] = @rows[y] | other.rows[y] }
   either
 }
 
 pub fn Squares.intersection(self, other: Squares) -> Squares {
+  claim every at: Square { result.has(at) == (@has(at) and other.has(at)) }
+
   var both = Squares {}
   for y in 0..max_side { both.rows[y] = @rows[y] & other.rows[y] }
   both
 }
 
 pub fn Squares.without(self, other: Squares) -> Squares {
+  claim every at: Square { result.has(at) == (@has(at) and not other.has(at)) }
+
   var rest = Squares {}
   for y in 0..max_side { rest.rows[y] = @rows[y] & ~other.rows[y] }
   rest
@@ -112,11 +130,15 @@ pub fn span(first: Coordinate, last: Coordinate) -> u64 {
 // Extends each seed eastward for as long as there's floor. The seeds have to be floor. Adding a
 // seed to its run of floor carries through the rest of that run.
 pub inline fn fill_east(seeds: u64, floor: u64) -> u64 {
+  claim if seeds & ~floor == 0 { result == seeds | ((result <<% 1) & floor) } by bits
+
   seeds | (((floor +% seeds) ^ floor) & floor)
 }
 
 // The same westward, where a carry can't help, so the distance doubles at each step.
 pub inline fn fill_west(seeds: u64, floor: u64) -> u64 {
+  claim result == seeds | ((result >> 1) & floor) by bits
+
   var filled = seeds, clear = floor
   for step in 0..6 {
     filled |= (filled >> (1 << step)) & clear

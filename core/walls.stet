@@ -18,6 +18,20 @@ pub type Walls {
   pub readonly lowering: Squares = Squares {},
   heights: [[u8; max_side]; max_side],
 }
+  tested claim every square in @area.list() { is_height_right(self, square) }
+  tested claim @floor.union(@moving()).without(@area).is_empty()
+
+// A square is in only one state, and its height fits that state.
+fn is_height_right(walls: Walls, square: Square) -> Bool {
+  height = walls.heights[square.y][square.x]
+  match (walls.floor.has(square), walls.rising.has(square), walls.lowering.has(square)) {
+    (true, false, false) => height == 0
+    (false, true, false) => height < walls.full_height
+    (false, false, true) => 0 < height <= walls.full_height
+    (false, false, false) => height == walls.full_height
+    else => false
+  }
+}
 
 internal fn Walls.new(layout: Layout, full_height: TravelTicks) -> Walls {
   area = layout.area()
@@ -39,6 +53,15 @@ pub fn Walls.moving(self) -> Squares { @rising.union(@lowering) }
 // Starts the motors of squares that are at rest. A square stops being floor at once, though its
 // height doesn't change until the next tick.
 internal fn Walls.start(edit self, started: Squares) {
+  require started.without(@area.without(@moving())).is_empty()
+  claim every at: Square {
+    @floor.has(at) == ((old @floor).has(at) and not started.has(at))
+  }
+
+  claim every at: Square {
+    if started.has(at) { @rising.has(at) or @lowering.has(at) }
+  }
+
   @rising = @rising.union(started.intersection(@floor))
   @lowering = @lowering.union(started.without(@floor))
   @floor = @floor.without(started)
@@ -46,6 +69,8 @@ internal fn Walls.start(edit self, started: Squares) {
 
 // Runs the motors for one tick. Returns true if a wall has finished lowering.
 internal fn Walls.advance(edit self) -> Bool {
+  claim (old @floor).is_within(@floor)
+
   var has_opened = false
   for y in 0..max_side {
     if @rising.rows[y] | @lowering.rows[y] == 0 { continue }
