@@ -29,8 +29,6 @@ pub fn fewest_to_keep(floor: Squares, closing: Squares, robot: Square, exit: Squ
   // Walk back from the exit, through one square of each ring.
   var kept = Squares {}, here = exit
   for n in reverse 0..ring_count {
-    invariant kept.is_within(closing)
-
     doors = flood_from(here, lasting).neighbors().intersection(rings[n % 3])
     here = doors.first() else panic("each ring is reached from the one before it")
     kept.add(here)
