@@ -155,6 +155,8 @@ pub fn Maze.tick(edit self, command: Command) -> Frame {
   if not @pending.is_empty() {
     postponed = @postpone()
     waiting = postponed.all()
+
+    // allow(slow-guard): it's a few passes over 64 words, and stops a running motor from restarting.
     @walls.start(@pending.without(waiting))
     @pending = waiting
     @chokepoints = @chokepoints.union(postponed.on_last_route)
