@@ -12,3 +12,13 @@
 4. A postponed change is never forgotten. Every tick reports it until it starts or is canceled, and a wall that starts goes all the way.
 5. The maze really does change: layouts are built in the order given, and a change starts on the first tick that nothing holds it back.
 6. The view has what the camera could see, and nothing that is behind a wall.
+
+## Other rules that a user would notice
+- In a tick the robot moves first, then the motors run, and then new ones start. So a wall is listed as moving, and counts as closed, one frame before its height changes.
+- `:in_sight` errs on the safe side. It can hold a wall that's just around a corner or behind a pillar, where the camera couldn't quite see it. `:in_reach` is exact, and includes backing into a wall.
+- The camera doesn't see the squares beside or behind the robot, the rim, or anything through the crack where two walls meet at a corner.
+- When closing walls would cut the robot off, as few as possible are held back, even if that leaves a long way round.
+- A target may wall in the robot or cut it off, and those changes then wait. A target of another size, or with a wall on the exit, is refused.
+- A wall that has started can't be canceled. A canceled change comes back if a later target asks for it, and a target's changes can only be canceled once a tick has begun that target.
+- At most one target begins in a tick, even if it changes nothing.
+- Reaching the exit ends nothing. The robot can drive on, and the walls keep moving.

@@ -22,7 +22,7 @@ pub type Maze {
   // tick. Only a wall that opens, or the robot's getting to one of them, can change that.
   chokepoints: Squares = Squares {},
 } where robot.is_in_range()
-  // The robot is never inside a wall or on one that's moving, and the exit never closes.
+  // The robot is always on floor, and the exit never closes.
   claim @walls.floor.has(@robot.square)
   claim @walls.floor.has(@exit) and not @pending.has(@exit)
   claim every target in @queue { target.has(@exit) }
