@@ -1,0 +1,99 @@
+// A lab's batch of 300 trials, in which a robot wanders through a series of random layouts.
+//
+// It prints a digest of all that it read, which two builds have to agree on, and logs its times.
+import maze { Command, Frame, Layout, Maze, Robot, Square }
+import random { Rng }
+import /demo/carve
+import /demo/wander
+import ./rooms
+
+const trials_of_each_kind = 25
+const ticks_in_a_trial = 5000
+const ticks_between_cancels = 1000
+const queued_targets = 3
+
+table Table  | side: Int {
+  small_maze | 21
+  large_maze | 63
+  open_rooms | 64
+}
+
+fn Table.random_layout(self, edit rng: Rng) -> Layout {
+  match self {
+    :small_maze | :large_maze => carve.random_layout(edit rng, @side, @side)
+    :open_rooms => rooms.random_layout(edit rng)
+  }
+}
+
+// What the lab has read from its frames, and how long it took to make its own layouts.
+type Record {
+  seen: Int = 0,
+  heights: Int = 0,
+  postponed: Int = 0,
+  layouts: Int = 0,
+  making_layouts: Duration = 0s,
+}
+
+fn Record.add(edit self, frame: Frame) {
+  @seen += frame.view.floor.count() + 2 * frame.view.walls.count()
+  for square in frame.walls.moving().list() {
+    @heights += frame.walls.height(square) else panic("a moving wall is on the table")
+  }
+
+  for square in frame.postponed.all().list() {
+    reason = frame.postponed.reason(square) else panic("a postponed change has a reason")
+    @postponed += (Int(reason) + 1) * (square.x + square.y)
+  }
+}
+
+fn run_trial(table: Table, travel_ticks: Int, seed: Int, edit record: Record) {
+  var rng = random.new(seed)
+  robot = Robot { square: Square { x: 1, y: 1 }, heading: :east }
+  corner = (table.side - 2) | 1
+  var maze =
+    Maze.new(table.random_layout(edit rng), robot, Square { x: corner, y: corner }, travel_ticks)
+
+  var commands: List<Command> = [:wait], next = 0
+  for tick in 1..=ticks_in_a_trial {
+    while maze.targets_left() < queued_targets {
+      start = Clock.monotonic()
+      target = table.random_layout(edit rng)
+      record.making_layouts += Clock.monotonic() - start
+      record.layouts += 1
+      maze.add_target(target)
+    }
+
+    frame = maze.tick(commands[next])
+    record.add(frame)
+    next += 1
+    if next == commands.size {
+      (commands, next) = (wander.next_commands(edit rng, frame.view), 0)
+    }
+
+    if tick % ticks_between_cancels == 0 { maze.cancel_postponed() }
+  }
+}
+
+fn main() {
+  var total = 0s, making_layouts = 0s, seed = 0
+  for table in Table.all {
+    for travel_ticks in [4, 12, 32, 120] {
+      var record = Record {}
+      start = Clock.monotonic()
+      for _ in 0..trials_of_each_kind {
+        seed += 1
+        run_trial(table, travel_ticks, seed, edit record)
+      }
+
+      taken = Clock.monotonic() - start - record.making_layouts
+      total += taken
+      making_layouts += record.making_layouts
+
+      each_tick = 1000 * taken.micros() / (trials_of_each_kind * ticks_in_a_trial)
+      Log.line("{table.name}, motors take {travel_ticks}: {each_tick} ns a tick")
+      Console.print("{record.layouts} {record.seen} {record.heights} {record.postponed}")
+    }
+  }
+
+  Log.line("{total.ms()} ms for the ticks, and {making_layouts.ms()} ms to make the layouts")
+}
