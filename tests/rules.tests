@@ -101,28 +101,14 @@ fn Table.check_report(self, frame: Frame) {
 
 type Game { maze: Maze, table: Table, width: Int, height: Int }
 
-// Tries emptier and emptier tables until one has a route.
 fn Game.new(edit rng: Rng, width: Int, height: Int, travel_ticks: Int) -> Game {
   robot = samples.any_robot(edit rng, width, height)
   exit = samples.any_square(edit rng, width, height)
-  var percent = 45
-  loop {
-    layout = samples.scattered(edit rng, width, height, percent, [robot.square, exit])
-    if not plain.has_route(Set.of(layout.floor.list()), robot.square, exit) {
-      percent -= 3
-      continue
-    }
-
-    squares = List.filled_by(width * height, i => Square { x: i % width, y: i / width })
-    heights = Map.of(squares, at => (at, if layout.floor.has(at) { 0 } else { travel_ticks }))
-    maze = Maze.new(layout, robot, exit, travel_ticks)
-    return Game {
-      maze,
-      table: Table { squares, exit, travel_ticks, robot, heights },
-      width,
-      height,
-    }
-  }
+  layout = samples.joined(edit rng, width, height, robot.square, exit)
+  squares = List.filled_by(width * height, i => Square { x: i % width, y: i / width })
+  heights = Map.of(squares, at => (at, if layout.floor.has(at) { 0 } else { travel_ticks }))
+  maze = Maze.new(layout, robot, exit, travel_ticks)
+  Game { maze, table: Table { squares, exit, travel_ticks, robot, heights }, width, height }
 }
 
 fn Game.tick(edit self, command: Command) {

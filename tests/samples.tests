@@ -3,6 +3,7 @@ import random { Rng }
 import /core/layout { Layout }
 import /core/robot { Heading, Robot }
 import /core/squares { Square }
+import ./plain
 
 // Scatters walls over a table, and keeps the given squares clear.
 pub fn scattered(edit rng: Rng, width: Int, height: Int, percent: Int, clear: [Square]) -> Layout {
@@ -30,5 +31,29 @@ pub fn any_size(edit rng: Rng) -> (Int, Int) {
     0 => (64, rng.between(1, 4))
     1 => (rng.between(1, 4), 64)
     else => (rng.between(1, 10), rng.between(1, 10))
+  }
+}
+
+// For the tests that can afford any table. It favors the sizes at the ends of the range.
+pub fn any_side(edit rng: Rng) -> Int {
+  match rng.below(4) {
+    0 => 64
+    1 => rng.between(1, 18)
+    else => rng.between(1, 64)
+  }
+}
+
+pub fn any_travel_ticks(edit rng: Rng) -> Int {
+  longest = [3, 12, 40, 255][rng.below(4)]
+  rng.between(1, longest)
+}
+
+// Tries emptier and emptier tables until one has a route between the two squares.
+pub fn joined(edit rng: Rng, width: Int, height: Int, from: Square, to: Square) -> Layout {
+  var percent = 45
+  loop {
+    layout = scattered(edit rng, width, height, percent, [from, to])
+    if plain.has_route(Set.of(layout.floor.list()), from, to) { return layout }
+    percent -= 3
   }
 }

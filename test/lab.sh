@@ -1,0 +1,23 @@
+#!/bin/sh
+# Runs the lab's batch through an optimized build, since other tests run vector code a lane at a
+# time. The digests are those of the untuned controller.
+set -e
+program=$(mktemp -d)/lab
+trap 'rm -r "$(dirname "$program")"' EXIT
+
+stet build bench/lab.stet -o "$program"
+"$program" >"$program.out"
+diff - "$program.out" <<END
+4036 2012391 2682599 25538742
+1453 2024294 8403040 30664391
+428 2056089 15557549 48687475
+175 1920981 18746655 170931099
+4216 1983317 30340826 334344887
+1600 2027918 101375749 379883244
+565 2038931 238121459 412251928
+185 2228303 723346395 1966557805
+209 12754425 248829 148793988
+177 13391639 1627249 500903290
+175 12923130 6606506 1317108602
+175 13134900 0 1634787821
+END

@@ -1,0 +1,147 @@
+// Plays games on large tables beside the untuned controller, and expects the very same frames.
+import random { Rng }
+import /bench/rooms
+import /demo/carve
+import /demo/wander
+import /maze { Command, Frame, Layout, Maze, Postponed, Robot, Square, Squares }
+import ./plain
+import ./reference
+import ./samples
+
+type Motor { square: Square, is_rising: Bool, ticks_left: Int }
+
+// Works out each tick from nothing but the state of the table.
+type Untuned {
+  robot: Robot,
+  exit: Square,
+  travel_ticks: Int,
+  floor: Squares,
+  motors: List<Motor> = [],
+  pending: Squares = Squares {},
+  targets: Deque<Squares> = Deque(),
+}
+
+fn Untuned.moving(self, is_rising: Bool) -> Squares {
+  var moving = Squares {}
+  for motor in @motors {
+    if motor.is_rising == is_rising { moving.add(motor.square) }
+  }
+
+  moving
+}
+
+fn Untuned.is_settled(self) -> Bool { @pending.is_empty() and @motors.is_empty() }
+
+fn Untuned.tick(edit self, command: Command) -> Postponed {
+  next = plain.attempt(@robot, command)
+  if @floor.has(next.square) { @robot = next }
+
+  for edit motor in @motors {
+    motor.ticks_left -= 1
+    if motor.ticks_left == 0 and not motor.is_rising { @floor.add(motor.square) }
+  }
+
+  @motors.retain(motor => motor.ticks_left > 0)
+  if @is_settled() and @targets.pop_front() is some(target) {
+    @pending = target.without(@floor).union(@floor.without(target))
+  }
+
+  ahead = reference.predict(@robot, @floor.union(@moving(false)), @travel_ticks)
+  hidden = @pending.without(ahead.reach).without(ahead.sight)
+  kept = reference.fewest_to_keep(@floor, hidden.intersection(@floor), @robot.square, @exit)
+  postponed = Postponed {
+    in_reach: @pending.intersection(ahead.reach),
+    in_sight: @pending.intersection(ahead.sight).without(ahead.reach),
+    on_last_route: kept,
+  }
+
+  for square in hidden.without(kept).list() {
+    @motors.push(Motor { square, is_rising: @floor.has(square), ticks_left: @travel_ticks })
+    @floor.remove(square)
+    @pending.remove(square)
+  }
+
+  postponed
+}
+
+fn Untuned.check_report(self, frame: Frame) {
+  expect frame.robot == @robot and frame.targets_left == @targets.size + Int(not @is_settled())
+  expect frame.walls.floor == @floor
+  expect frame.walls.rising == @moving(true) and frame.walls.lowering == @moving(false)
+  for motor in @motors {
+    height = if motor.is_rising { @travel_ticks - motor.ticks_left } else { motor.ticks_left }
+    expect frame.walls.height(motor.square) == height
+  }
+
+  seen = reference.seen(@robot, @floor).intersection(frame.walls.area)
+  expect frame.view.floor == seen.intersection(@floor) and frame.view.walls == seen.without(@floor)
+}
+
+type Pair { maze: Maze, untuned: Untuned }
+
+fn Pair.new(layout: Layout, robot: Robot, exit: Square, travel_ticks: Int) -> Pair {
+  Pair {
+    maze: Maze.new(layout, robot, exit, travel_ticks),
+    untuned: Untuned { robot, exit, travel_ticks, floor: layout.floor },
+  }
+}
+
+fn Pair.tick(edit self, command: Command) {
+  frame = @maze.tick(command)
+  expect frame.postponed == @untuned.tick(command)
+  @untuned.check_report(frame)
+}
+
+// The robot mostly wanders by what it sees, while the caller adds targets and cancels changes.
+fn Pair.play(edit self, edit rng: Rng, stretches: Int, new_layout: fn(edit Rng) -> Layout) {
+  for _ in 0..stretches {
+    if @maze.targets_left() < 2 {
+      target = new_layout(edit rng)
+      @maze.add_target(target)
+      @untuned.targets.push_back(target.floor)
+    }
+
+    for command in wander.next_commands(edit rng, @maze.view()) { @tick(command) }
+    if rng.below(4) == 0 { @tick(Command.all[rng.below(Command.all.size)]) }
+
+    if rng.below(8) == 0 and rng.choice(@maze.pending.list()) is some(square) {
+      expect @maze.cancel(square)
+      @untuned.pending.remove(square)
+    }
+
+    if rng.below(40) == 0 {
+      @maze.cancel_postponed()
+      @untuned.pending = Squares {}
+    }
+  }
+}
+
+fn lab_layout(edit rng: Rng, side: Int) -> Layout {
+  if side == 64 { rooms.random_layout(edit rng) } else { carve.random_layout(edit rng, side, side) }
+}
+
+test "the lab's trials get the untuned controller's frames" {
+  set_time_limit(120s)
+  (side, travel_ticks) = (each(21, 63, 64), each(4, 12, 32, 120))
+  var rng = random.new(side * travel_ticks)
+  middle = (side / 2) | 1
+  square = Square { x: middle, y: middle }
+  layout = lab_layout(edit rng, side)
+  var pair = Pair.new(layout, Robot { square, heading: :east }, Square { x: 1, y: 1 }, travel_ticks)
+  pair.play(edit rng, 80, (edit rng_now) => lab_layout(edit rng_now, side))
+}
+
+test "scattered walls of any size get the untuned controller's frames" (seed: u64) {
+  set_time_limit(120s)
+  var rng = random.new(seed)
+  (width, height) = (samples.any_side(edit rng), samples.any_side(edit rng))
+  robot = samples.any_robot(edit rng, width, height)
+  exit = samples.any_square(edit rng, width, height)
+  travel_ticks = samples.any_travel_ticks(edit rng)
+  layout = samples.joined(edit rng, width, height, robot.square, exit)
+  var pair = Pair.new(layout, robot, exit, travel_ticks)
+  pair.play(edit rng, 10, (edit rng_now) => {
+    percent = rng_now.below(70)
+    samples.scattered(edit rng_now, width, height, percent, [exit])
+  })
+}
