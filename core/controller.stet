@@ -2,6 +2,7 @@
 import ./camera { View }
 import ./forecast
 import ./layout { Layout }
+import ./poses
 import ./robot { Command, Robot }
 import ./route
 import ./squares { Square, Squares }
@@ -21,6 +22,9 @@ pub type Maze {
   // Squares that every route to the exit is known to cross, which saves searching again at each
   // tick. Only a wall that opens, or the robot's getting to one of them, can change that.
   chokepoints: Squares = Squares {},
+
+  // The rows that the robot could get to at the last forecast, which the next one tries first.
+  rows_in_reach: u64 = 0,
 } where robot.is_in_range()
   // The robot is always on floor, and the exit never closes.
   claim @walls.floor.has(@robot.square)
@@ -176,12 +180,15 @@ pub fn Maze.tick(edit self, command: Command) -> Frame {
 fn Maze.is_settled(self) -> Bool { @pending.union(@walls.moving()).is_empty() }
 
 // Picks out the pending changes that can't start now. The others are safe to start all together.
-fn Maze.postpone(self) -> Postponed {
+fn Maze.postpone(edit self) -> Postponed {
   // A wall that's lowering now will be down before one that starts now has stopped, so the forecast
   // counts it as floor. No other wall can open that soon, since all motors take the same time.
-  ahead = forecast.predict(@robot, @walls.floor.union(@walls.lowering), @walls.full_height)
+  open = @walls.floor.union(@walls.lowering)
+  ahead = poses.explore(@robot, open, @walls.full_height, @rows_in_reach)
+  @rows_in_reach = ahead.rows
+  sight = forecast.sight(ahead, open)
   out_of_reach = @pending.without(ahead.reach)
-  closing = out_of_reach.without(ahead.sight).intersection(@walls.floor)
+  closing = out_of_reach.without(sight).intersection(@walls.floor)
 
   // The robot's own steps can't cut it off, since it can always go back the way it came.
   var kept = closing.intersection(@chokepoints)
@@ -192,7 +199,7 @@ fn Maze.postpone(self) -> Postponed {
 
   Postponed {
     in_reach: @pending.intersection(ahead.reach),
-    in_sight: out_of_reach.intersection(ahead.sight),
+    in_sight: out_of_reach.intersection(sight),
     on_last_route: kept,
   }
 }

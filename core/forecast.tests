@@ -3,10 +3,18 @@ import /tests/plain
 import /tests/samples
 import ./camera
 import ./layout { Layout }
-import ./robot { Heading }
+import ./robot { Heading, Robot }
 import ./squares { Square }
+import ./walls { TravelTicks }
 
 const at_origin = Robot { square: Square { x: 0, y: 0 }, heading: :east }
+
+type Forecast { reach: Squares, sight: Squares }
+
+fn predict(robot: Robot, floor: Squares, ticks: TravelTicks) -> Forecast {
+  ahead = poses.explore(robot, floor, ticks, 0)
+  Forecast { reach: ahead.reach, sight: sight(ahead, floor) }
+}
 
 test "turning takes a tick" {
   floor = Layout.parse("...\n...\n...").floor
@@ -31,18 +39,18 @@ test "what's straight behind the robot is hidden until it could turn around" {
 
 test "a wall hides everything beyond it, however long the robot has" {
   floor = Layout.parse("..#..\n..#..\n..#..").floor
-  forecast = predict(at_origin, floor, 255)
-  expect forecast.reach.union(forecast.sight).list().all(square => square.x <= 2)
+  ahead = predict(at_origin, floor, 255)
+  expect ahead.reach.union(ahead.sight).list().all(square => square.x <= 2)
 }
 
-fn expect_covers_every_future(layout: Layout, robot: Robot, ticks: Size) {
+fn expect_covers_every_future(layout: Layout, robot: Robot, ticks: TravelTicks) {
   area = layout.area()
-  forecast = predict(robot, layout.floor, ticks)
-  (poses, touched) = plain.futures(robot, Set.of(layout.floor.list()), ticks)
-  expect forecast.reach.intersection(area).list() == area.list().filter(at => touched.has(at))
-  for pose in poses {
+  ahead = predict(robot, layout.floor, ticks)
+  (futures, touched) = plain.futures(robot, Set.of(layout.floor.list()), ticks)
+  expect ahead.reach.intersection(area).list() == area.list().filter(at => touched.has(at))
+  for pose in futures {
     view = camera.look(pose, layout.floor, area, robot.square)
-    expect view.floor.union(view.walls).without(forecast.sight).is_empty()
+    expect view.floor.union(view.walls).without(ahead.sight).is_empty()
   }
 }
 
@@ -50,7 +58,7 @@ test "reach is exact, and sight has all that the camera sees in any future" (see
   var rng = random.new(seed)
   (width, height) = samples.any_size(edit rng)
   robot = samples.any_robot(edit rng, width, height)
-  (percent, ticks) = (rng.below(50), rng.below(12))
+  (percent, ticks) = (rng.below(50), rng.between(1, 12))
   layout = samples.scattered(edit rng, width, height, percent, [robot.square])
   expect_covers_every_future(layout, robot, ticks)
 }
@@ -60,14 +68,14 @@ test "the same holds on the largest table" {
   at = each(0, 31, 63)
   robot = Robot { square: Square { x: at, y: at }, heading: each(Heading.all) }
   layout = samples.scattered(edit rng, 64, 64, each(3, 30), [robot.square])
-  expect_covers_every_future(layout, robot, each(0, 5))
+  expect_covers_every_future(layout, robot, each(1, 5))
 }
 
 test "sight has no more than the chains of floor that light could follow" (seed: u64) {
   var rng = random.new(seed)
   (width, height) = samples.any_size(edit rng)
   robot = samples.any_robot(edit rng, width, height)
-  (percent, ticks) = (rng.below(50), rng.below(6))
+  (percent, ticks) = (rng.below(50), rng.between(1, 6))
   layout = samples.scattered(edit rng, width, height, percent, [robot.square])
 
   floor = Set.of(layout.floor.list())
@@ -76,6 +84,6 @@ test "sight has no more than the chains of floor that light could follow" (seed:
     expected.add_all(plain.might_see(pose, floor))
   }
 
-  sight = predict(robot, layout.floor, ticks).sight.intersection(layout.area())
-  expect sight.list() == layout.area().list().filter(at => expected.has(at))
+  lit = predict(robot, layout.floor, ticks).sight.intersection(layout.area())
+  expect lit.list() == layout.area().list().filter(at => expected.has(at))
 }

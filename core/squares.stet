@@ -87,7 +87,7 @@ pub fn Squares.without(self, other: Squares) -> Squares {
 // Returns the squares that share a side with one of these.
 pub fn Squares.neighbors(self) -> Squares {
   var beside = Squares {}
-  for y in 0..max_side { beside.rows[y] = (@rows[y] <<% 1) | (@rows[y] >> 1) }
+  for y in 0..max_side { beside.rows[y] = sideways(@rows[y]) }
   for y in 1..max_side { beside.rows[y] |= @rows[y - 1] }
   for y in 1..max_side { beside.rows[y - 1] |= @rows[y] }
   beside
@@ -119,6 +119,9 @@ inline fn swap_quarters(edit rows: [u64; max_side], half: Int, west_halves: u64)
 }
 
 pub fn has_bit(row: u64, x: Coordinate) -> Bool { (row >> x) & 1 == 1 }
+
+// Returns the squares that are just east or west of those in a row.
+pub inline fn sideways(row: u64) -> u64 { (row <<% 1) | (row >> 1) }
 
 // Returns a row with the bits from first to last, including both.
 pub fn span(first: Coordinate, last: Coordinate) -> u64 {
