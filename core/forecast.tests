@@ -11,9 +11,12 @@ const at_origin = Robot { square: Square { x: 0, y: 0 }, heading: :east }
 
 type Forecast { reach: Squares, sight: Squares }
 
+// The robot also sees the square that it stands on.
 fn predict(robot: Robot, floor: Squares, ticks: TravelTicks) -> Forecast {
   ahead = poses.explore(robot, floor, ticks, 0)
-  Forecast { reach: ahead.reach, sight: sight(ahead, floor) }
+  var seen = sight(ahead, floor)
+  for standing in ahead.facing { seen = seen.union(standing) }
+  Forecast { reach: ahead.reach, sight: seen }
 }
 
 test "turning takes a tick" {

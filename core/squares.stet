@@ -93,6 +93,13 @@ pub fn Squares.neighbors(self) -> Squares {
   beside
 }
 
+// Swaps east and west.
+pub inline fn Squares.mirrored(self) -> Squares {
+  var swapped = Squares {}
+  for y in 0..max_side { swapped.rows[y] = @rows[y].reverse_bits() }
+  swapped
+}
+
 // Swaps x and y, by swapping the two off-diagonal quarters of ever smaller blocks.
 pub simd fn Squares.transposed(self) -> Squares {
   var rows = @rows
