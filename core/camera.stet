@@ -24,13 +24,31 @@ pub fn View.at(self, ahead: Int, right: Int) -> Sight {
   if @floor.has(square) { :floor } else if @walls.has(square) { :wall } else { :unseen }
 }
 
-pub fn look(robot: Robot, floor: Squares, area: Squares, exit: Square) -> View {
+pub simd fn look(robot: Robot, floor: Squares, area: Squares, exit: Square) -> View {
   require robot.is_in_range()
 
   Square { x, y } = robot.square
-  seen = match robot.heading {
-    :north | :south => cast(floor, x, y, robot.heading.dy)
-    :east | :west => cast(floor.transposed(), y, x, robot.heading.dx).transposed()
+  var seen = Squares {}
+  if robot.heading.dx == 0 {
+    seen.add(robot.square)
+    beam = Beam { west: -diagonal, east: diagonal, ahead: 1 }
+    follow(beam, floor, x, y, robot.heading.dy, edit seen)
+  } else {
+    // Half of the rays leave the robot's own row on each side, short of the wall that ends it.
+    is_east = robot.heading.dx > 0
+    (west_end, east_end) = if is_east { (x, max_side - 1) } else { (0, x) }
+    seen.rows[y] = lit_in_row(x, x, west_end, east_end, floor.rows[y])
+    open = seen.rows[y] & floor.rows[y]
+    beam = Beam {
+      west: if is_east { diagonal } else { (2 * (open.trailing_zeros() - x) - 1) * diagonal },
+      east: if is_east { (2 * (open.bit_width() - x) - 1) * diagonal } else { -diagonal },
+      ahead: 1,
+    }
+
+    if not beam.is_empty() {
+      follow(beam, floor, x, y, -1, edit seen)
+      follow(beam, floor, x, y, 1, edit seen)
+    }
   }
 
   View {
@@ -41,56 +59,99 @@ pub fn look(robot: Robot, floor: Squares, area: Squares, exit: Square) -> View {
   }
 }
 
-// The line from the camera through a point, which is measured in half squares so that every corner
-// of a square is at whole numbers.
-type Slope { across: Int, along: Int } where -128 < across < 128 and 0 < along < 130
+// How many columns a ray goes east in each row, with 32 bits after the point. A ray passes through
+// the corner of a square, so this is a ratio of two odd numbers of half squares, both under 128.
+type Slope = Int where -(1 << 40) < it < 1 << 40
 
-fn Slope.is_west_of(self, other: Slope) -> Bool { @across * other.along < other.across * @along }
+const diagonal = 1 << 32
 
-// The rays strictly between two slopes, which have come as far as the given edge. Edge 2d is the
-// near side of the row that's d + 1 ahead, and edge 2d + 1 is its far side.
-type Beam { west: Slope, east: Slope, edge: Int } where 0 <= edge <= 2 * max_side
+// A slope is rounded by less than 2^7, which grows to 2^14 across the table. Slopes that differ do
+// so by over 2^18, and a ray that misses a corner does so by more. So the view is exact.
+const tolerance = 1 << 16
+
+// Item n is the slope that goes half a square east by the far edge of the row that's n ahead.
+type UnitSlope = Int where 0 <= it <= diagonal
+
+const unit_slopes: List<UnitSlope> =
+  List.filled_by(max_side, n => UnitSlope(diagonal / (2 * n + 1)))
+
+// The rays strictly between two slopes, which are entering the row that's this far from the robot.
+type Beam { west: Slope, east: Slope, ahead: Int } where 1 <= ahead <= max_side
+
+inline fn Beam.is_empty(self) -> Bool { @east - @west < tolerance }
 
 // Casts shadows from column x of row y, toward the north if dy is -1 and the south if it's 1.
-fn cast(floor: Squares, x: Coordinate, y: Coordinate, dy: Int) -> Squares {
-  var seen = Squares {}
-  seen.add(Square { x, y })
-  west = Slope { across: -1, along: 1 }
-  east = Slope { across: 1, along: 1 }
-  follow(Beam { west, east, edge: 0 }, floor, x, y, dy, edit seen)
-  seen
-}
-
-// A ray drifts by less than a square as it crosses a row, so it only meets the squares where it
-// enters and leaves. At each of those edges, the beam splits into one for each run of floor.
-fn follow(beam: Beam, floor: Squares, x: Coordinate, y: Coordinate, dy: Int, edit seen: Squares) {
+simd fn follow(
+  start: Beam,
+  floor: Squares,
+  x: Coordinate,
+  y: Coordinate,
+  dy: Int,
+  edit seen: Squares,
+) {
   require -1 <= dy <= 1
-  decreases 2 * max_side - beam.edge
+  decreases max_side - start.ahead
 
-  ahead = beam.edge / 2 + 1
-  row = y + dy * ahead
-  if ahead >= max_side or not (0 <= row < max_side) { return }
+  var beam = copy start
+  for ahead in start.ahead..max_side {
+    row = y + dy * ahead
+    if not (0 <= row < max_side) { return }
 
-  // Each beam lies over the table at one edge, but may have left it by the next.
-  along = 2 * ahead - 1 + 2 * (beam.edge % 2)
-  first = x + (beam.west.across * along + beam.west.along).floor_div(2 * beam.west.along)
-  last = x + (beam.east.across * along - beam.east.along).ceil_div(2 * beam.east.along)
-  if first >= max_side or last < 0 { return }
+    // These are in half squares from the table's west edge, with 32 bits after the point.
+    near_west = (2 * x + 1) * diagonal + beam.west * (2 * ahead - 1) + tolerance
+    near_east = (2 * x + 1) * diagonal + beam.east * (2 * ahead - 1) - tolerance
+    far_first = max((near_west + 2 * beam.west) >> 33, 0)
+    far_last = min((near_east + 2 * beam.east) >> 33, max_side - 1)
+    lit = lit_in_row(near_west >> 33, near_east >> 33, far_first, far_last, floor.rows[row])
+    seen.rows[row] |= lit
 
-  lit = squares.span(max(first, 0), min(last, max_side - 1))
-  seen.rows[row] |= lit
+    // The beam splits into one for each run of floor, and this loop carries on with the last.
+    var open = lit & floor.rows[row]
+    if open == 0 { return }
+    loop {
+      decreases open
 
-  open = lit & floor.rows[row]
-  squares.each_bit(open & ~(open <<% 1), start => {
-    end = start + (~(open >> start)).trailing_zeros()
-    west = Slope { across: 2 * (start - x) - 1, along }
-    east = Slope { across: 2 * (end - x) - 1, along }
-    narrowed = Beam {
-      west: if beam.west.is_west_of(west) { west } else { beam.west },
-      east: if east.is_west_of(beam.east) { east } else { beam.east },
-      edge: beam.edge + 1,
+      carried = open +% (open & (0 -% open))
+      part = through_gap(beam, ahead, open.trailing_zeros() - x, carried.trailing_zeros() - x)
+      open &= carried
+      if open == 0 {
+        beam = part
+        break
+      }
+
+      if not part.is_empty() { follow(part, floor, x, y, dy, edit seen) }
     }
 
-    follow(narrowed, floor, x, y, dy, edit seen)
-  })
+    if beam.is_empty() { return }
+  }
+}
+
+// Returns the squares that a beam lights in a row. It enters from the first column to the last, and
+// would leave between the other two if no wall stopped it.
+inline fn lit_in_row(
+  first: Coordinate,
+  last: Coordinate,
+  far_first: Int,
+  far_last: Int,
+  floor: u64,
+) -> u64 {
+  require far_first >= 0, far_last < max_side
+
+  west_wall = first - (~floor <<% (63 - first)).leading_zeros()
+  east_wall = last + (~floor >> last).trailing_zeros()
+  squares.span(min(first, max(far_first, west_wall)), max(last, min(far_last, east_wall)))
+}
+
+// Returns the rays that cross a row wholly within a run of floor. Its columns are counted from the
+// robot's, and don't include the end.
+inline fn through_gap(beam: Beam, ahead: Coordinate, start: Int, end: Int) -> Beam {
+  require ahead >= 1, -max_side < start <= max_side, -max_side < end <= max_side
+
+  (near, far) = (unit_slopes[ahead - 1], unit_slopes[ahead])
+  (west_side, east_side) = (2 * start - 1, 2 * end - 1)
+  Beam {
+    west: max(beam.west, max(west_side * near, west_side * far)),
+    east: min(beam.east, min(east_side * near, east_side * far)),
+    ahead: ahead + 1,
+  }
 }

@@ -1,5 +1,6 @@
 import random
 import /tests/plain
+import /tests/reference
 import /tests/samples
 import ./layout { Layout }
 import ./robot { Heading }
@@ -70,4 +71,17 @@ test "the view is right across the largest table, from its corners and its middl
   at = each(0, 31, 63)
   robot = Robot { square: Square { x: at, y: at }, heading: each(Heading.all) }
   expect_plain_view(samples.scattered(edit rng, 64, 64, each(0, 2), [robot.square]), robot)
+}
+
+// Slopes are rounded, which matters most for long rays that graze a few pillars.
+test "the view among sparse pillars is what exact fractions give" (seed: u64) {
+  var rng = random.new(seed)
+  robot = samples.any_robot(edit rng, 64, 64)
+  percent = rng.between(1, 5)
+  layout = samples.scattered(edit rng, 64, 64, percent, [robot.square])
+  for heading in Heading.all {
+    turned = Robot { ..robot, heading }
+    view = look(turned, layout.floor, layout.area(), robot.square)
+    expect view.floor.union(view.walls) == reference.seen(turned, layout.floor)
+  }
 }
