@@ -1,4 +1,6 @@
 // Squares of the table, and sets of them as one bit mask for each row.
+import masks
+import cpu/simd512
 
 // A row has to fit in a u64.
 pub const max_side = 64
@@ -31,13 +33,30 @@ pub fn Squares.is_empty(self) -> Bool {
   found == 0
 }
 
-pub fn Squares.count(self) -> Int { @rows.sum(row => row.count_ones()) }
+pub simd fn Squares.count(self) -> Int {
+  simd512.enable()
+  var count: u64 = 0
+  for y in 0..max_side { count += u64(@rows[y].count_ones()) }
+  Int(count)
+}
 
 // Lists the squares in reading order.
-pub fn Squares.list(self) -> List<Square> {
+pub simd fn Squares.list(self) -> List<Square> {
+  simd512.enable()
   var found = List<Square>()
-  for y, row in @rows { each_bit(row, x => found.push(Square { x, y })) }
+  found.reserve(@count())
+  each_bit(@used_rows(), y => each_bit(@rows[y], x => found.push(Square { x, y })))
   found
+}
+
+// Returns a mask of the rows that have any squares.
+internal inline fn Squares.used_rows(self) -> u64 {
+  var used: u64 = 0
+  for quarter in 0..4 {
+    used |= u64(masks.bitmask_x16(y => @rows[16 * quarter + y] != 0)) << (16 * quarter)
+  }
+
+  used
 }
 
 pub fn Squares.add(edit self, square: Square) {
