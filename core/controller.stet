@@ -1,4 +1,5 @@
 // Decides, at each tick, which walls may start to move.
+import cpu/simd512
 import ./camera { View }
 import ./forecast
 import ./layout { Layout }
@@ -127,7 +128,7 @@ pub fn Maze.view(self) -> View { camera.look(@robot, @walls.floor, @walls.area, 
 pub fn Maze.targets_left(self) -> Int { @queue.size + Int(not @is_settled()) }
 
 // The robot obeys the command, the motors run, and then every pending change starts if it can.
-pub fn Maze.tick(edit self, command: Command) -> Frame {
+pub simd fn Maze.tick(edit self, command: Command) -> Frame {
   // No postponed change is forgotten. It has started, or else it's still pending and is reported.
   claim every at: Square {
     if (old @pending).has(at) {
@@ -147,6 +148,7 @@ pub fn Maze.tick(edit self, command: Command) -> Frame {
   claim result.robot == @robot and result.walls == @walls
   claim never allocates
 
+  simd512.enable()
   has_bumped = not @robot.obey(command, @walls.floor)
   @chokepoints.remove(@robot.square)
   if @walls.advance() { @chokepoints = Squares {} }
@@ -155,51 +157,52 @@ pub fn Maze.tick(edit self, command: Command) -> Frame {
     @pending = target.without(@walls.floor).union(@walls.floor.without(target))
   }
 
-  var postponed = Postponed {}
-  if not @pending.is_empty() {
-    postponed = @postpone()
-    waiting = postponed.all()
-
-    // allow(slow-guard): it's a few passes over 64 words, and stops a running motor from restarting.
-    @walls.start(@pending.without(waiting))
-    @pending = waiting
-    @chokepoints = @chokepoints.union(postponed.on_last_route)
-  }
-
   Frame {
     robot: @robot,
     has_bumped,
     is_at_exit: @robot.square == @exit,
+    postponed: @start_safe_changes(),
     view: @view(),
     walls: @walls,
-    postponed,
     targets_left: @targets_left(),
   }
 }
 
-fn Maze.is_settled(self) -> Bool { @pending.union(@walls.moving()).is_empty() }
+inline fn Maze.is_settled(self) -> Bool { @walls.are_at_rest() and @pending.is_empty() }
 
-// Picks out the pending changes that can't start now. The others are safe to start all together.
-fn Maze.postpone(edit self) -> Postponed {
+// Starts all the pending changes that are safe together, and returns the others.
+simd fn Maze.start_safe_changes(edit self) -> Postponed {
+  simd512.enable()
+  if @pending.is_empty() { return Postponed {} }
+
   // A wall that's lowering now will be down before one that starts now has stopped, so the forecast
   // counts it as floor. No other wall can open that soon, since all motors take the same time.
   open = @walls.floor.union(@walls.lowering)
   ahead = poses.explore(@robot, open, @walls.full_height, @rows_in_reach)
   @rows_in_reach = ahead.rows
+  if @pending.without(ahead.reach).is_empty() { return Postponed { in_reach: @pending } }
+
   sight = forecast.sight(ahead, open)
-  out_of_reach = @pending.without(ahead.reach)
-  closing = out_of_reach.without(sight).intersection(@walls.floor)
+  hidden = @pending.without(ahead.reach).without(sight)
+  closing = hidden.intersection(@walls.floor)
 
   // The robot's own steps can't cut it off, since it can always go back the way it came.
-  var kept = closing.intersection(@chokepoints)
-  if kept != closing {
-    kept =
-      kept.union(route.fewest_to_keep(@walls.floor, closing.without(kept), @robot.square, @exit))
+  if not closing.without(@chokepoints).is_empty() {
+    @chokepoints = @chokepoints.union(
+      route.fewest_to_keep(@walls.floor, closing.without(@chokepoints), @robot.square, @exit)
+    )
+  }
+
+  started = hidden.without(@chokepoints)
+  if not started.is_empty() {
+    // allow(slow-guard): it's a few passes over 64 words, and stops a running motor from restarting.
+    @walls.start(started)
+    @pending = @pending.without(started)
   }
 
   Postponed {
     in_reach: @pending.intersection(ahead.reach),
-    in_sight: out_of_reach.intersection(sight),
-    on_last_route: kept,
+    in_sight: @pending.without(ahead.reach).intersection(sight),
+    on_last_route: hidden.intersection(@chokepoints),
   }
 }

@@ -23,7 +23,7 @@ pub spec fn Squares.is_within(self, other: Squares) -> Bool {
   }
 }
 
-pub fn Squares.is_empty(self) -> Bool {
+pub inline fn Squares.is_empty(self) -> Bool {
   claim if result {
     every at: Square { not @has(at) }
   }
@@ -79,7 +79,7 @@ pub fn Squares.first(self) -> Square? {
   Square { x: @rows[y].trailing_zeros(), y }
 }
 
-pub fn Squares.union(self, other: Squares) -> Squares {
+pub inline fn Squares.union(self, other: Squares) -> Squares {
   claim every at: Square { result.has(at) == (@has(at) or other.has(at)) }
 
   var either = Squares {}
@@ -87,7 +87,7 @@ pub fn Squares.union(self, other: Squares) -> Squares {
   either
 }
 
-pub fn Squares.intersection(self, other: Squares) -> Squares {
+pub inline fn Squares.intersection(self, other: Squares) -> Squares {
   claim every at: Square { result.has(at) == (@has(at) and other.has(at)) }
 
   var both = Squares {}
@@ -95,7 +95,7 @@ pub fn Squares.intersection(self, other: Squares) -> Squares {
   both
 }
 
-pub fn Squares.without(self, other: Squares) -> Squares {
+pub inline fn Squares.without(self, other: Squares) -> Squares {
   claim every at: Square { result.has(at) == (@has(at) and not other.has(at)) }
 
   var rest = Squares {}

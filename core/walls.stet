@@ -1,6 +1,7 @@
 // The walls and their motors. A motor moves its wall one step in each tick, and never turns back.
+import masks
 import ./layout { Layout }
-import ./squares { Square, Squares, max_side }
+import ./squares { Square, Squares, has_bit, max_side }
 
 // A height has to fit in a byte.
 pub const max_travel_ticks = 255
@@ -17,9 +18,13 @@ pub type Walls {
   pub readonly rising: Squares = Squares {},
   pub readonly lowering: Squares = Squares {},
   heights: [[u8; max_side]; max_side],
+
+  // A mask of the rows in which a motor is running.
+  moving_rows: u64 = 0,
 }
   tested claim every square in @area.list() { is_height_right(self, square) }
   tested claim @floor.union(@moving()).without(@area).is_empty()
+  tested claim @moving_rows == @moving().used_rows()
 
 // A square is in only one state, and its height fits that state.
 fn is_height_right(walls: Walls, square: Square) -> Bool {
@@ -50,9 +55,11 @@ pub fn Walls.height(self, square: Square) -> Int? {
 
 pub fn Walls.moving(self) -> Squares { @rising.union(@lowering) }
 
+internal fn Walls.are_at_rest(self) -> Bool { @moving_rows == 0 }
+
 // Starts the motors of squares that are at rest. A square stops being floor at once, though its
 // height doesn't change until the next tick.
-internal fn Walls.start(edit self, started: Squares) {
+internal inline fn Walls.start(edit self, started: Squares) {
   require started.without(@area.without(@moving())).is_empty()
   claim every at: Square {
     @floor.has(at) == ((old @floor).has(at) and not started.has(at))
@@ -65,32 +72,38 @@ internal fn Walls.start(edit self, started: Squares) {
   @rising = @rising.union(started.intersection(@floor))
   @lowering = @lowering.union(started.without(@floor))
   @floor = @floor.without(started)
+  @moving_rows |= started.used_rows()
 }
 
 // Runs the motors for one tick. Returns true if a wall has finished lowering.
-internal fn Walls.advance(edit self) -> Bool {
+internal inline fn Walls.advance(edit self) -> Bool {
   claim (old @floor).is_within(@floor)
 
-  var has_opened = false
-  for y in 0..max_side {
-    if @rising.rows[y] | @lowering.rows[y] == 0 { continue }
+  var opened: u64 = 0
+  squares.each_bit(@moving_rows, y => {
+    (rising, lowering) = (@rising.rows[y], @lowering.rows[y])
+    var row = @heights[y]
+    for x in 0..max_side {
+      // The type's claim keeps a height in range, and a guard would keep this from being a vector.
+      row[x] = if has_bit(rising, x) {
+        row[x] +% 1
+      } else if has_bit(lowering, x) {
+        row[x] -% 1
+      } else {
+        row[x]
+      }
+    }
 
-    var raised: u64 = 0, lowered: u64 = 0
-    squares.each_bit(@rising.rows[y], x => {
-      @heights[y][x] += 1
-      if @heights[y][x] == @full_height { raised |= u64(1) << x }
-    })
-
-    squares.each_bit(@lowering.rows[y], x => {
-      @heights[y][x] -= 1
-      if @heights[y][x] == 0 { lowered |= u64(1) << x }
-    })
-
-    @rising.rows[y] &= ~raised
-    @lowering.rows[y] &= ~lowered
+    @heights[y] = row
+    full_height = u8(@full_height)
+    raised = rising & masks.bitmask_x64(x => row[x] == full_height)
+    lowered = lowering & masks.bitmask_x64(x => row[x] == 0)
+    @rising.rows[y] = rising & ~raised
+    @lowering.rows[y] = lowering & ~lowered
     @floor.rows[y] |= lowered
-    if lowered != 0 { has_opened = true }
-  }
+    @moving_rows &= ~(u64(Int(raised | lowered == rising | lowering)) << y)
+    opened |= lowered
+  })
 
-  has_opened
+  opened != 0
 }
