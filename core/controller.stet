@@ -24,6 +24,10 @@ pub type Maze {
   // tick. Only a wall that opens, or the robot's getting to one of them, can change that.
   chokepoints: Squares = Squares {},
 
+  // Floor that's known to lead to the exit without crossing a pending square, so that a search can
+  // stop there. It can only grow until the next target begins.
+  home: Squares,
+
   // The rows that the robot could get to at the last forecast, which the next one tries first.
   rows_in_reach: u64 = 0,
 } where robot.is_in_range()
@@ -92,7 +96,7 @@ pub fn Maze.new(layout: Layout, robot: Robot, exit: Square, travel_ticks: Int) -
   if not layout.floor.has(exit) { fail :exit_not_on_floor }
   if not route.are_joined(layout.floor, robot.square, exit) { fail :no_route }
 
-  Maze { walls: Walls.new(layout, full_height), robot, exit }
+  Maze { walls: Walls.new(layout, full_height), robot, exit, home: Squares.of(exit) }
 }
 
 // Adds a layout to the end of the series. It may wall in the robot or cut it off from the exit, in
@@ -155,6 +159,7 @@ pub simd fn Maze.tick(edit self, command: Command) -> Frame {
 
   if @is_settled() and @queue.pop_front() is some(target) {
     @pending = target.without(@walls.floor).union(@walls.floor.without(target))
+    @home = Squares.of(@exit)
   }
 
   Frame {
@@ -187,10 +192,11 @@ simd fn Maze.start_safe_changes(edit self) -> Postponed {
   closing = hidden.intersection(@walls.floor)
 
   // The robot's own steps can't cut it off, since it can always go back the way it came.
-  if not closing.without(@chokepoints).is_empty() {
-    @chokepoints = @chokepoints.union(
-      route.fewest_to_keep(@walls.floor, closing.without(@chokepoints), @robot.square, @exit)
-    )
+  in_doubt = closing.without(@chokepoints)
+  if not in_doubt.is_empty() and not @home.has(@robot.square) {
+    route.grow(edit @home, @walls.floor.without(@pending))
+    kept = route.fewest_to_keep(@walls.floor, in_doubt, @robot.square, @home)
+    @chokepoints = @chokepoints.union(kept)
   }
 
   started = hidden.without(@chokepoints)

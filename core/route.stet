@@ -1,21 +1,38 @@
 // Keeps a route open between the robot and the exit.
+import cpu/simd512
 import ./squares { Square, Squares, max_side }
 
 pub fn are_joined(floor: Squares, from: Square, to: Square) -> Bool {
-  floor.has(from) and flood_from(from, floor).has(to)
+  if not (floor.has(from) and floor.has(to)) { return false }
+
+  var region = Squares {}
+  flood(edit region, Squares.of(from), floor, Squares.of(to))
+}
+
+// Adds all the floor that a region leads to.
+pub simd fn grow(edit region: Squares, floor: Squares) {
+  simd512.enable()
+  _ = flood(edit region, region.neighbors().intersection(floor).without(region), floor, Squares {})
 }
 
 // Of the squares that are about to close, returns as few as possible that have to stay open for the
-// robot to reach the exit. The floor has to join those two, and neither can be closing.
-pub fn fewest_to_keep(floor: Squares, closing: Squares, robot: Square, exit: Square) -> Squares {
+// robot to get home. That's the exit, with any floor that's known to lead there without crossing
+// one of them. The floor has to join the robot to it, and the robot's square can't be closing.
+pub simd fn fewest_to_keep(
+  floor: Squares,
+  closing: Squares,
+  robot: Square,
+  home: Squares,
+) -> Squares {
   claim result.is_within(closing)
 
+  simd512.enable()
   lasting = floor.without(closing)
 
   // Ring n has the closing squares that the robot can get to by crossing n others, and no fewer.
   // Only rings that are next to each other have to be told apart, so three sets hold them all.
-  var reached = flood_from(robot, lasting), rings = [Squares {}; 3], ring_count = 0
-  while not reached.has(exit) {
+  var reached = Squares {}, ring = Squares.of(robot), rings = [Squares {}; 3], ring_count = 0
+  while not flood(edit reached, ring, lasting, home) {
     invariant every i in 0..3 { rings[i].is_within(closing) }
 
     ring = reached.neighbors().intersection(closing).without(reached)
@@ -23,44 +40,37 @@ pub fn fewest_to_keep(floor: Squares, closing: Squares, robot: Square, exit: Squ
 
     rings[ring_count % 3] = rings[ring_count % 3].union(ring)
     ring_count += 1
-    flood(edit reached, ring, lasting)
   }
 
-  // Walk back from the exit, through one square of each ring.
-  var kept = Squares {}, here = exit
+  // Walk back from home, through one square of each ring. No floor has to be crossed twice.
+  var kept = Squares {}, here = copy home, uncrossed = lasting
   for n in reverse 0..ring_count {
-    doors = flood_from(here, lasting).neighbors().intersection(rings[n % 3])
-    here = doors.first() else panic("each ring is reached from the one before it")
-    kept.add(here)
+    grow(edit here, uncrossed)
+    uncrossed = uncrossed.without(here)
+    doors = here.neighbors().intersection(rings[n % 3])
+    door = doors.first() else panic("each ring is reached from the one before it")
+    kept.add(door)
+    here = Squares.of(door)
   }
 
   kept
 }
 
-fn flood_from(start: Square, floor: Squares) -> Squares {
-  var seeds = Squares {}, region = Squares {}
-  seeds.add(start)
-  flood(edit region, seeds, floor)
-  region
-}
-
-// Adds the seeds to a region, with all the floor that they lead to. A seed needn't be floor itself.
-// It fills whole runs of a row at once, and only comes back to a row that has gained a square.
-fn flood(edit region: Squares, seeds: Squares, floor: Squares) {
-  var dirty: u64 = 0
-  for y in 0..max_side {
-    region.rows[y] |= seeds.rows[y]
-    dirty |= u64(Int(seeds.rows[y] != 0)) << y
-  }
-
+// Adds the seeds to a region, with the floor that they lead to. A seed needn't be floor itself.
+// Stops early and returns true if it comes to the goal.
+inline fn flood(edit region: Squares, seeds: Squares, floor: Squares, goal: Squares) -> Bool {
+  var dirty = seeds.used_rows()
+  region = region.union(seeds)
   while dirty != 0 {
     // Taking the dirty rows in batches lets the processor work on several at a time.
     batch = replace(edit dirty, 0)
+    var met: u64 = 0
     squares.each_bit(batch, y => {
       known = region.rows[y]
       open = floor.rows[y] | known
       filled = squares.fill_east(known, open) | squares.fill_west(known, open)
       region.rows[y] = filled
+      met |= filled & goal.rows[y]
       if y > 0 {
         dirty |= spill(edit region, filled & floor.rows[y - 1], y - 1)
       }
@@ -69,7 +79,11 @@ fn flood(edit region: Squares, seeds: Squares, floor: Squares) {
         dirty |= spill(edit region, filled & floor.rows[y + 1], y + 1)
       }
     })
+
+    if met != 0 { return true }
   }
+
+  false
 }
 
 // Adds squares to a row, and returns that row's dirty bit if any of them is new.

@@ -13,6 +13,17 @@ pub data Square { x: Int, y: Int }
 // The square at x and y is bit x of rows[y].
 pub data Squares { rows: [u64; max_side] = [0; max_side] }
 
+internal inline fn Squares.of(square: Square) -> Squares {
+  require 0 <= square.x < max_side, 0 <= square.y < max_side
+
+  var only = Squares {}
+  for y in 0..max_side {
+    only.rows[y] = if y == square.y { u64(1) << square.x } else { 0 }
+  }
+
+  only
+}
+
 pub fn Squares.has(self, square: Square) -> Bool {
   0 <= square.x < max_side and 0 <= square.y < max_side and has_bit(@rows[square.y], square.x)
 }
@@ -72,10 +83,11 @@ pub fn Squares.remove(edit self, square: Square) {
 }
 
 // Returns the first square in reading order.
-pub fn Squares.first(self) -> Square? {
+pub inline fn Squares.first(self) -> Square? {
   claim if result is some(square) { @has(square) }
 
-  y = try @rows.find_where(row => row != 0)
+  y = @used_rows().trailing_zeros()
+  if y == max_side { return none }
   Square { x: @rows[y].trailing_zeros(), y }
 }
 
@@ -104,16 +116,20 @@ pub inline fn Squares.without(self, other: Squares) -> Squares {
 }
 
 // Returns the squares that share a side with one of these.
-pub fn Squares.neighbors(self) -> Squares {
+pub inline fn Squares.neighbors(self) -> Squares {
   var beside = Squares {}
-  for y in 0..max_side { beside.rows[y] = sideways(@rows[y]) }
-  for y in 1..max_side { beside.rows[y] |= @rows[y - 1] }
-  for y in 1..max_side { beside.rows[y - 1] |= @rows[y] }
+  rows = @rows
+  for y in 0..max_side {
+    above = if y > 0 { rows[y - 1] } else { 0 }
+    below = if y < max_side - 1 { rows[y + 1] } else { 0 }
+    beside.rows[y] = above | below | sideways(rows[y])
+  }
+
   beside
 }
 
 // Swaps east and west.
-pub inline fn Squares.mirrored(self) -> Squares {
+internal inline fn Squares.mirrored(self) -> Squares {
   var swapped = Squares {}
   for y in 0..max_side { swapped.rows[y] = @rows[y].reverse_bits() }
   swapped
