@@ -3,7 +3,7 @@ import cpu/simd512
 import ./camera { View }
 import ./forecast
 import ./layout { Layout }
-import ./poses
+import ./poses { Extent }
 import ./robot { Command, Robot }
 import ./route
 import ./squares { Square, Squares }
@@ -28,8 +28,11 @@ pub type Maze {
   // stop there. It can only grow until the next target begins.
   home: Squares,
 
-  // The rows that the robot could get to at the last forecast, which the next one tries first.
-  rows_in_reach: u64 = 0,
+  // A guess at how far the next forecast will have to go.
+  extent: Extent = Extent {},
+
+  // For this many more ticks, every pending square is sure to stay in the robot's reach.
+  quiet_ticks: u8 = 0,
 } where robot.is_in_range()
   // The robot is always on floor, and the exit never closes.
   claim @walls.floor.has(@robot.square)
@@ -160,6 +163,7 @@ pub simd fn Maze.tick(edit self, command: Command) -> Frame {
   if @is_settled() and @queue.pop_front() is some(target) {
     @pending = target.without(@walls.floor).union(@walls.floor.without(target))
     @home = Squares.of(@exit)
+    @quiet_ticks = 0
   }
 
   Frame {
@@ -179,14 +183,27 @@ inline fn Maze.is_settled(self) -> Bool { @walls.are_at_rest() and @pending.is_e
 simd fn Maze.start_safe_changes(edit self) -> Postponed {
   simd512.enable()
   if @pending.is_empty() { return Postponed {} }
+  if @quiet_ticks > 0 {
+    @quiet_ticks -= 1
+    return Postponed { in_reach: @pending }
+  }
 
   // A wall that's lowering now will be down before one that starts now has stopped, so the forecast
   // counts it as floor. No other wall can open that soon, since all motors take the same time.
   open = @walls.floor.union(@walls.lowering)
-  ahead = poses.explore(@robot, open, @walls.full_height, @rows_in_reach)
-  @rows_in_reach = ahead.rows
-  if @pending.without(ahead.reach).is_empty() { return Postponed { in_reach: @pending } }
+  ahead = poses.explore(@robot, open, @walls.full_height, @pending, @extent)
+  if @pending.without(ahead.reach).is_empty() {
+    // Each command can be undone by one more, so it uses up at most one of the spare ticks.
+    @quiet_ticks = ahead.extent.spare_ticks
+    @extent = Extent {
+      rows: ahead.extent.rows,
+      spare_ticks: u8(min(2 * Int(@quiet_ticks) + 4, 255)),
+    }
 
+    return Postponed { in_reach: @pending }
+  }
+
+  @extent = ahead.extent
   sight = forecast.sight(ahead, open)
   hidden = @pending.without(ahead.reach).without(sight)
   closing = hidden.intersection(@walls.floor)

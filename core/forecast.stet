@@ -18,7 +18,7 @@ pub simd fn sight(poses: Poses, floor: Squares) -> Squares {
   // Light runs east along a row in one addition, so what runs west is followed in a mirror.
   (floor_in_mirror, west_in_mirror) = (floor.mirrored(), west.mirrored())
   var lit = Squares {}, lit_in_mirror = Squares {}
-  (first, end) = (poses.rows.trailing_zeros(), poses.rows.bit_width())
+  (first, end) = (poses.extent.rows.trailing_zeros(), poses.extent.rows.bit_width())
 
   var light = Light {}
   for y in first..max_side {
