@@ -1,9 +1,8 @@
 // Decides, at each tick, which walls may start to move.
 import cpu/simd512
 import ./camera { View }
-import ./forecast
+import ./forecast { Forecaster }
 import ./layout { Layout }
-import ./poses { Extent }
 import ./robot { Command, Robot }
 import ./route
 import ./squares { Square, Squares }
@@ -28,11 +27,7 @@ pub type Maze {
   // stop there. It can only grow until the next target begins.
   home: Squares,
 
-  // A guess at how far the next forecast will have to go.
-  extent: Extent = Extent {},
-
-  // For this many more ticks, every pending square is sure to stay in the robot's reach.
-  quiet_ticks: u8 = 0,
+  forecaster: Forecaster = Forecaster.new(),
 } where robot.is_in_range()
   // The robot is always on floor, and the exit never closes.
   claim @walls.floor.has(@robot.square)
@@ -163,7 +158,7 @@ pub simd fn Maze.tick(edit self, command: Command) -> Frame {
   if @is_settled() and @queue.pop_front() is some(target) {
     @pending = target.without(@walls.floor).union(@walls.floor.without(target))
     @home = Squares.of(@exit)
-    @quiet_ticks = 0
+    @forecaster = Forecaster.new()
   }
 
   Frame {
@@ -183,39 +178,20 @@ inline fn Maze.is_settled(self) -> Bool { @walls.are_at_rest() and @pending.is_e
 simd fn Maze.start_safe_changes(edit self) -> Postponed {
   simd512.enable()
   if @pending.is_empty() { return Postponed {} }
-  if @quiet_ticks > 0 {
-    @quiet_ticks -= 1
-    return Postponed { in_reach: @pending }
-  }
 
-  // A wall that's lowering now will be down before one that starts now has stopped, so the forecast
-  // counts it as floor. No other wall can open that soon, since all motors take the same time.
-  open = @walls.floor.union(@walls.lowering)
-  ahead = poses.explore(@robot, open, @walls.full_height, @pending, @extent)
-  if @pending.without(ahead.reach).is_empty() {
-    // Each command can be undone by one more, so it uses up at most one of the spare ticks.
-    @quiet_ticks = ahead.extent.spare_ticks
-    @extent = Extent {
-      rows: ahead.extent.rows,
-      spare_ticks: u8(min(2 * Int(@quiet_ticks) + 4, 255)),
-    }
-
-    return Postponed { in_reach: @pending }
-  }
-
-  @extent = ahead.extent
-  sight = forecast.sight(ahead, open)
-  hidden = @pending.without(ahead.reach).without(sight)
-  closing = hidden.intersection(@walls.floor)
+  var postponed = @forecaster.predict(@robot, @walls, @pending)
+  hidden = @pending.without(postponed.in_reach).without(postponed.in_sight)
+  if hidden.is_empty() { return postponed }
 
   // The robot's own steps can't cut it off, since it can always go back the way it came.
-  in_doubt = closing.without(@chokepoints)
+  in_doubt = hidden.intersection(@walls.floor).without(@chokepoints)
   if not in_doubt.is_empty() and not @home.has(@robot.square) {
     route.grow(edit @home, @walls.floor.without(@pending))
     kept = route.fewest_to_keep(@walls.floor, in_doubt, @robot.square, @home)
     @chokepoints = @chokepoints.union(kept)
   }
 
+  postponed.on_last_route = hidden.intersection(@chokepoints)
   started = hidden.without(@chokepoints)
   if not started.is_empty() {
     // allow(slow-guard): it's a few passes over 64 words, and stops a running motor from restarting.
@@ -223,9 +199,5 @@ simd fn Maze.start_safe_changes(edit self) -> Postponed {
     @pending = @pending.without(started)
   }
 
-  Postponed {
-    in_reach: @pending.intersection(ahead.reach),
-    in_sight: @pending.without(ahead.reach).intersection(sight),
-    on_last_route: hidden.intersection(@chokepoints),
-  }
+  postponed
 }
