@@ -6,7 +6,7 @@ import ./light
 import ./poses { Extent }
 import ./robot { Robot }
 import ./squares { Squares }
-import ./walls { Walls }
+import ./walls { TravelTicks, Walls }
 
 // What earlier forecasts have shown. It holds until a square is added to the pending ones.
 pub type Forecaster {
@@ -16,6 +16,12 @@ pub type Forecaster {
   // For this many more ticks, every pending square is sure to stay in reach. Each command can be
   // undone by one more, so it uses up at most one of the ticks that a search had to spare.
   ticks_in_reach: u8 = 0,
+
+  // And for this many, each is sure to stay in reach or in sight.
+  ticks_exposed: u8 = 0,
+
+  // Roughly how long it's been since one was hidden, which suggests how long that will last.
+  streak: u8 = 0,
 }
 
 pub fn Forecaster.new() -> Forecaster { Forecaster {} }
@@ -30,6 +36,8 @@ pub simd fn Forecaster.predict(
   require robot.is_in_range()
 
   simd512.enable()
+  is_exposed = @ticks_exposed > 0
+  @ticks_exposed -= u8(Int(is_exposed))
   if @ticks_in_reach > 0 {
     @ticks_in_reach -= 1
     return Postponed { in_reach: pending }
@@ -46,9 +54,38 @@ pub simd fn Forecaster.predict(
     return Postponed { in_reach: pending }
   }
 
-  sight = light.sight(ahead, open)
-  Postponed {
-    in_reach: pending.intersection(ahead.reach),
-    in_sight: pending.without(ahead.reach).intersection(sight),
+  in_reach = pending.intersection(ahead.reach)
+  @streak = @streak.saturating_add(1)
+  if is_exposed or @is_exposed_with_ticks_to_spare(robot, open, walls.full_height, pending) {
+    return Postponed { in_reach, in_sight: pending.without(in_reach) }
   }
+
+  in_sight = pending.without(in_reach).intersection(light.sight(ahead, open))
+  if not pending.without(in_reach).without(in_sight).is_empty() { @streak = 0 }
+  Postponed { in_reach, in_sight }
+}
+
+// In an open room the same squares stay in sight for a long time. If a shorter forecast still
+// exposes them all, there's no need to follow the light for as many ticks as it left out.
+simd fn Forecaster.is_exposed_with_ticks_to_spare(
+  edit self,
+  robot: Robot,
+  open: Squares,
+  ticks: TravelTicks,
+  pending: Squares,
+) -> Bool {
+  require robot.is_in_range()
+
+  simd512.enable()
+  spare = min(@streak / 16, ticks - 2)
+  if spare < 2 { return false }
+
+  sooner = poses.explore(robot, open, ticks - spare, pending, @extent)
+  if not pending.without(sooner.reach).without(light.sight(sooner, open)).is_empty() {
+    @streak /= 4
+    return false
+  }
+
+  @ticks_exposed = u8(spare)
+  true
 }

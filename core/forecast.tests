@@ -1,0 +1,29 @@
+import random
+import /tests/plain
+import /tests/reference
+import /tests/samples
+import ./robot { Command }
+
+// The walls stay put, and a change is dropped once it's hidden, as if it had been made.
+test "what's remembered through a long walk never changes a forecast" (seed: u64) {
+  set_time_limit(120s)
+  var rng = random.new(seed)
+  (width, height) = (samples.any_side(edit rng), samples.any_side(edit rng))
+  var robot = samples.any_robot(edit rng, width, height)
+  (percent, ticks) = (rng.below(25), rng.between(1, 24))
+  layout = samples.scattered(edit rng, width, height, percent, [robot.square])
+  walls = Walls.new(layout, ticks)
+
+  var forecaster = Forecaster.new(), pending = layout.area()
+  for _ in 0..150 {
+    command = if rng.below(2) == 0 { :forward } else { Command.all[rng.below(Command.all.size)] }
+    next = plain.attempt(robot, command)
+    if layout.floor.has(next.square) { robot = next }
+
+    found = forecaster.predict(robot, walls, pending)
+    expected = reference.predict(robot, layout.floor, ticks)
+    expect found.in_reach == pending.intersection(expected.reach)
+    expect found.in_sight == pending.intersection(expected.sight).without(expected.reach)
+    pending = found.all()
+  }
+}
