@@ -60,7 +60,7 @@ pub simd fn Forecaster.predict(
     return Postponed { in_reach, in_sight: pending.without(in_reach) }
   }
 
-  in_sight = pending.without(in_reach).intersection(light.sight(ahead, open))
+  in_sight = light.sight(ahead, open, pending.without(in_reach))
   if not pending.without(in_reach).without(in_sight).is_empty() { @streak = 0 }
   Postponed { in_reach, in_sight }
 }
@@ -81,7 +81,8 @@ simd fn Forecaster.is_exposed_with_ticks_to_spare(
   if spare < 2 { return false }
 
   sooner = poses.explore(robot, open, ticks - spare, pending, @extent)
-  if not pending.without(sooner.reach).without(light.sight(sooner, open)).is_empty() {
+  unreached = pending.without(sooner.reach)
+  if not unreached.without(light.sight(sooner, open, unreached)).is_empty() {
     @streak /= 4
     return false
   }

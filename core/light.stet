@@ -9,61 +9,87 @@ import ./poses { Poses }
 import ./robot { Heading }
 import ./squares { Coordinate, Squares, max_side }
 
-// Returns every square that a pose's camera could see ahead of it, and a few more that are just
-// around a corner.
-pub simd fn sight(poses: Poses, floor: Squares) -> Squares {
+// Returns the wanted squares that a pose's camera could see ahead of it, with a few more that are
+// just around a corner.
+pub simd fn sight(poses: Poses, floor: Squares, wanted: Squares) -> Squares {
   simd512.enable()
   [north, east, south, west] = poses.facing
 
   // Light runs east along a row in one addition, so what runs west is followed in a mirror.
   (floor_in_mirror, west_in_mirror) = (floor.mirrored(), west.mirrored())
-  var lit = Squares {}, lit_in_mirror = Squares {}
   (first, end) = (poses.extent.rows.trailing_zeros(), poses.extent.rows.bit_width())
+  wanted_rows = wanted.used_rows()
+
+  // Each row has a word for what's lit, and then one for what's lit in the mirror.
+  var lit = [u64(0); 2 * max_side]
 
   var light = Light {}
-  for y in first..max_side {
-    lit.rows[y] |= light.cross(floor.rows[y], south.rows[y], east.rows[y])
-    lit_in_mirror.rows[y] |= run_east(
-      edit light.westward,
-      floor_in_mirror.rows[y],
+  for y in first..wanted_rows.bit_width() {
+    falls = light.cross([floor.rows[y], floor_in_mirror.rows[y]], south.rows[y], [
+      east.rows[y],
       west_in_mirror.rows[y],
-    )
-    if light.is_dark() & (y >= end - 1) { break }
+    ])
+    for side in 0..2 { lit[2 * y + side] = falls[side] }
+    if y >= end and light.is_dark() { break }
   }
 
   light = Light {}
-  for y in reverse 0..end {
-    lit.rows[y] |= light.cross(floor.rows[y], north.rows[y], east.rows[y])
-    lit_in_mirror.rows[y] |= run_east(
-      edit light.westward,
-      floor_in_mirror.rows[y],
+  for y in reverse wanted_rows.trailing_zeros()..end {
+    falls = light.cross([floor.rows[y], floor_in_mirror.rows[y]], north.rows[y], [
+      east.rows[y],
       west_in_mirror.rows[y],
-    )
-    if light.is_dark() & (y <= first) { break }
+    ])
+    for side in 0..2 { lit[2 * y + side] |= falls[side] }
+    if y < first and light.is_dark() { break }
   }
 
-  lit.union(lit_in_mirror.mirrored())
+  var seen = Squares {}
+  for y in 0..max_side {
+    seen.rows[y] = wanted.rows[y] & (lit[2 * y] | lit[2 * y + 1].reverse_bits())
+  }
+
+  seen
 }
 
-// The light that enters the next row. It's named for the camera's heading, and for those that look
-// along a column, the side that it drifts to.
-type Light { ahead_east: u64 = 0, ahead_west: u64 = 0, eastward: u64 = 0, westward: u64 = 0 }
+// A row's mask for the east side and one for the west, which are worked on as one vector.
+type Pair = [u64; 2]
 
-inline fn Light.is_dark(self) -> Bool { @ahead_east | @ahead_west | @eastward | @westward == 0 }
+const not_mirrored: Pair = [u64.max_value(), 0]
 
-// Takes all but the westward light across a row, and returns the squares that it falls on.
-inline fn Light.cross(edit self, floor: u64, facing_ahead: u64, facing_east: u64) -> u64 {
-  lit_east = @ahead_east | ((@ahead_east & floor) <<% 1)
-  lit_west = @ahead_west | ((@ahead_west & floor) >> 1)
-  @ahead_east = (lit_east & floor) | facing_ahead
-  @ahead_west = (lit_west & floor) | facing_ahead
-  lit_east | lit_west | run_east(edit @eastward, floor, facing_east)
+// The light that enters the next row.
+type Light {
+  // From cameras that face that way, by the side that it drifts to.
+  ahead: Pair = [0; 2],
+
+  // From cameras that face along a row. The westward half is mirrored.
+  along: Pair = [0; 2],
 }
 
-// The same for light that runs east. Adding a source to its run of floor carries into each later
-// square of the run, and into the wall at its end.
-inline fn run_east(edit light: u64, floor: u64, cameras: u64) -> u64 {
-  sources = cameras | (light & floor)
-  carries = (floor +% sources) ^ (floor ^ sources)
-  carries | replace(edit light, carries & floor)
+inline fn Light.is_dark(self) -> Bool {
+  var either: u64 = 0
+  for side in 0..2 { either |= @ahead[side] | @along[side] }
+  either == 0
+}
+
+// Takes the light across a row, and returns the squares that it falls on. The second half of each
+// pair here is mirrored.
+inline fn Light.cross(edit self, floor: Pair, facing_ahead: u64, facing_along: Pair) -> Pair {
+  var drifted = [u64(0); 2]
+  for side in 0..2 {
+    drifted[side] = @ahead[side] | (((@ahead[side] & floor[0]) <<% (1 - side)) >> side)
+    @ahead[side] = (drifted[side] & floor[0]) | facing_ahead
+  }
+
+  var either_drift = [u64(0); 2], falls = [u64(0); 2]
+  for side in 0..2 { either_drift[side] = drifted[side] | drifted[1 - side] }
+  for side in 0..2 {
+    // Adding a source to its run of floor carries into the rest of the run, and the wall at its
+    // end.
+    sources = facing_along[side] | (@along[side] & floor[side])
+    carries = (floor[side] +% sources) ^ (floor[side] ^ sources)
+    falls[side] = @along[side] | carries | (either_drift[side] & not_mirrored[side])
+    @along[side] = carries & floor[side]
+  }
+
+  falls
 }
