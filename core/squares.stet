@@ -83,11 +83,10 @@ pub fn Squares.remove(edit self, square: Square) {
 }
 
 // Returns the first square in reading order.
-pub inline fn Squares.first(self) -> Square? {
+pub fn Squares.first(self) -> Square? {
   claim if result is some(square) { @has(square) }
 
-  y = @used_rows().trailing_zeros()
-  if y == max_side { return none }
+  y = try @rows.find_where(row => row != 0)
   Square { x: @rows[y].trailing_zeros(), y }
 }
 
@@ -116,15 +115,11 @@ pub inline fn Squares.without(self, other: Squares) -> Squares {
 }
 
 // Returns the squares that share a side with one of these.
-pub inline fn Squares.neighbors(self) -> Squares {
+pub fn Squares.neighbors(self) -> Squares {
   var beside = Squares {}
-  rows = @rows
-  for y in 0..max_side {
-    above = if y > 0 { rows[y - 1] } else { 0 }
-    below = if y < max_side - 1 { rows[y + 1] } else { 0 }
-    beside.rows[y] = above | below | sideways(rows[y])
-  }
-
+  for y in 0..max_side { beside.rows[y] = sideways(@rows[y]) }
+  for y in 1..max_side { beside.rows[y] |= @rows[y - 1] }
+  for y in 1..max_side { beside.rows[y - 1] |= @rows[y] }
   beside
 }
 
@@ -170,27 +165,6 @@ pub fn span(first: Coordinate, last: Coordinate) -> u64 {
   claim every x in 0..64 { has_bit(result, x) == (first <= x <= last) } by bits
 
   (u64.max_value() <<% first) & (u64.max_value() >> (63 - last))
-}
-
-// Extends each seed eastward for as long as there's floor. The seeds have to be floor. Adding a
-// seed to its run of floor carries through the rest of that run.
-pub inline fn fill_east(seeds: u64, floor: u64) -> u64 {
-  claim if seeds & ~floor == 0 { result == seeds | ((result <<% 1) & floor) } by bits
-
-  seeds | (((floor +% seeds) ^ floor) & floor)
-}
-
-// The same westward, where a carry can't help, so the distance doubles at each step.
-pub inline fn fill_west(seeds: u64, floor: u64) -> u64 {
-  claim result == seeds | ((result >> 1) & floor) by bits
-
-  var filled = seeds, clear = floor
-  for step in 0..6 {
-    filled |= (filled >> (1 << step)) & clear
-    clear &= clear >> (1 << step)
-  }
-
-  filled
 }
 
 pub inline fn each_bit(row: u64, visit: fn(Coordinate)) {
