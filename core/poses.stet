@@ -11,7 +11,7 @@ import ./walls { TravelTicks }
 
 pub data Poses {
   // The squares where the robot could have each heading, in the order of Heading.all.
-  facing: [Squares; 4] = [Squares {}; 4],
+  facing: [Squares; 4] = [Squares {}, Squares {}, Squares {}, Squares {}],
 
   // Exactly the squares that it could stand on or bump into.
   reach: Squares = Squares {},
@@ -220,13 +220,20 @@ inline fn Poses.take_last_step<m>(
 
 // A robot that turns on its way can take either heading of its last axis. One that drives straight
 // needs two more ticks to face the other way, so it can't do that in the last two squares.
-fn Poses.allow_for_turning_around(edit self, robot: Robot, ticks: Int) {
+inline fn Poses.allow_for_turning_around(edit self, robot: Robot, ticks: TravelTicks) {
   require robot.is_in_range()
 
-  edit turned = @facing[Int(robot.heading.right().right())]
-  for ahead in [-ticks, 1 - ticks, ticks - 1, ticks] {
-    x = robot.square.x + ahead * robot.heading.dx
-    y = robot.square.y + ahead * robot.heading.dy
-    if 0 <= x < max_side and 0 <= y < max_side { turned.remove(Square { x, y }) }
+  if ticks > max_side { return }
+  Square { x, y } = robot.square
+  edit turned = @facing[Int(robot.heading.right().right())].rows
+  column = u64(1) << x
+  if robot.heading.dy == 0 {
+    (east, west) = (column <<% (ticks - 1), column >> (ticks - 1))
+    turned[y] &= ~(east | (east <<% 1) | west | (west >> 1))
+  } else {
+    if y - ticks >= 0 { turned[y - ticks] &= ~column }
+    if y - ticks + 1 >= 0 { turned[y - ticks + 1] &= ~column }
+    if y + ticks - 1 < max_side { turned[y + ticks - 1] &= ~column }
+    if y + ticks < max_side { turned[y + ticks] &= ~column }
   }
 }
