@@ -55,7 +55,11 @@ pub simd fn Squares.count(self) -> Int {
 pub simd fn Squares.list(self) -> List<Square> {
   simd512.enable()
   var found = List<Square>()
-  found.reserve(@count())
+  count = @count()
+  if count == 0 { return found }
+
+  // With only a few sizes, each tick's list can reuse the memory of an earlier one.
+  found.reserve(1 << u64(count - 1).bit_width())
   each_bit(@used_rows(), y => each_bit(@rows[y], x => found.push(Square { x, y })))
   found
 }
