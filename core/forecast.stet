@@ -5,7 +5,7 @@ import ./controller { Postponed }
 import ./light
 import ./poses { Extent }
 import ./robot { Robot }
-import ./squares { Squares }
+import ./squares { Square, Squares }
 import ./walls { TravelTicks, Walls }
 
 // What earlier forecasts have shown. It holds until a square is added to the pending ones.
@@ -34,6 +34,11 @@ pub simd fn Forecaster.predict(
   pending: Squares,
 ) -> Postponed {
   require robot.is_in_range()
+  claim every at: Square {
+    if result.reason(at) is not none { pending.has(at) }
+  }
+
+  claim if pending.has(robot.square) { result.in_reach.has(robot.square) }
 
   simd512.enable()
   is_exposed = @ticks_exposed > 0

@@ -12,6 +12,8 @@ import ./squares { Coordinate, Squares, max_side }
 // Returns the wanted squares that a pose's camera could see ahead of it, with a few more that are
 // just around a corner.
 pub simd fn sight(poses: Poses, floor: Squares, wanted: Squares) -> Squares {
+  claim result.is_within(wanted)
+
   simd512.enable()
   [north, east, south, west] = poses.facing
 

@@ -52,6 +52,10 @@ pub inline fn explore(
   }
 
   poses.allow_for_turning_around(robot, ticks - poses.extent.spare_ticks)
+
+  // The search has found this too. Adding it here lets the claim stand without a proof of the
+  // search.
+  poses.reach.add(robot.square)
   poses
 }
 

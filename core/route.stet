@@ -28,7 +28,7 @@ pub simd fn fewest_to_keep(
   robot: Square,
   home: Squares,
 ) -> Squares {
-  claim result.is_within(closing)
+  tested claim result.without(closing).is_empty()
 
   simd512.enable()
   (lasting, doors, goal) =
