@@ -84,11 +84,10 @@ internal inline fn Walls.advance(edit self) -> Bool {
     (rising, lowering) = (@rising.rows[y], @lowering.rows[y])
     var row = @heights[y]
     for x in 0..max_side {
-      // The type's claim keeps a height in range, and a guard would keep this from being a vector.
       row[x] = if has_bit(rising, x) {
-        row[x] +% 1
+        row[x] + 1
       } else if has_bit(lowering, x) {
-        row[x] -% 1
+        row[x] - 1
       } else {
         row[x]
       }
