@@ -26,7 +26,8 @@ pub type Forecaster {
 
 pub fn Forecaster.new() -> Forecaster { Forecaster {} }
 
-// Call this once in each tick, after the robot has moved. It leaves `on_last_route` empty.
+// Call this in every tick while anything is pending, after the robot has moved, since it counts the
+// ticks. It leaves `on_last_route` empty.
 pub simd fn Forecaster.predict(
   edit self,
   robot: Robot,
@@ -55,6 +56,8 @@ pub simd fn Forecaster.predict(
   @extent = ahead.extent
   if pending.without(ahead.reach).is_empty() {
     @ticks_in_reach = ahead.extent.spare_ticks
+
+    // Checking the goal slows a search, so the next one only does so near where this one stopped.
     @extent.spare_ticks = u8(min(2 * Int(@ticks_in_reach) + 4, 255))
     return Postponed { in_reach: pending }
   }

@@ -6,8 +6,7 @@
 // follows every such chain, straight or not, so it reaches at least as far as the rays do.
 import cpu/simd512
 import ./poses { Poses }
-import ./robot { Heading }
-import ./squares { Coordinate, Squares, max_side }
+import ./squares { Squares, max_side }
 
 // Returns the wanted squares that a pose's camera could see ahead of it, with a few more that are
 // just around a corner.
@@ -27,20 +26,16 @@ pub simd fn sight(poses: Poses, floor: Squares, wanted: Squares) -> Squares {
 
   var light = Light {}
   for y in first..wanted_rows.bit_width() {
-    falls = light.cross([floor.rows[y], floor_in_mirror.rows[y]], south.rows[y], [
-      east.rows[y],
-      west_in_mirror.rows[y],
-    ])
+    open = [floor.rows[y], floor_in_mirror.rows[y]]
+    falls = light.cross(open, south.rows[y], [east.rows[y], west_in_mirror.rows[y]])
     for side in 0..2 { lit[2 * y + side] = falls[side] }
     if y >= end and light.is_dark() { break }
   }
 
   light = Light {}
   for y in reverse wanted_rows.trailing_zeros()..end {
-    falls = light.cross([floor.rows[y], floor_in_mirror.rows[y]], north.rows[y], [
-      east.rows[y],
-      west_in_mirror.rows[y],
-    ])
+    open = [floor.rows[y], floor_in_mirror.rows[y]]
+    falls = light.cross(open, north.rows[y], [east.rows[y], west_in_mirror.rows[y]])
     for side in 0..2 { lit[2 * y + side] |= falls[side] }
     if y < first and light.is_dark() { break }
   }
@@ -85,8 +80,7 @@ inline fn Light.cross(edit self, floor: Pair, facing_ahead: u64, facing_along: P
   var either_drift = [u64(0); 2], falls = [u64(0); 2]
   for side in 0..2 { either_drift[side] = drifted[side] | drifted[1 - side] }
   for side in 0..2 {
-    // Adding a source to its run of floor carries into the rest of the run, and the wall at its
-    // end.
+    // Adding a source to its run of floor carries into the rest of it, and the wall at its end.
     sources = facing_along[side] | (@along[side] & floor[side])
     carries = (floor[side] +% sources) ^ (floor[side] ^ sources)
     falls[side] = @along[side] | carries | (either_drift[side] & not_mirrored[side])

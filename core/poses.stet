@@ -5,12 +5,13 @@
 // a turn changes its axis, so the poses of one tick face across on one color and down on the other.
 // That lets two rows share a word, and the whole search fits in vector registers.
 import cpu/simd512
-import ./robot { Heading, Robot }
+import ./robot { Robot }
 import ./squares { Square, Squares, max_side, sideways }
 import ./walls { TravelTicks }
 
 pub data Poses {
   // The squares where the robot could have each heading, in the order of Heading.all.
+  // They're listed one by one because that's cleared with vectors, and not by a call.
   facing: [Squares; 4] = [Squares {}, Squares {}, Squares {}, Squares {}],
 
   // Exactly the squares that it could stand on or bump into.
@@ -53,8 +54,7 @@ pub inline fn explore(
 
   poses.allow_for_turning_around(robot, ticks - poses.extent.spare_ticks)
 
-  // The search has found this too. Adding it here lets the claim stand without a proof of the
-  // search.
+  // The search has found this too. With it here, the claim needs no proof about the search.
   poses.reach.add(robot.square)
   poses
 }

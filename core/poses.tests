@@ -2,6 +2,7 @@ import random
 import /tests/plain
 import /tests/samples
 import ./layout { Layout }
+import ./robot { Heading }
 
 fn expect_plain_poses(layout: Layout, robot: Robot, ticks: TravelTicks, likely_rows: u64) {
   found = explore(robot, layout.floor, ticks, Squares {}, Extent { rows: likely_rows })
