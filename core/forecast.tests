@@ -2,6 +2,7 @@ import random
 import /tests/plain
 import /tests/reference
 import /tests/samples
+import ./layout { Layout }
 import ./robot { Command }
 
 // The walls stay put, and a change is dropped once it's hidden, as if it had been made.
@@ -25,5 +26,16 @@ test "what's remembered through a long walk never changes a forecast" (seed: u64
     expect found.in_reach == pending.intersection(expected.reach)
     expect found.in_sight == pending.intersection(expected.sight).without(expected.reach)
     pending = found.all()
+  }
+}
+
+// A wait lets the forecaster count on sight for some ticks, and the robot then uses up just those.
+test "a square that's long been in sight is hidden as soon as the robot drives off" {
+  walls = Walls.new(Layout.parse("..........\n" + ".#########\n".repeat(20)), 8)
+  far_end = Squares.of(Square { x: 0, y: 20 })
+  var forecaster = Forecaster.new()
+  for x in List.filled(each(30..50), 5) + [6, 7, 8] {
+    found = forecaster.predict(Robot { square: Square { x, y: 0 }, heading: :east }, walls, far_end)
+    expect found.in_sight.is_empty() == (x == 8)
   }
 }
