@@ -66,7 +66,11 @@ A set of squares has `has`, `list` and `count`, and its `rows` are 64 bit masks.
 Slower motors give the robot longer to come and look, so more changes wait. In a small or open maze, very slow walls may never get to move.
 
 ## Speed
-On a 63 by 63 maze a tick takes about 2 µs, and the slowest motors raise that to 10 µs, or 25 µs in an open hall. The hardest tick that we know of takes about 200 µs, to find that 2,000 walls are all on the last route. bench/main.stet measures these.
+A lab's batch of 300 trials, with 5,000 ticks in each, takes about 1 s on one core with AVX-512, or 1.5 s with AVX2. That's 0.7 or 1 µs a tick, and includes listing every moving wall and postponed change in every frame. The whole program fits in about 300 KB. bench/lab.stet is that batch.
+
+On a 63 by 63 maze a tick alone takes 0.4 to 0.8 µs, however slow the motors are, and in an open hall with the slowest motors it takes 1.5 µs. The hardest tick that we know of takes about 130 µs, to find that 2,000 walls are all on the last route. bench/main.stet measures these.
+
+A Frame is about 9 KB, so lend it to your functions and copy it only to keep it.
 
 ## What's proved
 - The robot's square and the exit are always in `walls.floor`. That this set never has a raised or moving wall in it is only tested.
@@ -80,5 +84,7 @@ These are checked at every tick of random games, against plain versions that wor
 - The robot never sees or bumps into a moving wall. For motors of up to three ticks, a test tries every way of steering.
 - The view matches exact geometry.
 - Each target asks for the right changes, in order. A change starts as soon as nothing holds it back, and its wall moves one step in each tick until it's done.
+
+On tables of every size, each frame is also compared with that of an untuned controller, which remembers nothing from one tick to the next (tests/same.tests). That's the check on what the real one remembers in order to skip a search or a forecast. test/lab.sh runs the lab's batch through an optimized build, and expects the untuned controller's totals.
 
 test/largest.stet checks the route and the unseen motion through long runs on the largest table. It's checked on every call that a running motor is never started again.
