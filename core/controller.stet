@@ -32,7 +32,12 @@ pub type Maze {
   // The robot is always on floor, and the exit never closes.
   claim @walls.floor.has(@robot.square)
   claim @walls.floor.has(@exit) and not @pending.has(@exit)
-  claim every target in @queue { target.has(@exit) }
+  claim every target in @queue { target.has(@exit) and target.is_within(@walls.area) }
+
+  // A pending square is on the table, and its motor is at rest.
+  claim every at: Square {
+    if @pending.has(at) { @walls.area.has(at) and not @walls.is_moving(at) }
+  }
 
   tested claim route.are_joined(@walls.floor, @robot.square, @exit)
 

@@ -5,7 +5,9 @@ pub type Side = Int where 1 <= it <= max_side
 
 // Each square is either floor or a wall. The table has a rim, so a layout needs no outer wall.
 pub type Layout { pub readonly width: Side, pub readonly height: Side, pub readonly floor: Squares }
-  tested claim @floor.without(@area()).is_empty()
+  claim every at: Square {
+    if @floor.has(at) { at.x < @width and at.y < @height }
+  }
 
 pub type LayoutError = empty | too_large | uneven_row(Int) | unknown_symbol(Square)
 
@@ -22,6 +24,14 @@ LayoutError is Shown {
 
 // Makes a layout from one mask for each row, in which bit x is set if column x has a wall.
 pub fn Layout.from_wall_rows(width: Int, wall_rows: [u64]) -> Layout fails LayoutError {
+  claim if succeeds { result.width == width and result.height == wall_rows.size }
+  claim if succeeds {
+    every at: Square {
+      result.floor.has(at)
+        == (0 <= at.x < width and 0 <= at.y < wall_rows.size and not has_bit(wall_rows[at.y], at.x))
+    }
+  }
+
   if width < 1 or wall_rows.is_empty() { fail :empty }
   if width > max_side or wall_rows.size > max_side { fail :too_large }
 
@@ -57,6 +67,10 @@ pub fn Layout.parse(drawing: Str) -> Layout fails LayoutError {
 
 // Returns every square of the table, whether it's floor or a wall.
 pub fn Layout.area(self) -> Squares {
+  claim every at: Square {
+    result.has(at) == (0 <= at.x < @width and 0 <= at.y < @height)
+  }
+
   var area = Squares {}
   area.rows[..@height].fill(squares.span(0, @width - 1))
   area

@@ -10,11 +10,14 @@ pub type Coordinate = Int where 0 <= it < max_side
 // x counts columns from the west edge, and y counts rows from the north edge.
 pub data Square { x: Int, y: Int }
 
+internal spec fn Square.is_in_range(self) -> Bool { 0 <= @x < max_side and 0 <= @y < max_side }
+
 // The square at x and y is bit x of rows[y].
 pub data Squares { rows: [u64; max_side] = [0; max_side] }
 
 internal inline fn Squares.of(square: Square) -> Squares {
   require 0 <= square.x < max_side, 0 <= square.y < max_side
+  claim every at: Square { result.has(at) == (at == square) }
 
   var only = Squares {}
   for y in 0..max_side {
@@ -39,8 +42,14 @@ pub inline fn Squares.is_empty(self) -> Bool {
     every at: Square { not @has(at) }
   }
 
+  claim result or any at: Square { @has(at) }
+
   var found: u64 = 0
   for row in @rows { found |= row }
+  prove every y in 0..max_side {
+    @rows[y] == 0 or @has(Square { x: @rows[y].trailing_zeros(), y })
+  }
+
   found == 0
 }
 
@@ -66,6 +75,8 @@ pub simd fn Squares.list(self) -> List<Square> {
 
 // Returns a mask of the rows that have any squares.
 internal inline fn Squares.used_rows(self) -> u64 {
+  claim every y in 0..max_side { has_bit(result, y) == (@rows[y] != 0) }
+
   var used: u64 = 0
   for quarter in 0..4 {
     used |= u64(masks.bitmask_x16(y => @rows[16 * quarter + y] != 0)) << (16 * quarter)
@@ -76,12 +87,14 @@ internal inline fn Squares.used_rows(self) -> u64 {
 
 pub fn Squares.add(edit self, square: Square) {
   require 0 <= square.x < max_side, 0 <= square.y < max_side
+  claim every at: Square { @has(at) == ((old self).has(at) or at == square) }
 
   @rows[square.y] |= u64(1) << square.x
 }
 
 pub fn Squares.remove(edit self, square: Square) {
   require 0 <= square.x < max_side, 0 <= square.y < max_side
+  claim every at: Square { @has(at) == ((old self).has(at) and at != square) }
 
   @rows[square.y] &= ~(u64(1) << square.x)
 }
@@ -129,6 +142,8 @@ pub fn Squares.neighbors(self) -> Squares {
 
 // Swaps east and west.
 internal inline fn Squares.mirrored(self) -> Squares {
+  claim every y in 0..max_side { result.rows[y] == @rows[y].reverse_bits() }
+
   var swapped = Squares {}
   for y in 0..max_side { swapped.rows[y] = @rows[y].reverse_bits() }
   swapped

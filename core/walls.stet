@@ -22,27 +22,63 @@ pub type Walls {
   // A mask of the rows in which a motor is running.
   moving_rows: u64 = 0,
 }
-  tested claim every square in @area.list() { is_height_right(self, square) }
-  tested claim @floor.union(@moving()).without(@area).is_empty()
-  tested claim @moving_rows == @moving().used_rows()
+  // A square is in only one state, and its height fits that state. So floor is flat and still.
+  claim every at: Square {
+    if @area.has(at) {
+      is_height_right(
+        @floor.has(at),
+        @rising.has(at),
+        @lowering.has(at),
+        @heights[at.y][at.x],
+        @full_height,
+      )
+    } else {
+      not (@floor.has(at) or @rising.has(at) or @lowering.has(at))
+    }
+  }
 
-// A square is in only one state, and its height fits that state.
-fn is_height_right(walls: Walls, square: Square) -> Bool {
-  height = walls.heights[square.y][square.x]
-  match (walls.floor.has(square), walls.rising.has(square), walls.lowering.has(square)) {
+  claim every y in 0..max_side {
+    has_bit(@moving_rows, y) == (@rising.rows[y] | @lowering.rows[y] != 0)
+  }
+
+spec fn is_height_right(
+  is_floor: Bool,
+  is_rising: Bool,
+  is_lowering: Bool,
+  height: Int,
+  full: Int,
+) -> Bool {
+  match (is_floor, is_rising, is_lowering) {
     (true, false, false) => height == 0
-    (false, true, false) => height < walls.full_height
-    (false, false, true) => 0 < height <= walls.full_height
-    (false, false, false) => height == walls.full_height
+    (false, true, false) => height < full
+    (false, false, true) => 0 < height <= full
+    (false, false, false) => height == full
     else => false
   }
 }
 
+internal spec fn Walls.is_moving(self, at: Square) -> Bool { @rising.has(at) or @lowering.has(at) }
+
+// A square's height, which is 0 off the table.
+internal spec fn Walls.level(self, at: Square) -> Int {
+  if @area.has(at) { @heights[at.y][at.x] } else { 0 }
+}
+
 internal fn Walls.new(layout: Layout, full_height: TravelTicks) -> Walls {
+  claim result.full_height == full_height and result.floor == layout.floor
+  claim every at: Square {
+    result.area.has(at) == (0 <= at.x < layout.width and 0 <= at.y < layout.height)
+  }
+
+  claim every at: Square { not result.is_moving(at) }
+
   area = layout.area()
   var heights = [[u8(0); max_side]; max_side]
-  for y, row in area.without(layout.floor).rows {
-    squares.each_bit(row, x => heights[y][x] = u8(full_height))
+  raised = area.without(layout.floor)
+  for y in 0..max_side {
+    for x in 0..max_side {
+      heights[y][x] = if has_bit(raised.rows[y], x) { u8(full_height) } else { 0 }
+    }
   }
 
   Walls { full_height, area, floor: layout.floor, heights }
@@ -50,24 +86,50 @@ internal fn Walls.new(layout: Layout, full_height: TravelTicks) -> Walls {
 
 // Returns a height from 0 to full_height, or none for a square that's off the table.
 pub fn Walls.height(self, square: Square) -> Int? {
+  // Floor has no raised or moving wall in it.
+  claim if @floor.has(square) { result == 0 and not @is_moving(square) }
+  claim if @area.has(square) { result == @level(square) } else { result is none }
+
   if @area.has(square) { Int(@heights[square.y][square.x]) } else { none }
 }
 
 pub fn Walls.moving(self) -> Squares { @rising.union(@lowering) }
 
-internal fn Walls.are_at_rest(self) -> Bool { @moving_rows == 0 }
+internal fn Walls.are_at_rest(self) -> Bool {
+  claim if result {
+    every at: Square { not @is_moving(at) }
+  }
+
+  claim result or any at: Square { @is_moving(at) }
+
+  spec y = @moving_rows.trailing_zeros()
+  prove @moving_rows == 0
+    or @is_moving(Square { x: (@rising.rows[y] | @lowering.rows[y]).trailing_zeros(), y })
+  @moving_rows == 0
+}
 
 // Starts the motors of squares that are at rest. A square stops being floor at once, though its
 // height doesn't change until the next tick.
 internal inline fn Walls.start(edit self, started: Squares) {
-  require started.without(@area.without(@moving())).is_empty()
+  proved require every at: Square {
+    if started.has(at) { @area.has(at) and not @is_moving(at) }
+  }
+
+  claim @area == old @area and @full_height == old @full_height
   claim every at: Square {
     @floor.has(at) == ((old @floor).has(at) and not started.has(at))
   }
 
   claim every at: Square {
-    if started.has(at) { @rising.has(at) or @lowering.has(at) }
+    @rising.has(at) == if started.has(at) { (old @floor).has(at) } else { (old @rising).has(at) }
   }
+
+  claim every at: Square {
+    @lowering.has(at)
+      == if started.has(at) { not (old @floor).has(at) } else { (old @lowering).has(at) }
+  }
+
+  claim every at: Square { @level(at) == (old self).level(at) }
 
   @rising = @rising.union(started.intersection(@floor))
   @lowering = @lowering.union(started.without(@floor))
@@ -75,24 +137,51 @@ internal inline fn Walls.start(edit self, started: Squares) {
   @moving_rows |= started.used_rows()
 }
 
+// A moving wall has gone one step, and has stopped only if that took it all the way.
+internal spec fn Walls.has_advanced(self, was: Walls, at: Square) -> Bool {
+  @level(at) == was.level(at) + Int(was.rising.has(at)) - Int(was.lowering.has(at))
+    and @rising.has(at) == (was.rising.has(at) and @level(at) < @full_height)
+    and @lowering.has(at) == (was.lowering.has(at) and @level(at) > 0)
+    and @floor.has(at) == (was.floor.has(at) or (was.lowering.has(at) and @level(at) == 0))
+}
+
 // Runs the motors for one tick. Returns true if a wall has finished lowering.
 internal inline fn Walls.advance(edit self) -> Bool {
-  claim (old @floor).is_within(@floor)
+  claim @area == old @area and @full_height == old @full_height
+  claim every at: Square { @has_advanced(old self, at) }
+  claim result or @floor.is_within(old @floor)
 
-  var opened: u64 = 0
-  squares.each_bit(@moving_rows, y => {
-    (rising, lowering) = (@rising.rows[y], @lowering.rows[y])
-    var row = @heights[y]
-    for x in 0..max_side {
-      row[x] = if has_bit(rising, x) {
-        row[x] + 1
-      } else if has_bit(lowering, x) {
-        row[x] - 1
-      } else {
-        row[x]
+  var opened: u64 = 0, rows_left = @moving_rows
+  spec was = self
+  while rows_left != 0 {
+    invariant every at: Square {
+      if at.is_in_range() and not has_bit(rows_left, at.y) { @has_advanced(was, at) }
+    }
+
+    invariant every y in 0..max_side {
+      if has_bit(rows_left, y) {
+        @floor.rows[y] == was.floor.rows[y]
+          and @rising.rows[y] == was.rising.rows[y]
+          and @lowering.rows[y] == was.lowering.rows[y]
+          and @heights[y] == was.heights[y]
       }
     }
 
+    invariant every y in 0..max_side {
+      has_bit(@moving_rows, y) == (@rising.rows[y] | @lowering.rows[y] != 0)
+    }
+
+    invariant opened != 0 or @floor.is_within(was.floor)
+    decreases rows_left
+
+    y = masks.first_set_bit(rows_left)
+    rows_left = masks.clear_first_set_bit(rows_left)
+    (rising, lowering) = (@rising.rows[y], @lowering.rows[y])
+    spec both = Square { x: (rising & lowering).trailing_zeros(), y }
+    prove not (was.rising.has(both) and was.lowering.has(both))
+    prove rising & lowering == 0
+
+    row = moved(@heights[y], rising, lowering)
     @heights[y] = row
     full_height = u8(@full_height)
     raised = rising & masks.bitmask_x64(x => row[x] == full_height)
@@ -102,7 +191,27 @@ internal inline fn Walls.advance(edit self) -> Bool {
     @floor.rows[y] |= lowered
     @moving_rows &= ~(u64(Int(raised | lowered == rising | lowering)) << y)
     opened |= lowered
-  })
+  }
 
   opened != 0
+}
+
+// Returns a row's heights after one more step of its motors.
+inline fn moved(heights: [u8; max_side], rising: u64, lowering: u64) -> [u8; max_side] {
+  claim every x in 0..max_side {
+    result[x] == heights[x] + if has_bit(rising, x) { 1 } else { -Int(has_bit(lowering, x)) }
+  }
+
+  var row = copy heights
+  for x in 0..max_side {
+    row[x] = if has_bit(rising, x) {
+      row[x] + 1
+    } else if has_bit(lowering, x) {
+      row[x] - 1
+    } else {
+      row[x]
+    }
+  }
+
+  row
 }
