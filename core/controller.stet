@@ -39,6 +39,13 @@ pub type Maze {
     if @pending.has(at) { @walls.area.has(at) and not @walls.is_moving(at) }
   }
 
+  // The table, its exit and the speed of its motors never change.
+  claim every method {
+    @exit == old @exit
+      and @walls.area == old @walls.area
+      and @walls.full_height == old @walls.full_height
+  }
+
   tested claim route.are_joined(@walls.floor, @robot.square, @exit)
 
 pub type MazeError =
@@ -94,6 +101,14 @@ pub data Frame {
 // A wall takes travel_ticks to rise or to lower, and the robot takes one to cross a square.
 pub fn Maze.new(layout: Layout, robot: Robot, exit: Square, travel_ticks: Int) -> Maze
     fails MazeError {
+  claim if succeeds {
+    result.walls.floor == layout.floor
+      and result.walls.full_height == travel_ticks
+      and result.robot == robot
+      and result.exit == exit
+      and result.targets_left() == 0
+  }
+
   full_height = TravelTicks.of(travel_ticks) else fail :travel_ticks_out_of_range
   if not layout.floor.has(robot.square) { fail :robot_not_on_floor }
   if not layout.floor.has(exit) { fail :exit_not_on_floor }
@@ -105,7 +120,9 @@ pub fn Maze.new(layout: Layout, robot: Robot, exit: Square, travel_ticks: Int) -
 // Adds a layout to the end of the series. It may wall in the robot or cut it off from the exit, in
 // which case those changes wait for the robot to go elsewhere.
 pub fn Maze.add_target(edit self, target: Layout) fails MazeError {
-  claim @pending == old @pending
+  claim fails == (target.area() != @walls.area or not target.floor.has(@exit))
+  claim @queue.items() == (old @queue).items() + if succeeds { [target.floor] } else { [] }
+  claim @pending == old @pending and @walls == old @walls and @robot == old @robot
 
   if target.area() != @walls.area { fail :wrong_size }
   if not target.floor.has(@exit) { fail :exit_not_on_floor }
@@ -121,26 +138,62 @@ pub fn Maze.cancel(edit self, square: Square) -> Bool {
     @pending.has(other) == ((old @pending).has(other) and other != square)
   }
 
+  claim @walls == old @walls and @robot == old @robot and @queue == old @queue
+
   if not @pending.has(square) { return false }
   @pending.remove(square)
   true
 }
 
 // Gives up on all the postponed changes. The next target begins once the motors have stopped.
-pub fn Maze.cancel_postponed(edit self) { @pending = Squares {} }
+pub fn Maze.cancel_postponed(edit self) {
+  claim every at: Square { not @pending.has(at) }
+  claim @walls == old @walls and @robot == old @robot and @queue == old @queue
+
+  @pending = Squares {}
+}
 
 pub fn Maze.view(self) -> View { camera.look(@robot, @walls.floor, @walls.area, @exit) }
 
 // Returns how many targets aren't finished.
 pub fn Maze.targets_left(self) -> Int { @queue.size + Int(not @is_settled()) }
 
+// Whether the next tick begins a target: nothing is pending, and the last motors are stopping.
+spec fn Maze.is_target_due(self) -> Bool {
+  @queue.size > 0 and every at: Square { not @pending.has(at) and @walls.ticks_left(at) <= 1 }
+}
+
+// Whether the next tick has a change to make at a square.
+spec fn Maze.asks_for(self, at: Square) -> Bool {
+  if @is_target_due() {
+    @queue[0].has(at) != @walls.is_floor_after(1, at)
+  } else {
+    @pending.has(at)
+  }
+}
+
 // The robot obeys the command, the motors run, and then every pending change starts if it can.
 pub simd fn Maze.tick(edit self, command: Command) -> Frame {
+  spec was = old self
+
+  // The series moves on by one target, in order, just when the last one is done.
+  claim @queue.items() == was.queue.items()[Int(was.is_target_due())..]
+
+  // Each change that's asked for either starts or stays pending, and nothing else does. Every wall
+  // that was moving goes one more step, and only stops once it has gone all the way.
+  claim every at: Square {
+    if was.asks_for(at) and not @pending.has(at) {
+      @walls.rising.has(at) == was.walls.is_floor_after(1, at)
+        and @walls.lowering.has(at) != was.walls.is_floor_after(1, at)
+        and @walls.ticks_left(at) == @walls.full_height
+    } else {
+      @pending.has(at) == was.asks_for(at) and @walls.has_advanced(was.walls, at)
+    }
+  }
+
   // No postponed change is forgotten. It has started, or else it's still pending and is reported.
   claim every at: Square {
-    if (old @pending).has(at) {
-      @pending.has(at) or @walls.rising.has(at) or @walls.lowering.has(at)
-    }
+    if was.pending.has(at) { @pending.has(at) or @walls.is_moving(at) }
   }
 
   claim every at: Square {
@@ -149,10 +202,11 @@ pub simd fn Maze.tick(edit self, command: Command) -> Frame {
 
   // The series doesn't move on while a change is pending.
   claim every at: Square {
-    if (old @pending).has(at) { @queue == old @queue }
+    if was.pending.has(at) { @queue == was.queue }
   }
 
   claim result.robot == @robot and result.walls == @walls
+  claim result.targets_left == @targets_left() and result.is_at_exit == (@robot.square == @exit)
   claim never allocates
 
   simd512.enable()
@@ -177,10 +231,24 @@ pub simd fn Maze.tick(edit self, command: Command) -> Frame {
   }
 }
 
-inline fn Maze.is_settled(self) -> Bool { @walls.are_at_rest() and @pending.is_empty() }
+inline fn Maze.is_settled(self) -> Bool {
+  claim result == every at: Square { not @pending.has(at) and not @walls.is_moving(at) }
+
+  @walls.are_at_rest() and @pending.is_empty()
+}
 
 // Starts all the pending changes that are safe together, and returns the others.
 simd fn Maze.start_safe_changes(edit self) -> Postponed {
+  claim @robot == old @robot and @queue == old @queue
+  claim every at: Square { (result.reason(at) is not none) == @pending.has(at) }
+  claim every at: Square {
+    if (old @pending).has(at) and not @pending.has(at) {
+      @walls.has_started(old @walls, at)
+    } else {
+      @pending.has(at) == (old @pending).has(at) and @walls.is_unchanged(old @walls, at)
+    }
+  }
+
   simd512.enable()
   if @pending.is_empty() { return Postponed {} }
 

@@ -117,19 +117,8 @@ internal inline fn Walls.start(edit self, started: Squares) {
 
   claim @area == old @area and @full_height == old @full_height
   claim every at: Square {
-    @floor.has(at) == ((old @floor).has(at) and not started.has(at))
+    if started.has(at) { @has_started(old self, at) } else { @is_unchanged(old self, at) }
   }
-
-  claim every at: Square {
-    @rising.has(at) == if started.has(at) { (old @floor).has(at) } else { (old @rising).has(at) }
-  }
-
-  claim every at: Square {
-    @lowering.has(at)
-      == if started.has(at) { not (old @floor).has(at) } else { (old @lowering).has(at) }
-  }
-
-  claim every at: Square { @level(at) == (old self).level(at) }
 
   @rising = @rising.union(started.intersection(@floor))
   @lowering = @lowering.union(started.without(@floor))
@@ -137,12 +126,43 @@ internal inline fn Walls.start(edit self, started: Squares) {
   @moving_rows |= started.used_rows()
 }
 
+// How many more ticks a square's motor will run for.
+internal spec fn Walls.ticks_left(self, at: Square) -> Int {
+  if @rising.has(at) {
+    @full_height - @level(at)
+  } else if @lowering.has(at) {
+    @level(at)
+  } else {
+    0
+  }
+}
+
+// Whether a square is floor now, or will be once the motors have run for this many ticks.
+internal spec fn Walls.is_floor_after(self, ticks: Int, at: Square) -> Bool {
+  @floor.has(at) or (@lowering.has(at) and @level(at) <= ticks)
+}
+
 // A moving wall has gone one step, and has stopped only if that took it all the way.
 internal spec fn Walls.has_advanced(self, was: Walls, at: Square) -> Bool {
   @level(at) == was.level(at) + Int(was.rising.has(at)) - Int(was.lowering.has(at))
-    and @rising.has(at) == (was.rising.has(at) and @level(at) < @full_height)
-    and @lowering.has(at) == (was.lowering.has(at) and @level(at) > 0)
-    and @floor.has(at) == (was.floor.has(at) or (was.lowering.has(at) and @level(at) == 0))
+    and @rising.has(at) == (was.rising.has(at) and was.ticks_left(at) > 1)
+    and @lowering.has(at) == (was.lowering.has(at) and was.ticks_left(at) > 1)
+    and @floor.has(at) == was.is_floor_after(1, at)
+}
+
+// A square that was at rest is about to go the other way, from the same height.
+internal spec fn Walls.has_started(self, was: Walls, at: Square) -> Bool {
+  not @floor.has(at)
+    and @rising.has(at) == was.floor.has(at)
+    and @lowering.has(at) != was.floor.has(at)
+    and @level(at) == was.level(at)
+}
+
+internal spec fn Walls.is_unchanged(self, was: Walls, at: Square) -> Bool {
+  @floor.has(at) == was.floor.has(at)
+    and @rising.has(at) == was.rising.has(at)
+    and @lowering.has(at) == was.lowering.has(at)
+    and @level(at) == was.level(at)
 }
 
 // Runs the motors for one tick. Returns true if a wall has finished lowering.
