@@ -10,7 +10,11 @@ pub type Coordinate = Int where 0 <= it < max_side
 // x counts columns from the west edge, and y counts rows from the north edge.
 pub data Square { x: Int, y: Int }
 
-internal spec fn Square.is_in_range(self) -> Bool { 0 <= @x < max_side and 0 <= @y < max_side }
+pub spec fn Square.is_in_range(self) -> Bool { 0 <= @x < max_side and 0 <= @y < max_side }
+
+pub spec fn Square.is_beside(self, other: Square) -> Bool {
+  (@x - other.x).abs() + (@y - other.y).abs() == 1
+}
 
 // The square at x and y is bit x of rows[y].
 pub data Squares { rows: [u64; max_side] = [0; max_side] }
@@ -18,6 +22,9 @@ pub data Squares { rows: [u64; max_side] = [0; max_side] }
 internal inline fn Squares.of(square: Square) -> Squares {
   require 0 <= square.x < max_side, 0 <= square.y < max_side
   claim every at: Square { result.has(at) == (at == square) }
+  claim every y in 0..max_side {
+    result.rows[y] == if y == square.y { u64(1) << square.x } else { 0 }
+  }
 
   var only = Squares {}
   for y in 0..max_side {
@@ -35,6 +42,64 @@ pub spec fn Squares.is_within(self, other: Squares) -> Bool {
   every at: Square {
     if @has(at) { other.has(at) }
   }
+}
+
+// Whether a square shares a side with one of these.
+pub spec fn Squares.touches(self, at: Square) -> Bool {
+  at.is_in_range()
+    and (@has(Square { x: at.x - 1, y: at.y })
+      or @has(Square { x: at.x + 1, y: at.y })
+      or @has(Square { x: at.x, y: at.y - 1 })
+      or @has(Square { x: at.x, y: at.y + 1 }))
+}
+
+// How many squares of the largest table aren't in the set.
+pub spec fn Squares.room(self) -> Int {
+  opaque
+
+  claim 0 <= result <= max_side * max_side
+
+  range_list(0, max_side * max_side)
+    .count(i => not @has(Square { x: i % max_side, y: i / max_side }))
+}
+
+// This is why a loop that only adds squares has to end.
+pub proof fn growing_takes_room(before: Squares, after: Squares) {
+  require before.is_within(after)
+  claim after.room() <= before.room()
+  claim after.is_within(before) or after.room() < before.room()
+
+  unfold before.room()
+  unfold after.room()
+  prove every at: Square {
+    if after.has(at) and not before.has(at) { after.room() < before.room() }
+  } by {
+    spec i = max_side * at.y + at.x
+    prove range_list(0, max_side * max_side)[i] == i
+    prove Square { x: i % max_side, y: i / max_side } == at
+  }
+}
+
+// The set of the squares that pass a test.
+pub spec fn squares_where(test: fn(Square) -> Bool) -> Squares {
+  opaque
+
+  claim every at: Square { result.has(at) == (at.is_in_range() and test(at)) }
+
+  var set = Squares {}
+  for y in 0..max_side {
+    invariant every at: Square { set.has(at) == (at.is_in_range() and at.y < y and test(at)) }
+
+    for x in 0..max_side {
+      invariant every at: Square {
+        set.has(at) == (at.is_in_range() and (at.y < y or (at.y == y and at.x < x)) and test(at))
+      }
+
+      if test(Square { x, y }) { set.add(Square { x, y }) }
+    }
+  }
+
+  set
 }
 
 pub inline fn Squares.is_empty(self) -> Bool {

@@ -2,15 +2,41 @@
 //
 // Stripe j has every eighth row, starting from row j. The rows just south of one stripe are then
 // the next stripe, so a flood goes down eight rows by eight plain operations on whole stripes.
-import ./squares { Square, Squares, max_side, sideways }
+part proofs/stripes
+
+import ./model/routes { flooded, is_closed }
+import ./squares { Square, Squares, has_bit, max_side, sideways }
 
 type Stripe = [u64; 8]
 
 pub type Stripes { stripes: [Stripe; 8] }
 
-pub inline fn Stripes.empty() -> Stripes { Stripes { stripes: [[0; 8]; 8] } }
+spec fn Stripes.row(self, y: Int) -> u64 {
+  require 0 <= y < max_side
+
+  @stripes[y % 8][y / 8]
+}
+
+// The same squares, as the claims see them.
+pub spec fn Stripes.set(self) -> Squares {
+  opaque
+
+  claim every y in 0..max_side { result.rows[y] == @row(y) }
+
+  var set = Squares {}
+  for y in 0..max_side { set.rows[y] = @row(y) }
+  set
+}
+
+pub inline fn Stripes.empty() -> Stripes {
+  claim every at: Square { not result.set().has(at) }
+
+  Stripes { stripes: [[0; 8]; 8] }
+}
 
 pub inline fn Stripes.of(set: Squares) -> Stripes {
+  claim result.set() == set
+
   var made = Stripes.empty()
   for j in 0..8 {
     for k in 0..8 { made.stripes[j][k] = set.rows[8 * k + j] }
@@ -21,6 +47,7 @@ pub inline fn Stripes.of(set: Squares) -> Stripes {
 
 pub inline fn Stripes.only(square: Square) -> Stripes {
   require 0 <= square.x < max_side, 0 <= square.y < max_side
+  claim result.set() == Squares.of(square)
 
   var made = Stripes.empty()
   for j in 0..8 {
@@ -29,10 +56,13 @@ pub inline fn Stripes.only(square: Square) -> Stripes {
     }
   }
 
+  prove every y in 0..max_side { made.set().rows[y] == Squares.of(square).rows[y] }
   made
 }
 
 pub inline fn Stripes.squares(self) -> Squares {
+  claim result == @set()
+
   var set = Squares {}
   for k in 0..8 {
     for j in 0..8 { set.rows[8 * k + j] = @stripes[j][k] }
@@ -42,6 +72,8 @@ pub inline fn Stripes.squares(self) -> Squares {
 }
 
 inline fn Stripes.combine(self, other: Stripes, rule: fn(u64, u64) -> u64) -> Stripes {
+  claim every y in 0..max_side { result.row(y) == rule(@row(y), other.row(y)) }
+
   var made = Stripes.empty()
   for j in 0..8 {
     for k in 0..8 {
@@ -52,18 +84,57 @@ inline fn Stripes.combine(self, other: Stripes, rule: fn(u64, u64) -> u64) -> St
   made
 }
 
-pub inline fn Stripes.union(self, other: Stripes) -> Stripes { @combine(other, (a, b) => a | b) }
+pub inline fn Stripes.union(self, other: Stripes) -> Stripes {
+  claim every at: Square {
+    result.set().has(at) == (@set().has(at) or other.set().has(at))
+  }
+
+  @combine(other, (a, b) => a | b)
+}
 
 pub inline fn Stripes.intersection(self, other: Stripes) -> Stripes {
+  claim every at: Square {
+    result.set().has(at) == (@set().has(at) and other.set().has(at))
+  }
+
   @combine(other, (a, b) => a & b)
 }
 
-pub inline fn Stripes.without(self, other: Stripes) -> Stripes { @combine(other, (a, b) => a & ~b) }
+pub inline fn Stripes.without(self, other: Stripes) -> Stripes {
+  claim every at: Square {
+    result.set().has(at) == (@set().has(at) and not other.set().has(at))
+  }
 
-pub inline fn Stripes.is_empty(self) -> Bool { @used_eighths() == 0 }
+  @combine(other, (a, b) => a & ~b)
+}
+
+pub inline fn Stripes.is_empty(self) -> Bool {
+  claim if result {
+    every at: Square { not @set().has(at) }
+  }
+
+  claim result or any at: Square { @set().has(at) }
+
+  prove every y in 0..max_side {
+    @row(y) == 0 or @set().has(Square { x: @row(y).trailing_zeros(), y })
+  }
+
+  prove every j in 0..8 {
+    every k in 0..8 { @stripes[j][k] == @row(8 * k + j) }
+  }
+
+  used = @used_eighths()
+  prove used == 0 or has_bit(used, used.trailing_zeros())
+  used == 0
+}
 
 // Returns a mask with bit k set if there's a square in rows 8k to 8k + 7.
 inline fn Stripes.used_eighths(self) -> u64 {
+  claim result < 256
+  claim every k in 0..8 {
+    has_bit(result, k) == any j in 0..8 { @stripes[j][k] != 0 }
+  }
+
   var merged = [u64(0); 8], used: u64 = 0
   for j in 0..8 {
     for k in 0..8 { merged[k] |= @stripes[j][k] }
@@ -78,6 +149,11 @@ inline fn Stripes.used_eighths(self) -> u64 {
 
 // Returns the first square in reading order.
 pub inline fn Stripes.first(self) -> Square? {
+  claim if result is some(square) { square.is_in_range() and @set().has(square) }
+  claim if result is none {
+    every at: Square { not @set().has(at) }
+  }
+
   k = @used_eighths().trailing_zeros()
   if k >= 8 { return none }
 
@@ -90,6 +166,9 @@ pub inline fn Stripes.first(self) -> Square? {
 // These return the rows that are just north and just south of those in stripe j.
 inline fn Stripes.north_of(self, j: Int) -> Stripe {
   require 0 <= j < 8
+  claim every k in 0..8 {
+    result[k] == if 8 * k + j > 0 { @row(8 * k + j - 1) } else { 0 }
+  }
 
   if j > 0 { return @stripes[j - 1] }
   var rows = [u64(0); 8]
@@ -102,6 +181,9 @@ inline fn Stripes.north_of(self, j: Int) -> Stripe {
 
 inline fn Stripes.south_of(self, j: Int) -> Stripe {
   require 0 <= j < 8
+  claim every k in 0..8 {
+    result[k] == if 8 * k + j < 63 { @row(8 * k + j + 1) } else { 0 }
+  }
 
   if j < 7 { return @stripes[j + 1] }
   var rows = [u64(0); 8]
@@ -114,47 +196,151 @@ inline fn Stripes.south_of(self, j: Int) -> Stripe {
 
 // Returns the squares that share a side with one of these.
 pub inline fn Stripes.neighbors(self) -> Stripes {
+  claim every at: Square { result.set().has(at) == @set().touches(at) }
+
   var beside = Stripes.empty()
   for j in 0..8 {
+    invariant every y in 0..max_side {
+      if y % 8 < j { beside.row(y) == @beside_row(y) }
+    }
+
     (north, south) = (@north_of(j), @south_of(j))
     for k in 0..8 {
       beside.stripes[j][k] = north[k] | south[k] | sideways(@stripes[j][k])
     }
   }
 
+  prove every y in 0..max_side { beside.set().rows[y] == @beside_row(y) }
   beside
 }
 
 // Adds all the floor that these squares lead to. They needn't be floor themselves. Stops early and
 // returns true if it comes to the goal.
 pub inline fn Stripes.flood(edit self, floor: Stripes, goal: Stripes) -> Bool {
+  spec seeds = (old self).set()
+  spec all = flooded(seeds, floor.set())
+  claim seeds.is_within(@set()) and @set().is_within(all)
+  claim result or all.is_within(@set())
+  claim result == any at: Square { @set().has(at) and goal.set().has(at) }
+
+  proof routes.flood_is_closed(seeds, floor.set())
   two_clear = floor.combine(floor, (row, _) => row & (row >> 1))
   loop {
+    invariant seeds.is_within(@set()) and @set().is_within(all)
+    decreases @set().room()
+
     before = copy self
-    for j in 0..8 {
-      north = @north_of(j)
-      for k in 0..8 { @stripes[j][k] |= north[k] & floor.stripes[j][k] }
+    @spread_south(floor, proof_only(all))
+    @spread_north(floor, proof_only(all))
+    @spread_sideways(floor, two_clear, proof_only(all))
+    if not @intersection(goal).is_empty() { return true }
+    if @without(before).is_empty() {
+      proof routes.flood_stays_in(seeds, floor.set(), @set())
+      return false
     }
 
-    for up in 0..8 {
-      j = 7 - up
-      south = @south_of(j)
-      for k in 0..8 { @stripes[j][k] |= south[k] & floor.stripes[j][k] }
-    }
+    proof squares.growing_takes_room(before.set(), @set())
+  }
+}
 
-    for j in 0..8 {
-      for k in 0..8 {
-        // Adding a square to its run of floor carries through the rest of the run, eastward. A
-        // carry can't help westward, so that way a pass goes three squares.
-        var row = @stripes[j][k]
-        row |= floor.stripes[j][k] & ~((floor.stripes[j][k] | row) +% row)
-        row |= (row >> 1) & floor.stripes[j][k]
-        row |= (row >> 2) & two_clear.stripes[j][k]
-        @stripes[j][k] = row
+// Each of these passes takes at least one step its way, and never leaves a closed set.
+inline fn Stripes.spread_south(edit self, floor: Stripes, all: ProofOnly<Squares>) {
+  spec before = (old self).set()
+  proved require before.is_within(all) and is_closed(all, floor.set())
+  claim before.is_within(@set()) and @set().is_within(all)
+  claim every at: Square {
+    if floor.set().has(at) and before.has(Square { x: at.x, y: at.y - 1 }) { @set().has(at) }
+  }
+
+  for j in 0..8 {
+    invariant before.is_within(@set()) and @set().is_within(all)
+    invariant every at: Square {
+      if floor.set().has(at) and at.y % 8 < j and before.has(Square { x: at.x, y: at.y - 1 }) {
+        @set().has(at)
       }
     }
 
-    if not @intersection(goal).is_empty() { return true }
-    if @without(before).is_empty() { return false }
+    @add_to_stripe(j, @north_of(j), floor)
   }
+}
+
+inline fn Stripes.spread_north(edit self, floor: Stripes, all: ProofOnly<Squares>) {
+  spec before = (old self).set()
+  proved require before.is_within(all) and is_closed(all, floor.set())
+  claim before.is_within(@set()) and @set().is_within(all)
+  claim every at: Square {
+    if floor.set().has(at) and before.has(Square { x: at.x, y: at.y + 1 }) { @set().has(at) }
+  }
+
+  for up in 0..8 {
+    invariant before.is_within(@set()) and @set().is_within(all)
+    invariant every at: Square {
+      if floor.set().has(at) and at.y % 8 > 7 - up and before.has(Square { x: at.x, y: at.y + 1 }) {
+        @set().has(at)
+      }
+    }
+
+    @add_to_stripe(7 - up, @south_of(7 - up), floor)
+  }
+}
+
+// Adds the squares of some rows that are floor.
+inline fn Stripes.add_to_stripe(edit self, j: Int, take rows: Stripe, floor: Stripes) {
+  require 0 <= j < 8
+  claim every at: Square {
+    @set().has(at)
+      == ((old self).set().has(at)
+        or (floor.set().has(at) and at.y % 8 == j and has_bit(rows[at.y / 8], at.x)))
+  }
+
+  for k in 0..8 { @stripes[j][k] |= rows[k] & floor.stripes[j][k] }
+}
+
+inline fn Stripes.spread_sideways(
+  edit self,
+  floor: Stripes,
+  two_clear: Stripes,
+  all: ProofOnly<Squares>,
+) {
+  spec before = (old self).set()
+  proved require before.is_within(all) and is_closed(all, floor.set())
+  proved require every y in 0..max_side { two_clear.row(y) == floor.row(y) & (floor.row(y) >> 1) }
+  claim before.is_within(@set()) and @set().is_within(all)
+  claim every at: Square {
+    if floor.set().has(at)
+        and (before.has(Square { x: at.x - 1, y: at.y })
+          or before.has(Square { x: at.x + 1, y: at.y })) {
+      @set().has(at)
+    }
+  }
+
+  @fill_rows(floor, two_clear)
+  prove every y in 0..max_side {
+    has_spread(before.rows[y], @set().rows[y], floor.set().rows[y], all.rows[y])
+  } by {
+    rows_within(before, all, y)
+    closed_row(all, floor.set(), y)
+    row_stays_closed(before.rows[y], floor.set().rows[y], all.rows[y])
+  }
+}
+
+inline fn Stripes.fill_rows(edit self, floor: Stripes, two_clear: Stripes) {
+  claim every y in 0..max_side {
+    @row(y) == along_row((old self).row(y), floor.row(y), two_clear.row(y))
+  }
+
+  for j in 0..8 {
+    for k in 0..8 {
+      @stripes[j][k] = along_row(@stripes[j][k], floor.stripes[j][k], two_clear.stripes[j][k])
+    }
+  }
+}
+
+// Adding a square to its run of floor carries through the rest of the run, eastward. A carry can't
+// help westward, so that way a pass goes three squares.
+inline fn along_row(seeds: u64, floor: u64, two_clear: u64) -> u64 {
+  var row = seeds
+  row |= floor & ~((floor | row) +% row)
+  row |= (row >> 1) & floor
+  row | ((row >> 2) & two_clear)
 }
