@@ -1,8 +1,11 @@
 // Decides, at each tick, which walls may start to move.
+part proofs/controller
+
 import cpu/simd512
 import ./camera { View }
 import ./forecast { Forecaster }
 import ./layout { Layout }
+import ./model/routes { flooded, has_route }
 import ./robot { Command, Robot }
 import ./route
 import ./squares { Square, Squares }
@@ -46,7 +49,12 @@ pub type Maze {
       and @walls.full_height == old @walls.full_height
   }
 
-  tested claim route.are_joined(@walls.floor, @robot.square, @exit)
+  // A route to the exit always remains. No moving wall is floor.
+  claim has_route(@walls.floor, @robot.square, @exit)
+
+  // What's remembered about routes is true.
+  claim leads_to_exit(@home, @walls.floor.without(@pending), @exit)
+  claim are_chokepoints(@chokepoints, @walls.floor, @robot.square, @exit)
 
 pub type MazeError =
   | travel_ticks_out_of_range
@@ -101,6 +109,8 @@ pub data Frame {
 // A wall takes travel_ticks to rise or to lower, and the robot takes one to cross a square.
 pub fn Maze.new(layout: Layout, robot: Robot, exit: Square, travel_ticks: Int) -> Maze
     fails MazeError {
+  claim succeeds
+    == (1 <= travel_ticks <= max_travel_ticks and has_route(layout.floor, robot.square, exit))
   claim if succeeds {
     result.walls.floor == layout.floor
       and result.walls.full_height == travel_ticks
@@ -109,11 +119,13 @@ pub fn Maze.new(layout: Layout, robot: Robot, exit: Square, travel_ticks: Int) -
       and result.targets_left() == 0
   }
 
+  proof if layout.floor.has(exit) { routes.flood_stays_on_floor(Squares.of(exit), layout.floor) }
   full_height = TravelTicks.of(travel_ticks) else fail :travel_ticks_out_of_range
   if not layout.floor.has(robot.square) { fail :robot_not_on_floor }
   if not layout.floor.has(exit) { fail :exit_not_on_floor }
   if not route.are_joined(layout.floor, robot.square, exit) { fail :no_route }
 
+  proof exit_is_home(layout.floor.without(Squares {}), exit)
   Maze { walls: Walls.new(layout, full_height), robot, exit, home: Squares.of(exit) }
 }
 
@@ -142,6 +154,12 @@ pub fn Maze.cancel(edit self, square: Square) -> Bool {
 
   if not @pending.has(square) { return false }
   @pending.remove(square)
+  proof home_outlasts(
+    @home,
+    @walls.floor.without(old @pending),
+    @walls.floor.without(@pending),
+    @exit,
+  )
   true
 }
 
@@ -151,6 +169,12 @@ pub fn Maze.cancel_postponed(edit self) {
   claim @walls == old @walls and @robot == old @robot and @queue == old @queue
 
   @pending = Squares {}
+  proof home_outlasts(
+    @home,
+    @walls.floor.without(old @pending),
+    @walls.floor.without(@pending),
+    @exit,
+  )
 }
 
 pub fn Maze.view(self) -> View { camera.look(@robot, @walls.floor, @walls.area, @exit) }
@@ -205,19 +229,39 @@ pub simd fn Maze.tick(edit self, command: Command) -> Frame {
     if was.pending.has(at) { @queue == was.queue }
   }
 
+  // A wall only waits for the route's sake if there would be none without its square.
+  claim every at: Square {
+    if result.postponed.on_last_route.has(at) {
+      routes.is_chokepoint(@walls.floor, @robot.square, @exit, at)
+    }
+  }
+
   claim result.robot == @robot and result.walls == @walls
   claim result.targets_left == @targets_left() and result.is_at_exit == (@robot.square == @exit)
   claim never allocates
+  claim terminates
 
   simd512.enable()
   has_bumped = not @robot.obey(command, @walls.floor)
   @chokepoints.remove(@robot.square)
   if @walls.advance() { @chokepoints = Squares {} }
+  proof {
+    routes.route_follows_a_step(was.walls.floor, was.robot.square, @robot.square, @exit)
+    routes.flood_grows(Squares.of(@exit), was.walls.floor, @walls.floor)
+    home_outlasts(@home, was.walls.floor.without(@pending), @walls.floor.without(@pending), @exit)
+    if @walls.floor.is_within(was.walls.floor) {
+      chokepoints_outlast(
+        was.chokepoints, was.walls.floor, was.robot.square, @exit, @chokepoints, @walls.floor,
+        @robot.square,
+      )
+    }
+  }
 
   if @is_settled() and @queue.pop_front() is some(target) {
     @pending = target.without(@walls.floor).union(@walls.floor.without(target))
     @home = Squares.of(@exit)
     @forecaster = Forecaster.new()
+    proof exit_is_home(@walls.floor.without(@pending), @exit)
   }
 
   Frame {
@@ -240,6 +284,7 @@ inline fn Maze.is_settled(self) -> Bool {
 // Starts all the pending changes that are safe together, and returns the others.
 simd fn Maze.start_safe_changes(edit self) -> Postponed {
   claim @robot == old @robot and @queue == old @queue
+  claim result.on_last_route.is_within(@chokepoints)
   claim every at: Square { (result.reason(at) is not none) == @pending.has(at) }
   claim every at: Square {
     if (old @pending).has(at) and not @pending.has(at) {
@@ -258,19 +303,53 @@ simd fn Maze.start_safe_changes(edit self) -> Postponed {
 
   // The robot's own steps can't cut it off, since it can always go back the way it came.
   in_doubt = hidden.intersection(@walls.floor).without(@chokepoints)
+  spec (floor, staying, exit) = (@walls.floor, @walls.floor.without(@pending), Squares.of(@exit))
   if not in_doubt.is_empty() and not @home.has(@robot.square) {
     route.grow(edit @home, @walls.floor.without(@pending))
+    proof {
+      routes.flood_is_closed(old @home, staying)
+      routes.flood_carries_on(old @home, staying, exit, staying)
+      routes.flood_stays_on_floor(exit, staying)
+      routes.flood_is_closed(@home, floor)
+      routes.flood_carries_on(exit, floor, @home, floor)
+    }
+
     kept = route.fewest_to_keep(@walls.floor, in_doubt, @robot.square, @home)
     @chokepoints = @chokepoints.union(kept)
+    proof {
+      spec left = floor.without(in_doubt).union(kept)
+      squares.same_squares(left, floor.without(hidden.without(@chokepoints)))
+      kept_squares_are_chokepoints(kept, left, @robot.square, @exit, @home)
+      routes.flood_grows(exit, staying, left)
+      routes.flood_carries_on(@home, left, exit, left)
+      chokepoints_outlast(
+        old @chokepoints,
+        floor,
+        @robot.square,
+        @exit,
+        old @chokepoints,
+        left,
+        @robot.square,
+      )
+    }
+  } else {
+    proof {
+      spec left = floor.without(hidden.without(@chokepoints))
+      routes.flood_grows(exit, if @home.has(@robot.square) { staying } else { floor }, left)
+      chokepoints_outlast(
+        @chokepoints, floor, @robot.square, @exit, @chokepoints, left, @robot.square,
+      )
+    }
   }
 
   postponed.on_last_route = hidden.intersection(@chokepoints)
   started = hidden.without(@chokepoints)
   if not started.is_empty() {
-    // allow(slow-guard): it's a few passes over 64 words, and stops a running motor from restarting.
     @walls.start(started)
     @pending = @pending.without(started)
   }
 
+  proof squares.same_squares(@walls.floor, floor.without(started))
+  proof squares.same_squares(@walls.floor.without(@pending), staying)
   postponed
 }

@@ -39,6 +39,7 @@ pub simd fn Forecaster.predict(
     if result.reason(at) is not none { pending.has(at) }
   }
 
+  claim every at: Square { not result.on_last_route.has(at) }
   claim if pending.has(robot.square) { result.in_reach.has(robot.square) }
 
   simd512.enable()

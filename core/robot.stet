@@ -40,7 +40,7 @@ internal fn Robot.offset(self, ahead: Int, right: Int) -> Square {
 // Returns false if the robot bumped into something, and so stayed where it was.
 internal fn Robot.obey(edit self, command: Command, floor: Squares) -> Bool {
   require @is_in_range()
-  claim @square == old @square or floor.has(@square)
+  claim @square == old @square or (floor.has(@square) and @square.is_beside(old @square))
 
   match command {
     :wait => {}

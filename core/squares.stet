@@ -53,6 +53,16 @@ pub spec fn Squares.touches(self, at: Square) -> Bool {
       or @has(Square { x: at.x, y: at.y + 1 }))
 }
 
+pub proof fn same_squares(set: Squares, other: Squares) {
+  require every at: Square { set.has(at) == other.has(at) }
+  claim set == other
+
+  prove every y in 0..max_side { set.rows[y] == other.rows[y] } by {
+    spec at = Square { x: (set.rows[y] ^ other.rows[y]).trailing_zeros(), y }
+    prove set.has(at) == other.has(at)
+  }
+}
+
 // How many squares of the largest table aren't in the set.
 pub spec fn Squares.room(self) -> Int {
   opaque

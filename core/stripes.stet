@@ -222,6 +222,8 @@ pub inline fn Stripes.flood(edit self, floor: Stripes, goal: Stripes) -> Bool {
   claim seeds.is_within(@set()) and @set().is_within(all)
   claim result or all.is_within(@set())
   claim result == any at: Square { @set().has(at) and goal.set().has(at) }
+  claim never panics
+  claim terminates
 
   proof routes.flood_is_closed(seeds, floor.set())
   two_clear = floor.combine(floor, (row, _) => row & (row >> 1))
@@ -230,9 +232,12 @@ pub inline fn Stripes.flood(edit self, floor: Stripes, goal: Stripes) -> Bool {
     decreases @set().room()
 
     before = copy self
-    @spread_south(floor, proof_only(all))
-    @spread_north(floor, proof_only(all))
-    @spread_sideways(floor, two_clear, proof_only(all))
+    proof routes.flood_stays_in(@set(), floor.set(), all)
+    @spread_south(floor)
+    proof routes.flood_stays_in(@set(), floor.set(), all)
+    @spread_north(floor)
+    proof routes.flood_stays_in(@set(), floor.set(), all)
+    @spread_sideways(floor, two_clear)
     if not @intersection(goal).is_empty() { return true }
     if @without(before).is_empty() {
       proof routes.flood_stays_in(seeds, floor.set(), @set())
@@ -243,15 +248,17 @@ pub inline fn Stripes.flood(edit self, floor: Stripes, goal: Stripes) -> Bool {
   }
 }
 
-// Each of these passes takes at least one step its way, and never leaves a closed set.
-inline fn Stripes.spread_south(edit self, floor: Stripes, all: ProofOnly<Squares>) {
+// Each of these passes takes at least one step its way, and adds only floor that the squares lead
+// to.
+inline fn Stripes.spread_south(edit self, floor: Stripes) {
   spec before = (old self).set()
-  proved require before.is_within(all) and is_closed(all, floor.set())
+  spec all = flooded(before, floor.set())
   claim before.is_within(@set()) and @set().is_within(all)
   claim every at: Square {
     if floor.set().has(at) and before.has(Square { x: at.x, y: at.y - 1 }) { @set().has(at) }
   }
 
+  proof routes.flood_is_closed(before, floor.set())
   for j in 0..8 {
     invariant before.is_within(@set()) and @set().is_within(all)
     invariant every at: Square {
@@ -264,14 +271,15 @@ inline fn Stripes.spread_south(edit self, floor: Stripes, all: ProofOnly<Squares
   }
 }
 
-inline fn Stripes.spread_north(edit self, floor: Stripes, all: ProofOnly<Squares>) {
+inline fn Stripes.spread_north(edit self, floor: Stripes) {
   spec before = (old self).set()
-  proved require before.is_within(all) and is_closed(all, floor.set())
+  spec all = flooded(before, floor.set())
   claim before.is_within(@set()) and @set().is_within(all)
   claim every at: Square {
     if floor.set().has(at) and before.has(Square { x: at.x, y: at.y + 1 }) { @set().has(at) }
   }
 
+  proof routes.flood_is_closed(before, floor.set())
   for up in 0..8 {
     invariant before.is_within(@set()) and @set().is_within(all)
     invariant every at: Square {
@@ -296,14 +304,9 @@ inline fn Stripes.add_to_stripe(edit self, j: Int, take rows: Stripe, floor: Str
   for k in 0..8 { @stripes[j][k] |= rows[k] & floor.stripes[j][k] }
 }
 
-inline fn Stripes.spread_sideways(
-  edit self,
-  floor: Stripes,
-  two_clear: Stripes,
-  all: ProofOnly<Squares>,
-) {
+inline fn Stripes.spread_sideways(edit self, floor: Stripes, two_clear: Stripes) {
   spec before = (old self).set()
-  proved require before.is_within(all) and is_closed(all, floor.set())
+  spec all = flooded(before, floor.set())
   proved require every y in 0..max_side { two_clear.row(y) == floor.row(y) & (floor.row(y) >> 1) }
   claim before.is_within(@set()) and @set().is_within(all)
   claim every at: Square {
@@ -315,6 +318,7 @@ inline fn Stripes.spread_sideways(
   }
 
   @fill_rows(floor, two_clear)
+  proof routes.flood_is_closed(before, floor.set())
   prove every y in 0..max_side {
     has_spread(before.rows[y], @set().rows[y], floor.set().rows[y], all.rows[y])
   } by {

@@ -24,6 +24,11 @@ pub spec fn has_route(floor: Squares, from: Square, to: Square) -> Bool {
   floor.has(to) and flooded(Squares.of(to), floor).has(from)
 }
 
+// Every route crosses this square, so there would be none if it closed.
+pub spec fn is_chokepoint(floor: Squares, from: Square, to: Square, at: Square) -> Bool {
+  at.is_in_range() and not has_route(floor.without(Squares.of(at)), from, to)
+}
+
 // No step over the floor leaves this set.
 pub spec fn is_closed(set: Squares, floor: Squares) -> Bool {
   every at: Square {
@@ -112,4 +117,19 @@ pub proof fn route_goes_both_ways(floor: Squares, from: Square, to: Square) {
   if not flooded(Squares.of(from), floor).has(to) {
     flood_stays_out(Squares.of(to), floor, flooded(Squares.of(from), floor))
   }
+}
+
+pub proof fn flood_grows(seeds: Squares, floor: Squares, more: Squares) {
+  require floor.is_within(more)
+  claim flooded(seeds, floor).is_within(flooded(seeds, more))
+
+  flood_is_closed(seeds, more)
+  flood_carries_on(seeds, floor, seeds, more)
+}
+
+pub proof fn route_follows_a_step(floor: Squares, from: Square, next: Square, to: Square) {
+  require has_route(floor, from, to), next == from or (floor.has(next) and next.is_beside(from))
+  claim has_route(floor, next, to)
+
+  if next != from { step_is_flooded(Squares.of(to), floor, from, next) }
 }
