@@ -1,4 +1,5 @@
 // The robot, and what one command does to it.
+import ./model/futures
 import ./squares { Square, Squares, max_side }
 
 pub table Heading | dx: Int | dy: Int {
@@ -40,6 +41,8 @@ internal fn Robot.offset(self, ahead: Int, right: Int) -> Square {
 // Returns false if the robot bumped into something, and so stayed where it was.
 internal fn Robot.obey(edit self, command: Command, floor: Squares) -> Bool {
   require @is_in_range()
+  claim self == futures.obeyed(old self, command, floor)
+  claim result == (command is not (:forward | :back) or @square != old @square)
   claim @square == old @square or (floor.has(@square) and @square.is_beside(old @square))
 
   match command {
