@@ -35,6 +35,7 @@ pub simd fn Forecaster.predict(
   pending: Squares,
 ) -> Postponed {
   require robot.is_in_range()
+  proved require walls.floor.has(robot.square)
   claim every at: Square {
     if result.reason(at) is not none { pending.has(at) }
   }
@@ -84,6 +85,7 @@ simd fn Forecaster.is_exposed_with_ticks_to_spare(
   pending: Squares,
 ) -> Bool {
   require robot.is_in_range()
+  proved require open.has(robot.square)
 
   simd512.enable()
   spare = min(@streak / 16, ticks - 2)

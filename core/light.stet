@@ -1,17 +1,28 @@
 // Predicts all that the robot could see from a set of poses.
 //
 // Casting shadows from each pose would take too long, so this lights the way from all of them at
-// once. A ray within 45 degrees of the camera's heading passes through a chain of floor squares, in
-// which each step goes ahead or to one fixed side, and no two steps in a row go to the side. Light
-// follows every such chain, straight or not, so it reaches at least as far as the rays do.
+// once. Light follows every chain of floor that a ray might pass through (see model/chains.stet),
+// so it reaches at least as far as the rays do.
+part proofs/light
+
 import cpu/simd512
+import ./model/chains as model { Chains, depth }
+import ./model/futures { is_across, next_to, opposite }
 import ./poses { Poses }
-import ./squares { Squares, max_side }
+import ./robot { Heading }
+import ./squares { Square, Squares, has_bit, max_side }
 
 // Returns the wanted squares that a pose's camera could see ahead of it, with a few more that are
 // just around a corner.
 pub simd fn sight(poses: Poses, floor: Squares, wanted: Squares) -> Squares {
-  claim result.is_within(wanted)
+  proved require poses.are_on(floor) and poses.are_in_extent()
+  claim every at: Square {
+    result.has(at)
+      == (wanted.has(at) and any heading: Heading { poses.chains(floor, heading).lights(at) })
+  }
+
+  claim never panics
+  claim terminates
 
   simd512.enable()
   [north, east, south, west] = poses.facing
@@ -25,24 +36,102 @@ pub simd fn sight(poses: Poses, floor: Squares, wanted: Squares) -> Squares {
   var lit = [u64(0); 2 * max_side]
 
   var light = Light {}
+  spec (down, up) = (Sweep { poses, floor, way: :south }, Sweep { poses, floor, way: :north })
+  proof {
+    bits_are_between_ends(poses.extent.rows)
+    bits_are_between_ends(wanted_rows)
+    prove every at: Square {
+      if down.has_camera(at) or up.has_camera(at) { first <= at.y < end }
+    }
+
+    prove every at: Square {
+      if wanted.has(at) {
+        wanted_rows.trailing_zeros() <= at.y < wanted_rows.bit_width()
+      }
+    }
+
+    rows_stay_dark(down, 0, first)
+    dark_light_is_dark_row(light, down, first)
+  }
+
   for y in first..wanted_rows.bit_width() {
+    invariant light.enters_row(down, y)
+    invariant every at: Square {
+      is_marked(lit, at) == (at.is_in_range() and at.y < y and down.lights(at))
+    }
+
+    spec was = light
     open = [floor.rows[y], floor_in_mirror.rows[y]]
     falls = light.cross(open, south.rows[y], [east.rows[y], west_in_mirror.rows[y]])
     for side in 0..2 { lit[2 * y + side] = falls[side] }
-    if y >= end and light.is_dark() { break }
+    proof crossing_follows_chains(down, y, was, light, falls)
+    prove every at: Square {
+      is_marked(lit, at) == (at.is_in_range() and at.y <= y and down.lights(at))
+    }
+
+    if y >= end and light.is_dark() {
+      proof dark_light_is_dark_row(light, down, y + 1)
+      proof rows_stay_dark(down, y + 1, max_side)
+      break
+    }
   }
 
+  prove every at: Square {
+    if wanted.has(at) { is_marked(lit, at) == down.lights(at) }
+  }
+
+  spec lit_going_down = lit
   light = Light {}
+  proof rows_stay_dark(up, 0, max_side - end)
+  proof dark_light_is_dark_row(light, up, end - 1)
   for y in reverse wanted_rows.trailing_zeros()..end {
+    invariant light.enters_row(up, y - 1)
+    invariant every at: Square {
+      is_marked(lit, at)
+        == (is_marked(lit_going_down, at) or (at.is_in_range() and at.y >= y and up.lights(at)))
+    }
+
+    spec was = light
     open = [floor.rows[y], floor_in_mirror.rows[y]]
     falls = light.cross(open, north.rows[y], [east.rows[y], west_in_mirror.rows[y]])
     for side in 0..2 { lit[2 * y + side] |= falls[side] }
-    if y < first and light.is_dark() { break }
+    proof crossing_follows_chains(up, y, was, light, falls)
+    prove every at: Square {
+      is_marked(lit, at)
+        == (is_marked(lit_going_down, at) or (at.is_in_range() and at.y >= y and up.lights(at)))
+    }
+
+    if y < first and light.is_dark() {
+      proof dark_light_is_dark_row(light, up, y - 1)
+      proof rows_stay_dark(up, max_side - y, max_side)
+      break
+    }
   }
+
+  prove every at: Square {
+    if wanted.has(at) { is_marked(lit, at) == (down.lights(at) or up.lights(at)) }
+  }
+
+  proof sweeps_cover_every_chain(poses, floor)
+  marked(lit, wanted)
+}
+
+// Returns the wanted squares that are lit, in the mirror or out of it.
+inline fn marked(lit: [u64; 2 * max_side], wanted: Squares) -> Squares {
+  claim every at: Square { result.has(at) == (wanted.has(at) and is_marked(lit, at)) }
 
   var seen = Squares {}
   for y in 0..max_side {
+    invariant every at: Square {
+      seen.has(at) == (at.y < y and wanted.has(at) and is_marked(lit, at))
+    }
+
     seen.rows[y] = wanted.rows[y] & (lit[2 * y] | lit[2 * y + 1].reverse_bits())
+    prove every x in 0..64 {
+      has_bit(seen.rows[y], x) == (wanted.has(Square { x, y }) and is_marked(lit, Square { x, y }))
+    } by {
+      either_side_is_seen(seen.rows[y], wanted.rows[y], lit[2 * y], lit[2 * y + 1], x)
+    }
   }
 
   seen
@@ -63,6 +152,8 @@ type Light {
 }
 
 inline fn Light.is_dark(self) -> Bool {
+  claim if result { @ahead == [0, 0] and @along == [0, 0] }
+
   var either: u64 = 0
   for side in 0..2 { either |= @ahead[side] | @along[side] }
   either == 0
@@ -71,6 +162,8 @@ inline fn Light.is_dark(self) -> Bool {
 // Takes the light across a row, and returns the squares that it falls on. The second half of each
 // pair here is mirrored.
 inline fn Light.cross(edit self, floor: Pair, facing_ahead: u64, facing_along: Pair) -> Pair {
+  claim @has_crossed(old self, floor, facing_ahead, facing_along, result)
+
   var drifted = [u64(0); 2]
   for side in 0..2 {
     drifted[side] = @ahead[side] | (((@ahead[side] & floor[0]) <<% (1 - side)) >> side)
@@ -80,12 +173,22 @@ inline fn Light.cross(edit self, floor: Pair, facing_ahead: u64, facing_along: P
   var either_drift = [u64(0); 2], falls = [u64(0); 2]
   for side in 0..2 { either_drift[side] = drifted[side] | drifted[1 - side] }
   for side in 0..2 {
-    // Adding a source to its run of floor carries into the rest of it, and the wall at its end.
-    sources = facing_along[side] | (@along[side] & floor[side])
-    carries = (floor[side] +% sources) ^ (floor[side] ^ sources)
+    carries = carried(floor[side], facing_along[side] | (@along[side] & floor[side]))
     falls[side] = @along[side] | carries | (either_drift[side] & not_mirrored[side])
     @along[side] = carries & floor[side]
   }
 
   falls
+}
+
+// Adding a source to its run of floor carries into the rest of it, and the wall at its end.
+inline fn carried(floor: u64, sources: u64) -> u64 {
+  claim not has_bit(result, 0)
+  claim every x in 1..64 {
+    has_bit(result, x)
+      == (Int(has_bit(floor, x - 1)) + Int(has_bit(sources, x - 1)) + Int(has_bit(result, x - 1))
+        >= 2)
+  } by bits
+
+  (floor +% sources) ^ (floor ^ sources)
 }

@@ -7,6 +7,7 @@
 part proofs/poses
 
 import cpu/simd512
+import ./model/chains { Chains }
 import ./model/futures { Futures, is_across, next_to }
 import ./robot { Command, Heading, Robot }
 import ./squares { Square, Squares, has_bit, max_side, sideways, squares_where }
@@ -43,6 +44,14 @@ pub spec fn Poses.are_in_extent(self) -> Bool {
   }
 }
 
+pub spec fn Poses.are_on(self, floor: Squares) -> Bool {
+  every side in 0..4 { @facing[side].is_within(floor) }
+}
+
+pub spec fn Poses.chains(self, floor: Squares, heading: Heading) -> Chains {
+  Chains { cameras: @facing[Int(heading)], floor, heading }
+}
+
 // How far a search went. One search's extent is a good guess at the next one's.
 pub data Extent {
   // A mask of the rows that the robot could stand in, with maybe one more at each end and no gaps.
@@ -69,6 +78,7 @@ pub inline fn explore(
   claim result.extent.spare_ticks < ticks
   claim result.are_exactly(ahead, ticks - result.extent.spare_ticks)
   claim result.extent.spare_ticks == 0 or goal.is_within(result.reach)
+  claim if floor.has(robot.square) { result.are_on(floor) }
   claim result.reach.has(robot.square) by {
     futures.waiting_keeps_pose(ahead, 0, ticks - result.extent.spare_ticks - 1, robot)
     futures.command_gives_pose(ahead, ticks - result.extent.spare_ticks - 1, robot, :wait)
@@ -94,6 +104,15 @@ pub inline fn explore(
   } by {
     prove by_axis.facing[Int(heading)].has(at) == ahead.stands(searched, is_across(heading), at)
     either_heading_will_do(ahead, searched, at, heading)
+  }
+
+  prove every side in 0..4 {
+    every at: Square {
+      if poses.facing[side].has(at) { at == robot.square or floor.has(at) }
+    }
+  } by {
+    prove Int(Heading.all[side]) == side
+    futures.pose_is_on_floor(ahead, searched, Robot { square: at, heading: Heading.all[side] })
   }
 
   poses

@@ -1,0 +1,104 @@
+// What the claims mean by "could see". None of this is built into a program.
+//
+// A ray within 45 degrees of the camera's heading passes through a chain of floor squares, in which
+// each step goes ahead or to one fixed side, and no two steps in a row go to the side. A square is
+// lit if it's at the end of such a chain, straight or not.
+import ../robot { Heading }
+import ../squares { Square, Squares, max_side }
+import ./futures { is_across, next_to, opposite }
+
+// The chains from some cameras that all face the same way.
+pub spec data Chains { cameras: Squares, floor: Squares, heading: Heading }
+
+// How many squares there are behind this one, for someone who's facing that way.
+pub spec fn depth(at: Square, heading: Heading) -> Int {
+  match heading {
+    :north => max_side - 1 - at.y
+    :east => at.x
+    :south => at.y
+    :west => max_side - 1 - at.x
+  }
+}
+
+// A chain that leans to this side steps ahead into this square.
+pub spec fn Chains.enters(self, side: Heading, at: Square) -> Bool {
+  opaque
+
+  decreases max(depth(at, @heading) + 1, 0)
+
+  if not at.is_in_range() or is_across(side) == is_across(@heading) { return false }
+  behind = next_to(at, opposite(@heading))
+  beside = next_to(behind, opposite(side))
+  @cameras.has(behind)
+    or (@floor.has(behind)
+      and (@enters(side, behind) or (@floor.has(beside) and @enters(side, beside))))
+}
+
+// Or it steps to that side into this square.
+pub spec fn Chains.drifts(self, side: Heading, at: Square) -> Bool {
+  beside = next_to(at, opposite(side))
+  at.is_in_range() and @floor.has(beside) and @enters(side, beside)
+}
+
+pub spec fn Chains.reaches(self, side: Heading, at: Square) -> Bool {
+  @enters(side, at) or @drifts(side, at)
+}
+
+pub spec fn Chains.lights(self, at: Square) -> Bool {
+  if is_across(@heading) {
+    @reaches(:north, at) or @reaches(:south, at)
+  } else {
+    @reaches(:east, at) or @reaches(:west, at)
+  }
+}
+
+pub proof fn one_step_back(chains: Chains, side: Heading, at: Square) {
+  spec behind = next_to(at, opposite(chains.heading))
+  claim chains.enters(side, at)
+    == (at.is_in_range()
+      and is_across(side) != is_across(chains.heading)
+      and (chains.cameras.has(behind)
+        or (chains.floor.has(behind) and chains.reaches(side, behind))))
+
+  unfold chains.enters(side, at)
+}
+
+// Other chains light at least as much, if they have the same cameras, and all the floor that they
+// themselves light.
+pub proof fn chains_carry_over(chains: Chains, other: Chains, at: Square) {
+  require other.heading == chains.heading, chains.cameras.is_within(other.cameras)
+  require every lit: Square {
+    if chains.floor.has(lit) and other.lights(lit) { other.floor.has(lit) }
+  }
+
+  claim if chains.lights(at) { other.lights(at) }
+
+  prove every side: Heading {
+    if chains.reaches(side, at) { other.reaches(side, at) }
+  } by {
+    chain_carries_over(chains, other, side, at)
+    chain_carries_over(chains, other, side, next_to(at, opposite(side)))
+    one_step_back(other, side, next_to(at, opposite(side)))
+  }
+}
+
+proof fn chain_carries_over(chains: Chains, other: Chains, side: Heading, at: Square) {
+  require other.heading == chains.heading, chains.cameras.is_within(other.cameras)
+  require every lit: Square {
+    if chains.floor.has(lit) and other.lights(lit) { other.floor.has(lit) }
+  }
+
+  claim if chains.enters(side, at) { other.enters(side, at) }
+  decreases max(depth(at, chains.heading) + 1, 0)
+
+  spec behind = next_to(at, opposite(chains.heading))
+  spec beside = next_to(behind, opposite(side))
+  one_step_back(chains, side, at)
+  one_step_back(other, side, at)
+  if chains.enters(side, at) {
+    chain_carries_over(chains, other, side, behind)
+    chain_carries_over(chains, other, side, beside)
+    prove if other.reaches(side, behind) { other.lights(behind) }
+    prove if other.enters(side, beside) { other.lights(beside) }
+  }
+}
