@@ -1,8 +1,12 @@
 // What the robot sees. Its camera is at the center of its square, and takes in 45 degrees on each
 // side of its heading, at any distance. It sees a square if any part of it shows, and it doesn't
 // see through the crack where two walls meet at a corner.
-import ./robot { Robot }
-import ./squares { Coordinate, Square, Squares, max_side }
+part proofs/camera
+
+import ./model/chains as model { Chains, chains_from }
+import ./model/futures { is_across }
+import ./robot { Heading, Robot }
+import ./squares { Coordinate, Square, Squares, has_bit, max_side }
 
 pub type Sight = unseen | floor | wall | exit
 
@@ -13,6 +17,10 @@ pub type View {
   pub readonly walls: Squares,
   pub readonly exit: Square?,
 } where robot.is_in_range()
+
+internal spec fn View.shows(self, at: Square) -> Bool {
+  @floor.has(at) or @walls.has(at) or @exit == at
+}
 
 // Says what's this far ahead of the robot and this far to its right, which gives away nothing about
 // where it is or which way it faces.
@@ -26,19 +34,39 @@ pub fn View.at(self, ahead: Int, right: Int) -> Sight {
 
 pub simd fn look(robot: Robot, floor: Squares, area: Squares, exit: Square) -> View {
   require robot.is_in_range()
+  proved require floor.has(robot.square)
+
+  // It shows nothing but the robot's square and the ends of chains of floor, and shows them truly.
+  spec chains = chains_from(robot, floor)
+  claim every at: Square {
+    if result.shows(at) { at == robot.square or chains.lights(at) }
+  }
+
+  claim result.floor.is_within(floor) and result.walls.is_within(area.without(floor))
+  claim result.exit is none or result.exit == exit
+  claim never panics except ["deep recursion"]
+  claim terminates
 
   Square { x, y } = robot.square
   var seen = Squares {}
   if robot.heading.dx == 0 {
     seen.add(robot.square)
     beam = Beam { west: -diagonal, east: diagonal, ahead: 1 }
-    follow(beam, floor, x, y, robot.heading.dy, edit seen)
+    proof front_has_beam(Cast { chains, x, y, dy: robot.heading.dy }, beam)
+    follow(beam, floor, x, y, robot.heading.dy, edit seen, proof_only(chains))
   } else {
     // Half of the rays leave the robot's own row on each side, short of the wall that ends it.
     is_east = robot.heading.dx > 0
     (west_end, east_end) = if is_east { (x, max_side - 1) } else { (0, x) }
     seen.rows[y] = lit_in_row(x, x, west_end, east_end, floor.rows[y])
+    prove every far in 0..64 {
+      if has_bit(seen.rows[y], far) and far != x { chains.lights(Square { x: far, y }) }
+    } by {
+      own_row_is_entered(chains, x, y, :north, far)
+    }
+
     open = seen.rows[y] & floor.rows[y]
+    prove has_bit(open, x)
     beam = Beam {
       west: if is_east { diagonal } else { (2 * (open.trailing_zeros() - x) - 1) * diagonal },
       east: if is_east { (2 * (open.bit_width() - x) - 1) * diagonal } else { -diagonal },
@@ -46,8 +74,10 @@ pub simd fn look(robot: Robot, floor: Squares, area: Squares, exit: Square) -> V
     }
 
     if not beam.is_empty() {
-      follow(beam, floor, x, y, -1, edit seen)
-      follow(beam, floor, x, y, 1, edit seen)
+      proof side_has_beam(Cast { chains, x, y, dy: -1 }, beam, open)
+      proof side_has_beam(Cast { chains, x, y, dy: 1 }, beam, open)
+      follow(beam, floor, x, y, -1, edit seen, proof_only(chains))
+      follow(beam, floor, x, y, 1, edit seen, proof_only(chains))
     }
   }
 
@@ -88,12 +118,26 @@ simd fn follow(
   y: Coordinate,
   dy: Int,
   edit seen: Squares,
+  chains: ProofOnly<Chains>,
 ) {
+  spec cast = Cast { chains, x, y, dy }
   require -1 <= dy <= 1
+  proved require chains.floor == floor and cast.has_beam(start)
+  claim every at: Square {
+    if seen.has(at) { (old seen).has(at) or chains.lights(at) }
+  }
+
+  claim never panics except ["deep recursion"]
+  claim terminates
   decreases max_side - start.ahead
 
   var beam = copy start
   for ahead in start.ahead..max_side {
+    invariant beam.ahead == ahead and cast.has_beam(beam)
+    invariant every at: Square {
+      if seen.has(at) { (old seen).has(at) or chains.lights(at) }
+    }
+
     row = y + dy * ahead
     if not (0 <= row < max_side) { return }
 
@@ -103,23 +147,45 @@ simd fn follow(
     far_first = max((near_west + 2 * beam.west) >> 33, 0)
     far_last = min((near_east + 2 * beam.east) >> 33, max_side - 1)
     lit = lit_in_row(near_west >> 33, near_east >> 33, far_first, far_last, floor.rows[row])
+    prove near_west == beam.near_west(x) and near_east == beam.near_east(x)
+    prove every far in 0..64 {
+      if has_bit(lit, far) { cast.reaches(Square { x: far, y: row }) }
+    } by {
+      lit_square_is_reached(cast, beam, far)
+    }
+
     seen.rows[row] |= lit
 
     // The beam splits into one for each run of floor, and this loop carries on with the last.
     var open = lit & floor.rows[row]
     if open == 0 { return }
+    spec entering = beam
     loop {
+      invariant beam == entering and open != 0
+      invariant every far in 0..64 {
+        if has_bit(open, far) { floor.has(Square { x: far, y: row }) and has_bit(lit, far) }
+      }
+
+      invariant every at: Square {
+        if seen.has(at) { (old seen).has(at) or chains.lights(at) }
+      }
+
       decreases open
 
+      proof carry_ends_the_run(open)
       carried = open +% (open & (0 -% open))
       part = through_gap(beam, ahead, open.trailing_zeros() - x, carried.trailing_zeros() - x)
+      proof if not part.is_empty() {
+        gap_has_beam(cast, beam, part, open.trailing_zeros(), carried.trailing_zeros())
+      }
+
       open &= carried
       if open == 0 {
         beam = part
         break
       }
 
-      if not part.is_empty() { follow(part, floor, x, y, dy, edit seen) }
+      if not part.is_empty() { follow(part, floor, x, y, dy, edit seen, chains) }
     }
 
     if beam.is_empty() { return }
@@ -136,6 +202,14 @@ inline fn lit_in_row(
   floor: u64,
 ) -> u64 {
   require far_first >= 0, far_last < max_side
+  claim every x in 0..64 {
+    if first <= last {
+      has_bit(result, x) == is_lit(x, first, last, far_first, far_last, floor)
+    }
+  } by {
+    walls_end_the_run(floor, first, x)
+    walls_end_the_run(floor, last, x)
+  }
 
   west_wall = first - (~floor <<% (63 - first)).leading_zeros()
   east_wall = last + (~floor >> last).trailing_zeros()
@@ -146,6 +220,13 @@ inline fn lit_in_row(
 // robot's, and don't include the end.
 inline fn through_gap(beam: Beam, ahead: Coordinate, start: Int, end: Int) -> Beam {
   require ahead >= 1, -max_side < start <= max_side, -max_side < end <= max_side
+  claim result.ahead == ahead + 1 and result.west >= beam.west and result.east <= beam.east
+  claim result.fits_gap(start, end) by {
+    rounding_is_small(ahead - 1, 2 * start - 1, result.west)
+    rounding_is_small(ahead, 2 * start - 1, result.west)
+    rounding_is_small(ahead - 1, 2 * end - 1, result.east)
+    rounding_is_small(ahead, 2 * end - 1, result.east)
+  }
 
   (near, far) = (unit_slopes[ahead - 1], unit_slopes[ahead])
   (west_side, east_side) = (2 * start - 1, 2 * end - 1)

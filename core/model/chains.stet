@@ -3,12 +3,16 @@
 // A ray within 45 degrees of the camera's heading passes through a chain of floor squares, in which
 // each step goes ahead or to one fixed side, and no two steps in a row go to the side. A square is
 // lit if it's at the end of such a chain, straight or not.
-import ../robot { Heading }
-import ../squares { Square, Squares, max_side }
+import ../robot { Heading, Robot }
+import ../squares { Square, Squares, max_side, squares_where }
 import ./futures { is_across, next_to, opposite }
 
 // The chains from some cameras that all face the same way.
 pub spec data Chains { cameras: Squares, floor: Squares, heading: Heading }
+
+pub spec fn chains_from(robot: Robot, floor: Squares) -> Chains {
+  Chains { cameras: squares_where(at => at == robot.square), floor, heading: robot.heading }
+}
 
 // How many squares there are behind this one, for someone who's facing that way.
 pub spec fn depth(at: Square, heading: Heading) -> Int {
