@@ -5,6 +5,8 @@ import cpu/simd512
 import ./camera { View }
 import ./forecast { Forecaster }
 import ./layout { Layout }
+import ./model/chains { could_see, is_exposed }
+import ./model/futures
 import ./model/routes { flooded, has_route }
 import ./robot { Command, Robot }
 import ./route
@@ -55,6 +57,9 @@ pub type Maze {
   // What's remembered about routes is true.
   claim leads_to_exit(@home, @walls.floor.without(@pending), @exit)
   claim are_chokepoints(@chokepoints, @walls.floor, @robot.square, @exit)
+
+  // And so is what's remembered about reach and sight.
+  claim @forecaster.is_true_of(@walls.futures(@robot), @walls.full_height, @pending)
 
 pub type MazeError =
   | travel_ticks_out_of_range
@@ -199,6 +204,7 @@ spec fn Maze.asks_for(self, at: Square) -> Bool {
 // The robot obeys the command, the motors run, and then every pending change starts if it can.
 pub simd fn Maze.tick(edit self, command: Command) -> Frame {
   spec was = old self
+  spec ahead = was.walls.futures(futures.obeyed(was.robot, command, was.walls.floor))
 
   // The series moves on by one target, in order, just when the last one is done.
   claim @queue.items() == was.queue.items()[Int(was.is_target_due())..]
@@ -229,6 +235,17 @@ pub simd fn Maze.tick(edit self, command: Command) -> Frame {
     if was.pending.has(at) { @queue == was.queue }
   }
 
+  // A change is only said to be in reach or in sight if it is, and it always waits if it is.
+  claim every at: Square {
+    result.postponed.in_reach.has(at)
+      == (was.asks_for(at) and ahead.touches(@walls.full_height, at))
+  }
+
+  claim every at: Square {
+    (result.postponed.reason(at) is some(:in_reach | :in_sight))
+      == (was.asks_for(at) and is_exposed(ahead, @walls.full_height, at))
+  }
+
   // A wall only waits for the route's sake if there would be none without its square.
   claim every at: Square {
     if result.postponed.on_last_route.has(at) {
@@ -236,6 +253,8 @@ pub simd fn Maze.tick(edit self, command: Command) -> Frame {
     }
   }
 
+  claim @robot == futures.obeyed(was.robot, command, was.walls.floor)
+  claim result.has_bumped == (@robot != futures.attempt(was.robot, command))
   claim result.robot == @robot and result.walls == @walls
   claim result.targets_left == @targets_left() and result.is_at_exit == (@robot.square == @exit)
   claim never allocates
@@ -243,9 +262,20 @@ pub simd fn Maze.tick(edit self, command: Command) -> Frame {
 
   simd512.enable()
   has_bumped = not @robot.obey(command, @walls.floor)
+  @forecaster.count_tick()
   @chokepoints.remove(@robot.square)
   if @walls.advance() { @chokepoints = Squares {} }
   proof {
+    futures.command_is_undone(was.robot, command, was.walls.floor, @walls.futures(@robot).floor)
+    forecast.memory_outlasts_a_command(
+      was.forecaster,
+      @forecaster,
+      was.walls.futures(was.robot),
+      @walls.futures(@robot),
+      @walls.full_height,
+      @pending,
+    )
+    squares.same_squares(was.walls.futures(@robot).floor, @walls.futures(@robot).floor)
     routes.route_follows_a_step(was.walls.floor, was.robot.square, @robot.square, @exit)
     routes.flood_grows(Squares.of(@exit), was.walls.floor, @walls.floor)
     home_outlasts(@home, was.walls.floor.without(@pending), @walls.floor.without(@pending), @exit)
@@ -283,7 +313,18 @@ inline fn Maze.is_settled(self) -> Bool {
 
 // Starts all the pending changes that are safe together, and returns the others.
 simd fn Maze.start_safe_changes(edit self) -> Postponed {
+  spec ahead = (old @walls).futures(old @robot)
+  spec ticks = old @walls.full_height
   claim @robot == old @robot and @queue == old @queue
+  claim every at: Square {
+    result.in_reach.has(at) == ((old @pending).has(at) and ahead.touches(ticks, at))
+  }
+
+  claim every at: Square {
+    (result.in_reach.has(at) or result.in_sight.has(at))
+      == ((old @pending).has(at) and is_exposed(ahead, ticks, at))
+  }
+
   claim result.on_last_route.is_within(@chokepoints)
   claim every at: Square { (result.reason(at) is not none) == @pending.has(at) }
   claim every at: Square {
@@ -300,6 +341,10 @@ simd fn Maze.start_safe_changes(edit self) -> Postponed {
   var postponed = @forecaster.predict(@robot, @walls, @pending)
   hidden = @pending.without(postponed.in_reach).without(postponed.in_sight)
   if hidden.is_empty() { return postponed }
+
+  proof futures.waiting_keeps_pose(ahead, 0, ticks - 1, @robot)
+  proof futures.command_gives_pose(ahead, ticks - 1, @robot, :wait)
+  prove not hidden.has(@robot.square) and @forecaster.promises_nothing()
 
   // The robot's own steps can't cut it off, since it can always go back the way it came.
   in_doubt = hidden.intersection(@walls.floor).without(@chokepoints)

@@ -1,10 +1,14 @@
 // Tells which pending squares the robot could touch or see before a motor that starts now would
 // stop.
+part proofs/forecast
+
 import cpu/simd512
 import ./controller { Postponed }
 import ./light
-import ./poses { Extent }
-import ./robot { Robot }
+import ./model/chains { could_see, is_exposed }
+import ./model/futures { Futures }
+import ./poses { Extent, Poses }
+import ./robot { Heading, Robot }
 import ./squares { Square, Squares }
 import ./walls { TravelTicks, Walls }
 
@@ -13,64 +17,110 @@ pub type Forecaster {
   // A guess at how far the next search will have to go.
   extent: Extent = Extent {},
 
-  // For this many more ticks, every pending square is sure to stay in reach. Each command can be
-  // undone by one more, so it uses up at most one of the ticks that a search had to spare.
+  // For this many ticks, counting this one, every pending square is sure to be in reach. Each
+  // command can be undone by one more, so it uses up at most one of the ticks that a search had to
+  // spare.
   ticks_in_reach: u8 = 0,
 
-  // And for this many, each is sure to stay in reach or in sight.
+  // And for this many, each is sure to be in reach or in sight.
   ticks_exposed: u8 = 0,
 
   // Roughly how long it's been since one was hidden, which suggests how long that will last.
   streak: u8 = 0,
 }
 
+// What the two counts promise, if a motor runs for this many ticks: that the robot could get to
+// each pending square, or see it, with all but one of them to spare.
+pub spec fn Forecaster.is_true_of(self, ahead: Futures, ticks: Int, pending: Squares) -> Bool {
+  every at: Square {
+    if pending.has(at) { @is_true_at(ahead, ticks, at) }
+  }
+}
+
+spec fn Forecaster.is_true_at(self, ahead: Futures, ticks: Int, at: Square) -> Bool {
+  (@ticks_in_reach == 0 or ahead.touches(ticks + 1 - @ticks_in_reach, at))
+    and (@ticks_exposed == 0 or is_exposed(ahead, ticks + 1 - @ticks_exposed, at))
+}
+
+pub spec fn Forecaster.promises_nothing(self) -> Bool {
+  @ticks_in_reach == 0 and @ticks_exposed == 0
+}
+
+pub spec fn Forecaster.is_a_tick_after(self, was: Forecaster) -> Bool {
+  @ticks_in_reach == max(was.ticks_in_reach - 1, 0)
+    and @ticks_exposed == max(was.ticks_exposed - 1, 0)
+}
+
 pub fn Forecaster.new() -> Forecaster { Forecaster {} }
 
-// Call this in every tick while anything is pending, after the robot has moved, since it counts the
-// ticks. It leaves `on_last_route` empty.
+// Call this each time that the robot obeys a command.
+pub inline fn Forecaster.count_tick(edit self) {
+  claim @is_a_tick_after(old self)
+
+  @ticks_in_reach = @ticks_in_reach.saturating_sub(1)
+  @ticks_exposed = @ticks_exposed.saturating_sub(1)
+}
+
 pub simd fn Forecaster.predict(
   edit self,
   robot: Robot,
   walls: Walls,
   pending: Squares,
 ) -> Postponed {
+  spec future = walls.futures(robot)
+  spec ticks = walls.full_height
   require robot.is_in_range()
-  proved require walls.floor.has(robot.square)
+  proved require walls.floor.has(robot.square) and @is_true_of(future, ticks, pending)
+
+  // Whatever it remembers, the answer is exact.
   claim every at: Square {
-    if result.reason(at) is not none { pending.has(at) }
+    result.in_reach.has(at) == (pending.has(at) and future.touches(ticks, at))
+  }
+
+  claim every at: Square {
+    result.in_sight.has(at)
+      == (pending.has(at) and could_see(future, ticks, at) and not future.touches(ticks, at))
   }
 
   claim every at: Square { not result.on_last_route.has(at) }
-  claim if pending.has(robot.square) { result.in_reach.has(robot.square) }
 
-  simd512.enable()
-  is_exposed = @ticks_exposed > 0
-  @ticks_exposed -= u8(Int(is_exposed))
-  if @ticks_in_reach > 0 {
-    @ticks_in_reach -= 1
-    return Postponed { in_reach: pending }
+  // What it remembers stays true. If a change is hidden, and so may start, it remembers nothing.
+  claim @is_true_of(future, ticks, pending)
+  claim @promises_nothing() or every at: Square {
+    if pending.has(at) { is_exposed(future, ticks, at) }
   }
 
-  // A wall that's lowering now will be down before one that starts now has stopped, so the forecast
-  // counts it as floor. No other wall can open that soon, since all motors take the same time.
+  claim never panics
+  claim terminates
+
+  simd512.enable()
+  proof time_only_adds(future, ticks + 1 - @ticks_in_reach, ticks)
+  proof time_only_adds(future, ticks + 1 - @ticks_exposed, ticks)
+  if @ticks_in_reach > 0 { return Postponed { in_reach: pending } }
+
   open = walls.floor.union(walls.lowering)
   ahead = poses.explore(robot, open, walls.full_height, pending, @extent)
   @extent = ahead.extent
   if pending.without(ahead.reach).is_empty() {
-    @ticks_in_reach = ahead.extent.spare_ticks
+    @ticks_in_reach = ahead.extent.spare_ticks + 1
+    proof time_only_adds(future, ticks - ahead.extent.spare_ticks, ticks)
 
     // Checking the goal slows a search, so the next one only does so near where this one stopped.
-    @extent.spare_ticks = u8(min(2 * Int(@ticks_in_reach) + 4, 255))
+    @extent.spare_ticks = u8(min(2 * Int(ahead.extent.spare_ticks) + 4, 255))
     return Postponed { in_reach: pending }
   }
 
+  prove ahead.extent.spare_ticks == 0
   in_reach = pending.intersection(ahead.reach)
   @streak = @streak.saturating_add(1)
-  if is_exposed or @is_exposed_with_ticks_to_spare(robot, open, walls.full_height, pending) {
+  if @ticks_exposed > 0
+      or @is_exposed_with_ticks_to_spare(robot, open, walls.full_height, pending) {
+    proof time_only_adds(future, ticks + 1 - @ticks_exposed, ticks)
     return Postponed { in_reach, in_sight: pending.without(in_reach) }
   }
 
   in_sight = light.sight(ahead, open, pending.without(in_reach))
+  proof light_is_sight(ahead, future, ticks)
   if not pending.without(in_reach).without(in_sight).is_empty() { @streak = 0 }
   Postponed { in_reach, in_sight }
 }
@@ -84,20 +134,27 @@ simd fn Forecaster.is_exposed_with_ticks_to_spare(
   ticks: TravelTicks,
   pending: Squares,
 ) -> Bool {
+  spec future = Futures { robot, floor: open }
   require robot.is_in_range()
-  proved require open.has(robot.square)
+  proved require open.has(robot.square) and @promises_nothing()
+  claim @ticks_in_reach == 0 and result == (@ticks_exposed > 0)
+  claim @is_true_of(future, ticks, pending)
+  claim never panics
+  claim terminates
 
   simd512.enable()
   spare = min(@streak / 16, ticks - 2)
   if spare < 2 { return false }
 
   sooner = poses.explore(robot, open, ticks - spare, pending, @extent)
+  proof light_is_sight(sooner, future, ticks - spare - sooner.extent.spare_ticks)
+  proof time_only_adds(future, ticks - spare - sooner.extent.spare_ticks, ticks - spare)
   unreached = pending.without(sooner.reach)
   if not unreached.without(light.sight(sooner, open, unreached)).is_empty() {
     @streak /= 4
     return false
   }
 
-  @ticks_exposed = u8(spare)
+  @ticks_exposed = u8(spare + 1)
   true
 }

@@ -21,6 +21,7 @@ test "what's remembered through a long walk never changes a forecast" (seed: u64
     next = plain.attempt(robot, command)
     if layout.floor.has(next.square) { robot = next }
 
+    forecaster.count_tick()
     found = forecaster.predict(robot, walls, pending)
     expected = reference.predict(robot, layout.floor, ticks)
     expect found.in_reach == pending.intersection(expected.reach)
@@ -35,6 +36,7 @@ test "a square that's long been in sight is hidden as soon as the robot drives o
   far_end = Squares.of(Square { x: 0, y: 20 })
   var forecaster = Forecaster.new()
   for x in List.filled(each(30..50), 5) + [6, 7, 8] {
+    forecaster.count_tick()
     found = forecaster.predict(Robot { square: Square { x, y: 0 }, heading: :east }, walls, far_end)
     expect found.in_sight.is_empty() == (x == 8)
   }

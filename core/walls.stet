@@ -1,6 +1,8 @@
 // The walls and their motors. A motor moves its wall one step in each tick, and never turns back.
 import masks
 import ./layout { Layout }
+import ./model/futures { Futures }
+import ./robot { Robot }
 import ./squares { Square, Squares, has_bit, max_side }
 
 // A height has to fit in a byte.
@@ -140,6 +142,13 @@ internal spec fn Walls.ticks_left(self, at: Square) -> Int {
 // Whether a square is floor now, or will be once the motors have run for this many ticks.
 internal spec fn Walls.is_floor_after(self, ticks: Int, at: Square) -> Bool {
   @floor.has(at) or (@lowering.has(at) and @level(at) <= ticks)
+}
+
+// What the robot could do before a motor that starts now has stopped. A wall that's lowering now
+// will be down by then, so it counts as floor. No other wall can open that soon, since all motors
+// take the same time.
+internal spec fn Walls.futures(self, robot: Robot) -> Futures {
+  Futures { robot, floor: @floor.union(@lowering) }
 }
 
 // A moving wall has gone one step, and has stopped only if that took it all the way.

@@ -5,7 +5,7 @@
 // lit if it's at the end of such a chain, straight or not.
 import ../robot { Heading, Robot }
 import ../squares { Square, Squares, max_side, squares_where }
-import ./futures { is_across, next_to, opposite }
+import ./futures { Futures, is_across, next_to, opposite }
 
 // The chains from some cameras that all face the same way.
 pub spec data Chains { cameras: Squares, floor: Squares, heading: Heading }
@@ -53,6 +53,60 @@ pub spec fn Chains.lights(self, at: Square) -> Bool {
     @reaches(:north, at) or @reaches(:south, at)
   } else {
     @reaches(:east, at) or @reaches(:west, at)
+  }
+}
+
+// The chains from every pose with this heading that the robot could have after some ticks.
+pub spec fn chains_after(ahead: Futures, ticks: Int, heading: Heading) -> Chains {
+  cameras = squares_where(square => ahead.has_pose(ticks, Robot { square, heading }))
+  Chains { cameras, floor: ahead.floor, heading }
+}
+
+pub spec fn could_see(ahead: Futures, ticks: Int, at: Square) -> Bool {
+  opaque
+  any heading: Heading { chains_after(ahead, ticks, heading).lights(at) }
+}
+
+// The robot could touch or see this square within some ticks.
+pub spec fn is_exposed(ahead: Futures, ticks: Int, at: Square) -> Bool {
+  ahead.touches(ticks, at) or could_see(ahead, ticks, at)
+}
+
+// What the robot could touch or see from a later pose, it could from an earlier one in more time.
+pub proof fn exposure_carries_back(
+  later: Futures,
+  ticks: Int,
+  earlier: Futures,
+  head_start: Int,
+  more: Int,
+  at: Square,
+) {
+  require later.floor.is_within(earlier.floor), head_start >= 0, ticks + head_start <= more
+  require later.robot == earlier.robot or earlier.has_pose(head_start, later.robot)
+  claim if later.touches(ticks, at) { earlier.touches(more, at) }
+  claim if could_see(later, ticks, at) { could_see(earlier, more, at) }
+
+  futures.waiting_keeps_pose(earlier, head_start, head_start, later.robot)
+  prove every pose: Robot {
+    (not later.has_pose(ticks, pose) or earlier.has_pose(more, pose))
+      and (not later.has_pose(ticks - 1, pose) or earlier.has_pose(more - 1, pose))
+  } by {
+    futures.poses_carry_back(later, ticks, earlier, head_start, pose)
+    futures.poses_carry_back(later, ticks - 1, earlier, head_start, pose)
+    futures.waiting_keeps_pose(earlier, ticks + head_start, more, pose)
+    futures.waiting_keeps_pose(earlier, ticks + head_start - 1, more - 1, pose)
+  }
+
+  unfold later.touches(ticks, at)
+  unfold earlier.touches(more, at)
+  unfold could_see(later, ticks, at)
+  unfold could_see(earlier, more, at)
+  prove every heading: Heading {
+    if chains_after(later, ticks, heading).lights(at) {
+      chains_after(earlier, more, heading).lights(at)
+    }
+  } by {
+    chains_carry_over(chains_after(later, ticks, heading), chains_after(earlier, more, heading), at)
   }
 }
 

@@ -222,3 +222,27 @@ pub proof fn waiting_keeps_pose(futures: Futures, ticks: Int, later: Int, pose: 
     command_gives_pose(futures, later - 1, pose, :wait)
   }
 }
+
+// Each command can be undone by one more.
+pub proof fn command_is_undone(robot: Robot, command: Command, floor: Squares, open: Squares) {
+  spec next = obeyed(robot, command, floor)
+
+  require floor.has(robot.square), floor.is_within(open)
+
+  claim Futures { robot, floor: open }.has_pose(1, next)
+  claim Futures { robot: next, floor: open }.has_pose(1, robot)
+
+  spec (there, back) = (Futures { robot, floor: open }, Futures { robot: next, floor: open })
+  spec undo: Command = match command {
+    :wait => :wait
+    :forward => :back
+    :back => :forward
+    :turn_left => :turn_right
+    :turn_right => :turn_left
+  }
+
+  waiting_keeps_pose(there, 0, 0, robot)
+  waiting_keeps_pose(back, 0, 0, next)
+  command_gives_pose(there, 0, robot, if next == robot { :wait } else { command })
+  command_gives_pose(back, 0, next, if next == robot { :wait } else { undo })
+}

@@ -1,0 +1,54 @@
+// Joins the claims of the pose search and the light into what a forecast promises.
+part of forecast
+
+proof fn light_is_sight(found: Poses, ahead: Futures, ticks: Int) {
+  require found.are_exactly(ahead, ticks), ahead.robot.square.is_in_range()
+  claim every at: Square {
+    could_see(ahead, ticks, at)
+      == any heading: Heading { found.chains(ahead.floor, heading).lights(at) }
+  } by {
+    unfold could_see(ahead, ticks, at)
+  }
+
+  prove every heading: Heading {
+    found.chains(ahead.floor, heading) == chains.chains_after(ahead, ticks, heading)
+  } by {
+    squares.same_squares(
+      found.chains(ahead.floor, heading).cameras,
+      chains.chains_after(ahead, ticks, heading).cameras,
+    )
+  }
+}
+
+proof fn time_only_adds(ahead: Futures, ticks: Int, more: Int) {
+  claim every at: Square {
+    if ticks <= more {
+      (not ahead.touches(ticks, at) or ahead.touches(more, at))
+        and (not could_see(ahead, ticks, at) or could_see(ahead, more, at))
+    }
+  } by {
+    chains.exposure_carries_back(ahead, ticks, ahead, 0, more, at)
+  }
+}
+
+// The robot could go back to where it was, so one command uses up at most one tick to spare.
+pub proof fn memory_outlasts_a_command(
+  was: Forecaster,
+  now: Forecaster,
+  before: Futures,
+  after: Futures,
+  ticks: Int,
+  pending: Squares,
+) {
+  require was.is_true_of(before, ticks, pending), now.is_a_tick_after(was)
+  require after.has_pose(1, before.robot), before.floor.is_within(after.floor)
+  claim now.is_true_of(after, ticks, pending)
+
+  prove every at: Square {
+    if pending.has(at) { now.is_true_at(after, ticks, at) }
+  } by {
+    spec (reach, sight) = (ticks + 1 - was.ticks_in_reach, ticks + 1 - was.ticks_exposed)
+    chains.exposure_carries_back(before, reach, after, 1, reach + 1, at)
+    chains.exposure_carries_back(before, sight, after, 1, sight + 1, at)
+  }
+}
