@@ -5,7 +5,7 @@ import cpu/simd512
 import ./camera { View }
 import ./forecast { Forecaster }
 import ./layout { Layout }
-import ./model/chains { could_see, is_exposed }
+import ./model/chains { chains_from, could_see, is_exposed }
 import ./model/futures
 import ./model/routes { flooded, has_route }
 import ./robot { Command, Robot }
@@ -53,6 +53,11 @@ pub type Maze {
 
   // A route to the exit always remains. No moving wall is floor.
   claim has_route(@walls.floor, @robot.square, @exit)
+
+  // However the robot is steered, it can't touch or see a moving wall before that wall stops.
+  claim every at: Square {
+    if @walls.is_moving(at) { not @walls.could_be_caught(@robot, at) }
+  }
 
   // What's remembered about routes is true.
   claim leads_to_exit(@home, @walls.floor.without(@pending), @exit)
@@ -182,7 +187,23 @@ pub fn Maze.cancel_postponed(edit self) {
   )
 }
 
-pub fn Maze.view(self) -> View { camera.look(@robot, @walls.floor, @walls.area, @exit) }
+pub fn Maze.view(self) -> View {
+  claim every at: Square {
+    if result.shows(at) { not @walls.is_moving(at) }
+  }
+
+  claim every at: Square {
+    if result.shows(at) {
+      at == @robot.square or chains_from(@robot, @walls.floor).lights(at)
+    }
+  }
+
+  claim result.floor.is_within(@walls.floor)
+    and result.walls.is_within(@walls.area.without(@walls.floor))
+
+  proof no_wall_is_seen(@walls, @robot, :wait, @walls.floor)
+  camera.look(@robot, @walls.floor, @walls.area, @exit)
+}
 
 // Returns how many targets aren't finished.
 pub fn Maze.targets_left(self) -> Int { @queue.size + Int(not @is_settled()) }
@@ -204,7 +225,15 @@ spec fn Maze.asks_for(self, at: Square) -> Bool {
 // The robot obeys the command, the motors run, and then every pending change starts if it can.
 pub simd fn Maze.tick(edit self, command: Command) -> Frame {
   spec was = old self
+  spec driven_at = futures.attempt(was.robot, command).square
   spec ahead = was.walls.futures(futures.obeyed(was.robot, command, was.walls.floor))
+
+  // The robot never sees a wall move, and never drives at one that's moving.
+  claim every at: Square {
+    if result.view.shows(at) { not was.walls.is_moving(at) and not @walls.is_moving(at) }
+  }
+
+  claim not was.walls.is_moving(driven_at) and not @walls.is_moving(driven_at)
 
   // The series moves on by one target, in order, just when the last one is done.
   claim @queue.items() == was.queue.items()[Int(was.is_target_due())..]
@@ -255,9 +284,10 @@ pub simd fn Maze.tick(edit self, command: Command) -> Frame {
 
   claim @robot == futures.obeyed(was.robot, command, was.walls.floor)
   claim result.has_bumped == (@robot != futures.attempt(was.robot, command))
-  claim result.robot == @robot and result.walls == @walls
+  claim result.robot == @robot and result.walls == @walls and result.view == @view()
   claim result.targets_left == @targets_left() and result.is_at_exit == (@robot.square == @exit)
   claim never allocates
+  claim never panics except ["deep recursion"]
   claim terminates
 
   simd512.enable()
@@ -276,6 +306,8 @@ pub simd fn Maze.tick(edit self, command: Command) -> Frame {
       @pending,
     )
     squares.same_squares(was.walls.futures(@robot).floor, @walls.futures(@robot).floor)
+    no_wall_is_touched(was.walls, was.robot, command)
+    walls_stay_hidden(was.walls, @walls, was.robot, command)
     routes.route_follows_a_step(was.walls.floor, was.robot.square, @robot.square, @exit)
     routes.flood_grows(Squares.of(@exit), was.walls.floor, @walls.floor)
     home_outlasts(@home, was.walls.floor.without(@pending), @walls.floor.without(@pending), @exit)
@@ -294,11 +326,14 @@ pub simd fn Maze.tick(edit self, command: Command) -> Frame {
     proof exit_is_home(@walls.floor.without(@pending), @exit)
   }
 
+  postponed = @start_safe_changes()
+  proof no_wall_is_touched(@walls, @robot, command)
+  proof no_wall_is_seen(was.walls, was.robot, command, @walls.floor)
   Frame {
     robot: @robot,
     has_bumped,
     is_at_exit: @robot.square == @exit,
-    postponed: @start_safe_changes(),
+    postponed,
     view: @view(),
     walls: @walls,
     targets_left: @targets_left(),
@@ -325,7 +360,10 @@ simd fn Maze.start_safe_changes(edit self) -> Postponed {
       == ((old @pending).has(at) and is_exposed(ahead, ticks, at))
   }
 
-  claim result.on_last_route.is_within(@chokepoints)
+  claim every at: Square {
+    if result.on_last_route.has(at) { routes.is_chokepoint(@walls.floor, @robot.square, @exit, at) }
+  }
+
   claim every at: Square { (result.reason(at) is not none) == @pending.has(at) }
   claim every at: Square {
     if (old @pending).has(at) and not @pending.has(at) {
@@ -391,6 +429,7 @@ simd fn Maze.start_safe_changes(edit self) -> Postponed {
   started = hidden.without(@chokepoints)
   if not started.is_empty() {
     @walls.start(started)
+    proof starting_hides_no_less(old @walls, @walls, @robot, started)
     @pending = @pending.without(started)
   }
 

@@ -1,9 +1,10 @@
 // The walls and their motors. A motor moves its wall one step in each tick, and never turns back.
 import masks
 import ./layout { Layout }
+import ./model/chains { is_exposed }
 import ./model/futures { Futures }
 import ./robot { Robot }
-import ./squares { Square, Squares, has_bit, max_side }
+import ./squares { Square, Squares, has_bit, max_side, squares_where }
 
 // A height has to fit in a byte.
 pub const max_travel_ticks = 255
@@ -151,6 +152,16 @@ internal spec fn Walls.futures(self, robot: Robot) -> Futures {
   Futures { robot, floor: @floor.union(@lowering) }
 }
 
+// Whether the robot could touch or see a moving wall before it stops. It can use any floor that's
+// open by then, but it moves before the motors do in each tick.
+internal spec fn Walls.could_be_caught(self, robot: Robot, at: Square) -> Bool {
+  is_exposed(@futures_of(robot, at), @ticks_left(at), at)
+}
+
+internal spec fn Walls.futures_of(self, robot: Robot, wall: Square) -> Futures {
+  Futures { robot, floor: squares_where(at => @is_floor_after(@ticks_left(wall) - 1, at)) }
+}
+
 // A moving wall has gone one step, and has stopped only if that took it all the way.
 internal spec fn Walls.has_advanced(self, was: Walls, at: Square) -> Bool {
   @level(at) == was.level(at) + Int(was.rising.has(at)) - Int(was.lowering.has(at))
@@ -210,6 +221,11 @@ internal inline fn Walls.advance(edit self) -> Bool {
     prove not (was.rising.has(both) and was.lowering.has(both))
     prove rising & lowering == 0
 
+    prove every x in 0..max_side {
+      (@heights[y][x] < 255 or not was.rising.has(Square { x, y }))
+        and (@heights[y][x] > 0 or not was.lowering.has(Square { x, y }))
+    }
+
     row = moved(@heights[y], rising, lowering)
     @heights[y] = row
     full_height = u8(@full_height)
@@ -227,6 +243,11 @@ internal inline fn Walls.advance(edit self) -> Bool {
 
 // Returns a row's heights after one more step of its motors.
 inline fn moved(heights: [u8; max_side], rising: u64, lowering: u64) -> [u8; max_side] {
+  proved require every x in 0..max_side {
+    (heights[x] < 255 or not has_bit(rising, x)) and (heights[x] > 0 or not has_bit(lowering, x))
+  }
+
+  claim never panics
   claim every x in 0..max_side {
     result[x] == heights[x] + if has_bit(rising, x) { 1 } else { -Int(has_bit(lowering, x)) }
   }

@@ -26,6 +26,7 @@ pub spec fn has_route(floor: Squares, from: Square, to: Square) -> Bool {
 
 // Every route crosses this square, so there would be none if it closed.
 pub spec fn is_chokepoint(floor: Squares, from: Square, to: Square, at: Square) -> Bool {
+  opaque
   at.is_in_range() and not has_route(floor.without(Squares.of(at)), from, to)
 }
 

@@ -75,3 +75,111 @@ proof fn kept_squares_are_chokepoints(
     routes.flood_carries_on(Squares.of(exit), around, home, around)
   }
 }
+
+spec fn are_out_of_the_way(walls: Walls, robot: Robot) -> Bool {
+  every at: Square {
+    if walls.is_moving(at) { not walls.could_be_caught(robot, at) }
+  }
+}
+
+// The robot's command was one of those that the forecast allowed for.
+proof fn walls_stay_hidden(was: Walls, now: Walls, robot: Robot, command: Command) {
+  spec next = futures.obeyed(robot, command, was.floor)
+
+  require are_out_of_the_way(was, robot), was.floor.has(robot.square)
+  require now.full_height == was.full_height, every at: Square { now.has_advanced(was, at) }
+
+  claim are_out_of_the_way(now, next)
+
+  prove every at: Square {
+    if now.is_moving(at) { not now.could_be_caught(next, at) }
+  } by {
+    spec (before, after) = (was.futures_of(robot, at), now.futures_of(next, at))
+    prove was.is_moving(at) and now.ticks_left(at) == was.ticks_left(at) - 1
+    prove after.floor.is_within(before.floor)
+    futures.command_is_undone(robot, command, was.floor, before.floor)
+    chains.exposure_carries_back(after, now.ticks_left(at), before, 1, was.ticks_left(at), at)
+  }
+}
+
+// A wall that starts now can't be down in time to uncover another.
+proof fn starting_hides_no_less(was: Walls, now: Walls, robot: Robot, started: Squares) {
+  require are_out_of_the_way(was, robot), now.full_height == was.full_height
+  require every at: Square {
+    if started.has(at) {
+      was.area.has(at)
+        and not was.is_moving(at)
+        and now.has_started(was, at)
+        and not is_exposed(was.futures(robot), was.full_height, at)
+    } else {
+      now.is_unchanged(was, at)
+    }
+  }
+
+  claim are_out_of_the_way(now, robot)
+
+  prove every at: Square {
+    if now.is_moving(at) { not now.could_be_caught(robot, at) }
+  } by {
+    spec ticks = now.ticks_left(at)
+    spec before = if started.has(at) { was.futures(robot) } else { was.futures_of(robot, at) }
+    prove ticks == if started.has(at) { was.full_height } else { was.ticks_left(at) }
+    prove ticks <= was.full_height
+    prove now.futures_of(robot, at).floor.is_within(before.floor)
+    chains.exposure_carries_back(now.futures_of(robot, at), ticks, before, 0, ticks, at)
+  }
+}
+
+// No command drives at a moving wall.
+proof fn no_wall_is_touched(walls: Walls, robot: Robot, command: Command) {
+  spec at = futures.attempt(robot, command).square
+
+  require are_out_of_the_way(walls, robot)
+
+  claim not walls.is_moving(at)
+
+  if walls.is_moving(at) {
+    futures.waiting_keeps_pose(walls.futures_of(robot, at), 0, walls.ticks_left(at) - 1, robot)
+    futures.command_gives_pose(
+      walls.futures_of(robot, at),
+      walls.ticks_left(at) - 1,
+      robot,
+      command,
+    )
+  }
+}
+
+// No command brings a moving wall into view, even one that stops in that tick. To see past a wall
+// that has just come down, the robot would first have to see that wall.
+proof fn no_wall_is_seen(walls: Walls, robot: Robot, command: Command, floor: Squares) {
+  spec next = futures.obeyed(robot, command, walls.floor)
+
+  require are_out_of_the_way(walls, robot), walls.floor.has(robot.square)
+  require every at: Square {
+    if floor.has(at) { walls.is_floor_after(1, at) }
+  }
+
+  claim every at: Square {
+    if walls.is_moving(at) { not chains_from(next, floor).lights(at) }
+  }
+
+  prove every at: Square {
+    if walls.is_moving(at) { not chains_from(next, walls.floor).lights(at) }
+  } by {
+    spec (ahead, ticks) = (walls.futures_of(robot, at), walls.ticks_left(at))
+    futures.command_is_undone(robot, command, walls.floor, ahead.floor)
+    futures.waiting_keeps_pose(ahead, 1, ticks, next)
+    chains.chains_carry_over(
+      chains_from(next, walls.floor),
+      chains.chains_after(ahead, ticks, next.heading),
+      at,
+    )
+    unfold could_see(ahead, ticks, at)
+  }
+
+  prove every at: Square {
+    if walls.is_moving(at) { not chains_from(next, floor).lights(at) }
+  } by {
+    chains.chains_carry_over(chains_from(next, floor), chains_from(next, walls.floor), at)
+  }
+}
