@@ -3,6 +3,9 @@
 
 pub module
 
+// Every guard in the package has to be proved, and so does each `panic` being unreachable.
+must not panic
+
 import ./core/camera
 import ./core/controller
 import ./core/layout

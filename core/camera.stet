@@ -179,7 +179,7 @@ simd fn follow(
         gap_has_beam(cast, beam, part, open.trailing_zeros(), carried.trailing_zeros())
       }
 
-      open &= carried
+      open = open & (open - 1) & carried
       if open == 0 {
         beam = part
         break

@@ -129,6 +129,8 @@ pub fn Maze.new(layout: Layout, robot: Robot, exit: Square, travel_ticks: Int) -
       and result.targets_left() == 0
   }
 
+  claim terminates
+
   proof if layout.floor.has(exit) { routes.flood_stays_on_floor(Squares.of(exit), layout.floor) }
   full_height = TravelTicks.of(travel_ticks) else fail :travel_ticks_out_of_range
   if not layout.floor.has(robot.square) { fail :robot_not_on_floor }

@@ -3,7 +3,7 @@ part proofs/route
 
 import cpu/simd512
 import ./model/routes { flooded, has_route, is_closed }
-import ./squares { Square, Squares, max_side, squares_where }
+import ./squares { Square, Squares, max_side, max_squares, squares_where }
 import ./stripes { Stripes }
 
 pub simd fn are_joined(floor: Squares, from: Square, to: Square) -> Bool {
@@ -70,13 +70,13 @@ pub simd fn fewest_to_keep(
 
   // Ring n has the closing squares that the robot can get to by crossing n others, and no fewer.
   // Only rings that are next to each other have to be told apart, so three sets hold them all.
+  // Each has a square, so the search gets home before the count gets to its limit.
   var reached = Stripes.only(robot), rings = [Stripes.empty(); 3], ring_count = 0
   proof squares.same_squares(reached.set(), search.seeds(0))
-  loop {
+  while ring_count <= max_squares {
     invariant reached.set() == search.seeds(ring_count) and search.is_held_in(rings, ring_count)
     invariant ring_count == 0 or home.is_within(floor.without(search.region(ring_count - 1)))
-    invariant 0 <= ring_count <= max_side * max_side - reached.set().room()
-    decreases reached.set().room()
+    invariant 0 <= ring_count <= max_squares - reached.set().room()
 
     proof region_is_flood(search, ring_count)
     if reached.flood(lasting, goal) { break }

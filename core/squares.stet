@@ -5,6 +5,8 @@ import cpu/simd512
 // A row has to fit in a u64.
 pub const max_side = 64
 
+pub const max_squares = max_side * max_side
+
 pub type Coordinate = Int where 0 <= it < max_side
 
 // x counts columns from the west edge, and y counts rows from the north edge.
@@ -67,10 +69,9 @@ pub proof fn same_squares(set: Squares, other: Squares) {
 pub spec fn Squares.room(self) -> Int {
   opaque
 
-  claim 0 <= result <= max_side * max_side
+  claim 0 <= result <= max_squares
 
-  range_list(0, max_side * max_side)
-    .count(i => not @has(Square { x: i % max_side, y: i / max_side }))
+  range_list(0, max_squares).count(i => not @has(Square { x: i % max_side, y: i / max_side }))
 }
 
 // This is why a loop that only adds squares has to end.
@@ -85,7 +86,7 @@ pub proof fn growing_takes_room(before: Squares, after: Squares) {
     if after.has(at) and not before.has(at) { after.room() < before.room() }
   } by {
     spec i = max_side * at.y + at.x
-    prove range_list(0, max_side * max_side)[i] == i
+    prove range_list(0, max_squares)[i] == i
     prove Square { x: i % max_side, y: i / max_side } == at
   }
 }
@@ -129,6 +130,8 @@ pub inline fn Squares.is_empty(self) -> Bool {
 }
 
 pub simd fn Squares.count(self) -> Int {
+  claim 0 <= result <= max_squares
+
   simd512.enable()
   var count: u64 = 0
   for y in 0..max_side { count += u64(@rows[y].count_ones()) }

@@ -5,7 +5,7 @@
 part proofs/stripes
 
 import ./model/routes { flooded, is_closed }
-import ./squares { Square, Squares, has_bit, max_side, sideways }
+import ./squares { Square, Squares, has_bit, max_side, max_squares, sideways }
 
 type Stripe = [u64; 8]
 
@@ -227,9 +227,9 @@ pub inline fn Stripes.flood(edit self, floor: Stripes, goal: Stripes) -> Bool {
 
   proof routes.flood_is_closed(seeds, floor.set())
   two_clear = floor.combine(floor, (row, _) => row & (row >> 1))
-  loop {
+  for pass in 0..max_squares + 1 {
     invariant seeds.is_within(@set()) and @set().is_within(all)
-    decreases @set().room()
+    invariant @set().room() <= max_squares - pass
 
     before = copy self
     proof routes.flood_stays_in(@set(), floor.set(), all)
@@ -246,6 +246,8 @@ pub inline fn Stripes.flood(edit self, floor: Stripes, goal: Stripes) -> Bool {
 
     proof squares.growing_takes_room(before.set(), @set())
   }
+
+  panic("each pass but the last adds a square")
 }
 
 // Each of these passes takes at least one step its way, and adds only floor that the squares lead

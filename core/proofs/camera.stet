@@ -166,7 +166,7 @@ proof fn carry_ends_the_run(open: u64) {
 
   require open != 0
 
-  claim open.trailing_zeros() < carried.trailing_zeros() and open & carried < open by bits
+  claim open.trailing_zeros() < carried.trailing_zeros() by bits
   claim is_clear(open, open.trailing_zeros(), carried.trailing_zeros()) by bits
 }
 
