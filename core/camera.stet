@@ -25,6 +25,9 @@ internal spec fn View.shows(self, at: Square) -> Bool {
 // Says what's this far ahead of the robot and this far to its right, which gives away nothing about
 // where it is or which way it faces.
 pub fn View.at(self, ahead: Int, right: Int) -> Sight {
+  // It tells of nothing that isn't in the view.
+  claim result is :unseen or @shows(@robot.offset(ahead, right))
+
   if not (0 <= ahead < max_side and -max_side < right < max_side) { return :unseen }
 
   square = @robot.offset(ahead, right)

@@ -85,3 +85,32 @@ test "the view among sparse pillars is what exact fractions give" (seed: u64) {
     expect view.floor.union(view.walls) == reference.seen(turned, layout.floor)
   }
 }
+
+// This is all that a participant is shown, so it mustn't depend on which way the table is turned.
+test "`at` gives each square of the view from the robot's side, and nothing else" (seed: u64) {
+  var rng = random.new(seed)
+  (width, height) = samples.any_size(edit rng)
+  robot = samples.any_robot(edit rng, width, height)
+  exit = samples.any_square(edit rng, width, height)
+  percent = rng.below(20)
+  layout = samples.scattered(edit rng, width, height, percent, [robot.square, exit])
+  view = look(robot, layout.floor, layout.area(), exit)
+
+  walls = layout.area().without(layout.floor).list()
+  var expected = Map<(Int, Int), Sight>()
+  for square in layout.area().list().filter(each => plain.sees(robot, each, walls)) {
+    expected[plain.ahead_and_right(robot, square)] = if square == exit {
+      :exit
+    } else if walls.has(square) {
+      :wall
+    } else {
+      :floor
+    }
+  }
+
+  for ahead in -1..=64 {
+    for right in -64..=64 {
+      expect view.at(ahead, right) == (expected.get((ahead, right)) else :unseen)
+    }
+  }
+}

@@ -44,6 +44,10 @@ pub type Maze {
     if @pending.has(at) { @walls.area.has(at) and not @walls.is_moving(at) }
   }
 
+  // Only a tick moves the robot or a wall, and only a tick or a cancel takes a change off the list.
+  claim every pub method except [tick] { @robot == old @robot and @walls == old @walls }
+  claim every pub method except [tick, cancel, cancel_postponed] { @pending == old @pending }
+
   // The table, its exit and the speed of its motors never change.
   claim every method {
     @exit == old @exit
@@ -95,9 +99,17 @@ pub data Postponed {
   on_last_route: Squares = Squares {},
 }
 
-pub fn Postponed.all(self) -> Squares { @in_reach.union(@in_sight).union(@on_last_route) }
+pub fn Postponed.all(self) -> Squares {
+  claim every at: Square { result.has(at) == (@reason(at) is not none) }
+
+  @in_reach.union(@in_sight).union(@on_last_route)
+}
 
 pub fn Postponed.reason(self, square: Square) -> Reason? {
+  claim (result is some(:in_reach)) == @in_reach.has(square)
+  claim (result is some(:in_sight)) == (@in_sight.has(square) and not @in_reach.has(square))
+  claim if result is some(:on_last_route) { @on_last_route.has(square) }
+
   if @in_reach.has(square) { return :in_reach }
   if @in_sight.has(square) { return :in_sight }
   if @on_last_route.has(square) { :on_last_route } else { none }
@@ -146,7 +158,6 @@ pub fn Maze.new(layout: Layout, robot: Robot, exit: Square, travel_ticks: Int) -
 pub fn Maze.add_target(edit self, target: Layout) fails MazeError {
   claim fails == (target.area() != @walls.area or not target.floor.has(@exit))
   claim @queue.items() == (old @queue).items() + if succeeds { [target.floor] } else { [] }
-  claim @pending == old @pending and @walls == old @walls and @robot == old @robot
 
   if target.area() != @walls.area { fail :wrong_size }
   if not target.floor.has(@exit) { fail :exit_not_on_floor }
@@ -162,7 +173,7 @@ pub fn Maze.cancel(edit self, square: Square) -> Bool {
     @pending.has(other) == ((old @pending).has(other) and other != square)
   }
 
-  claim @walls == old @walls and @robot == old @robot and @queue == old @queue
+  claim @queue == old @queue
 
   if not @pending.has(square) { return false }
   @pending.remove(square)
@@ -178,7 +189,7 @@ pub fn Maze.cancel(edit self, square: Square) -> Bool {
 // Gives up on all the postponed changes. The next target begins once the motors have stopped.
 pub fn Maze.cancel_postponed(edit self) {
   claim every at: Square { not @pending.has(at) }
-  claim @walls == old @walls and @robot == old @robot and @queue == old @queue
+  claim @queue == old @queue
 
   @pending = Squares {}
   proof home_outlasts(
@@ -208,7 +219,11 @@ pub fn Maze.view(self) -> View {
 }
 
 // Returns how many targets aren't finished.
-pub fn Maze.targets_left(self) -> Int { @queue.size + Int(not @is_settled()) }
+pub fn Maze.targets_left(self) -> Int {
+  claim result == @queue.size + Int(any at: Square { @pending.has(at) or @walls.is_moving(at) })
+
+  @queue.size + Int(not @is_settled())
+}
 
 // Whether the next tick begins a target: nothing is pending, and the last motors are stopping.
 spec fn Maze.is_target_due(self) -> Bool {

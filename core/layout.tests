@@ -1,3 +1,6 @@
+import random
+import /tests/samples
+
 test "a drawing and its row masks give the same layout" {
   drawn = Layout.parse(each("#..\n.##", "#..\r\n.##\r\n"))
   expect drawn == Layout.from_wall_rows(3, [0b001, 0b110])
@@ -19,4 +22,22 @@ test "a bad layout is refused" {
   expect Layout.parse("..\n.é") fails :unknown_symbol(Square { x: 1, y: 1 })
   expect Layout.from_wall_rows(each(0, -1), [0]) fails :empty
   expect Layout.from_wall_rows(2, [0, 0b100]) fails :uneven_row(1)
+}
+
+test "a drawing of any size has floor just where it has a period" (seed: u64) {
+  var rng = random.new(seed)
+  (width, height) = (samples.any_side(edit rng), samples.any_side(edit rng))
+  var drawing = "", floor = List<Square>()
+  for y in 0..height {
+    for x in 0..width {
+      is_floor = rng.below(2) == 0
+      drawing.push(if is_floor { '.' } else { '#' })
+      if is_floor { floor.push(Square { x, y }) }
+    }
+
+    drawing.push('\n')
+  }
+
+  drawn = Layout.parse(drawing)
+  expect drawn.width == width and drawn.height == height and drawn.floor.list() == floor
 }

@@ -32,3 +32,14 @@ test "a mirror swaps east and west" {
   set.add(Square { x, y })
   expect set.mirrored().list() == [Square { x: 63 - x, y }]
 }
+
+// The proofs are all in terms of `has`, and callers read a set by these.
+test "a set's list, count and first square agree with what it has" (rows: [u64; 4], top: u8) {
+  var set = Squares {}
+  for i, row in rows { set.rows[(Int(top) + 17 * i) % 64] = row }
+
+  every_square = List.filled_by(max_squares, i => Square { x: i % 64, y: i / 64 })
+  expected = every_square.filter(square => set.has(square))
+  expect set.list() == expected and set.count() == expected.size
+  expect set.first() == expected.get(0).map(square => copy square)
+}

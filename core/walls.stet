@@ -96,7 +96,11 @@ pub fn Walls.height(self, square: Square) -> Int? {
   if @area.has(square) { Int(@heights[square.y][square.x]) } else { none }
 }
 
-pub fn Walls.moving(self) -> Squares { @rising.union(@lowering) }
+pub fn Walls.moving(self) -> Squares {
+  claim every at: Square { result.has(at) == @is_moving(at) }
+
+  @rising.union(@lowering)
+}
 
 internal fn Walls.are_at_rest(self) -> Bool {
   claim if result {

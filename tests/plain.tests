@@ -3,7 +3,7 @@
 import /core/robot { Command, Heading, Robot }
 import /core/squares { Square }
 
-fn ahead_and_right(robot: Robot, square: Square) -> (Int, Int) {
+pub fn ahead_and_right(robot: Robot, square: Square) -> (Int, Int) {
   east = square.x - robot.square.x
   south = square.y - robot.square.y
   match robot.heading {
