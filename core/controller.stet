@@ -177,12 +177,7 @@ pub fn Maze.cancel(edit self, square: Square) -> Bool {
 
   if not @pending.has(square) { return false }
   @pending.remove(square)
-  proof home_outlasts(
-    @home,
-    @walls.floor.without(old @pending),
-    @walls.floor.without(@pending),
-    @exit,
-  )
+  proof canceling_keeps_home(old self, @pending)
   true
 }
 
@@ -192,12 +187,7 @@ pub fn Maze.cancel_postponed(edit self) {
   claim @queue == old @queue
 
   @pending = Squares {}
-  proof home_outlasts(
-    @home,
-    @walls.floor.without(old @pending),
-    @walls.floor.without(@pending),
-    @exit,
-  )
+  proof canceling_keeps_home(old self, @pending)
 }
 
 pub fn Maze.view(self) -> View {
@@ -312,29 +302,9 @@ pub simd fn Maze.tick(edit self, command: Command) -> Frame {
   @forecaster.count_tick()
   @chokepoints.remove(@robot.square)
   if @walls.advance() { @chokepoints = Squares {} }
-  proof {
-    futures.command_is_undone(was.robot, command, was.walls.floor, @walls.futures(@robot).floor)
-    forecast.memory_outlasts_a_command(
-      was.forecaster,
-      @forecaster,
-      was.walls.futures(was.robot),
-      @walls.futures(@robot),
-      @walls.full_height,
-      @pending,
-    )
-    squares.same_squares(was.walls.futures(@robot).floor, @walls.futures(@robot).floor)
-    no_wall_is_touched(was.walls, was.robot, command)
-    walls_stay_hidden(was.walls, @walls, was.robot, command)
-    routes.route_follows_a_step(was.walls.floor, was.robot.square, @robot.square, @exit)
-    routes.flood_grows(Squares.of(@exit), was.walls.floor, @walls.floor)
-    home_outlasts(@home, was.walls.floor.without(@pending), @walls.floor.without(@pending), @exit)
-    if @walls.floor.is_within(was.walls.floor) {
-      chokepoints_outlast(
-        was.chokepoints, was.walls.floor, was.robot.square, @exit, @chokepoints, @walls.floor,
-        @robot.square,
-      )
-    }
-  }
+  proof moving_keeps_routes(was, @robot, @walls.floor, @chokepoints)
+  proof moving_keeps_forecast(was, command, @walls, @forecaster)
+  proof walls_stay_hidden(was.walls, @walls, was.robot, command)
 
   if @is_settled() and @queue.pop_front() is some(target) {
     @pending = target.without(@walls.floor).union(@walls.floor.without(target))
@@ -344,6 +314,7 @@ pub simd fn Maze.tick(edit self, command: Command) -> Frame {
   }
 
   postponed = @start_safe_changes()
+  proof no_wall_is_touched(was.walls, was.robot, command)
   proof no_wall_is_touched(@walls, @robot, command)
   proof no_wall_is_seen(was.walls, was.robot, command, @walls.floor)
   Frame {
@@ -397,51 +368,20 @@ simd fn Maze.start_safe_changes(edit self) -> Postponed {
   hidden = @pending.without(postponed.in_reach).without(postponed.in_sight)
   if hidden.is_empty() { return postponed }
 
-  proof futures.waiting_keeps_pose(ahead, 0, ticks - 1, @robot)
-  proof futures.command_gives_pose(ahead, ticks - 1, @robot, :wait)
-  prove not hidden.has(@robot.square) and @forecaster.promises_nothing()
-
   // The robot's own steps can't cut it off, since it can always go back the way it came.
   in_doubt = hidden.intersection(@walls.floor).without(@chokepoints)
-  spec (floor, staying, exit) = (@walls.floor, @walls.floor.without(@pending), Squares.of(@exit))
+  proof futures.robot_touches_its_square(ahead, ticks)
   if not in_doubt.is_empty() and not @home.has(@robot.square) {
     route.grow(edit @home, @walls.floor.without(@pending))
-    proof {
-      routes.flood_is_closed(old @home, staying)
-      routes.flood_carries_on(old @home, staying, exit, staying)
-      routes.flood_stays_on_floor(exit, staying)
-      routes.flood_is_closed(@home, floor)
-      routes.flood_carries_on(exit, floor, @home, floor)
-    }
-
+    proof growing_keeps_home(old self, @home)
     kept = route.fewest_to_keep(@walls.floor, in_doubt, @robot.square, @home)
     @chokepoints = @chokepoints.union(kept)
-    proof {
-      spec left = floor.without(in_doubt).union(kept)
-      squares.same_squares(left, floor.without(hidden.without(@chokepoints)))
-      kept_squares_are_chokepoints(kept, left, @robot.square, @exit, @home)
-      routes.flood_grows(exit, staying, left)
-      routes.flood_carries_on(@home, left, exit, left)
-      chokepoints_outlast(
-        old @chokepoints,
-        floor,
-        @robot.square,
-        @exit,
-        old @chokepoints,
-        left,
-        @robot.square,
-      )
-    }
+    proof keeping_leaves_a_route(old self, @home, in_doubt, kept)
   } else {
-    proof {
-      spec left = floor.without(hidden.without(@chokepoints))
-      routes.flood_grows(exit, if @home.has(@robot.square) { staying } else { floor }, left)
-      chokepoints_outlast(
-        @chokepoints, floor, @robot.square, @exit, @chokepoints, left, @robot.square,
-      )
-    }
+    proof closing_needs_no_search(old self, in_doubt)
   }
 
+  spec left = @walls.floor.without(in_doubt.without(@chokepoints))
   postponed.on_last_route = hidden.intersection(@chokepoints)
   started = hidden.without(@chokepoints)
   if not started.is_empty() {
@@ -450,7 +390,10 @@ simd fn Maze.start_safe_changes(edit self) -> Postponed {
     @pending = @pending.without(started)
   }
 
-  proof squares.same_squares(@walls.floor, floor.without(started))
-  proof squares.same_squares(@walls.floor.without(@pending), staying)
+  proof squares.same_squares(@walls.floor, left)
+  proof squares.same_squares(
+    @walls.floor.without(@pending),
+    (old @walls.floor).without(old @pending),
+  )
   postponed
 }

@@ -79,10 +79,6 @@ pub inline fn explore(
   claim result.are_exactly(ahead, ticks - result.extent.spare_ticks)
   claim result.extent.spare_ticks == 0 or goal.is_within(result.reach)
   claim if floor.has(robot.square) { result.are_on(floor) }
-  claim result.reach.has(robot.square) by {
-    futures.waiting_keeps_pose(ahead, 0, ticks - result.extent.spare_ticks - 1, robot)
-    futures.command_gives_pose(ahead, ticks - result.extent.spare_ticks - 1, robot, :wait)
-  }
 
   rows = guess.rows | (u64(1) << robot.square.y)
   (first, end) = (rows.trailing_zeros(), rows.bit_width())

@@ -246,3 +246,11 @@ pub proof fn command_is_undone(robot: Robot, command: Command, floor: Squares, o
   command_gives_pose(there, 0, robot, if next == robot { :wait } else { command })
   command_gives_pose(back, 0, next, if next == robot { :wait } else { undo })
 }
+
+pub proof fn robot_touches_its_square(futures: Futures, ticks: Int) {
+  require ticks >= 1
+  claim futures.touches(ticks, futures.robot.square)
+
+  waiting_keeps_pose(futures, 0, ticks - 1, futures.robot)
+  command_gives_pose(futures, ticks - 1, futures.robot, :wait)
+}
