@@ -69,7 +69,6 @@ pub simd fn look(robot: Robot, floor: Squares, area: Squares, exit: Square) -> V
     }
 
     open = seen.rows[y] & floor.rows[y]
-    prove has_bit(open, x)
     beam = Beam {
       west: if is_east { diagonal } else { (2 * (open.trailing_zeros() - x) - 1) * diagonal },
       east: if is_east { (2 * (open.bit_width() - x) - 1) * diagonal } else { -diagonal },
@@ -162,9 +161,7 @@ simd fn follow(
     // The beam splits into one for each run of floor, and this loop carries on with the last.
     var open = lit & floor.rows[row]
     if open == 0 { return }
-    spec entering = beam
     loop {
-      invariant beam == entering and open != 0
       invariant every far in 0..64 {
         if has_bit(open, far) { floor.has(Square { x: far, y: row }) and has_bit(lit, far) }
       }
@@ -211,7 +208,6 @@ inline fn lit_in_row(
     }
   } by {
     walls_end_the_run(floor, first, x)
-    walls_end_the_run(floor, last, x)
   }
 
   west_wall = first - (~floor <<% (63 - first)).leading_zeros()

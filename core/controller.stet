@@ -143,7 +143,6 @@ pub fn Maze.new(layout: Layout, robot: Robot, exit: Square, travel_ticks: Int) -
 
   claim terminates
 
-  proof if layout.floor.has(exit) { routes.flood_stays_on_floor(Squares.of(exit), layout.floor) }
   full_height = TravelTicks.of(travel_ticks) else fail :travel_ticks_out_of_range
   if not layout.floor.has(robot.square) { fail :robot_not_on_floor }
   if not layout.floor.has(exit) { fail :exit_not_on_floor }

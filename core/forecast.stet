@@ -94,8 +94,6 @@ pub simd fn Forecaster.predict(
   claim terminates
 
   simd512.enable()
-  proof time_only_adds(future, ticks + 1 - @ticks_in_reach, ticks)
-  proof time_only_adds(future, ticks + 1 - @ticks_exposed, ticks)
   if @ticks_in_reach > 0 { return Postponed { in_reach: pending } }
 
   open = walls.floor.union(walls.lowering)
@@ -110,7 +108,6 @@ pub simd fn Forecaster.predict(
     return Postponed { in_reach: pending }
   }
 
-  prove ahead.extent.spare_ticks == 0
   in_reach = pending.intersection(ahead.reach)
   @streak = @streak.saturating_add(1)
   if @ticks_exposed > 0

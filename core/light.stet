@@ -38,23 +38,16 @@ pub simd fn sight(poses: Poses, floor: Squares, wanted: Squares) -> Squares {
   var light = Light {}
   spec (down, up) = (Sweep { poses, floor, way: :south }, Sweep { poses, floor, way: :north })
   proof {
-    bits_are_between_ends(poses.extent.rows)
     bits_are_between_ends(wanted_rows)
     prove every at: Square {
       if down.has_camera(at) or up.has_camera(at) { first <= at.y < end }
     }
 
-    prove every at: Square {
-      if wanted.has(at) {
-        wanted_rows.trailing_zeros() <= at.y < wanted_rows.bit_width()
-      }
-    }
-
     rows_stay_dark(down, 0, first)
-    dark_light_is_dark_row(light, down, first)
   }
 
   for y in first..wanted_rows.bit_width() {
+    // The light is what the chains bring into this row, and the rows before it are marked.
     invariant light.enters_row(down, y)
     invariant every at: Square {
       is_marked(lit, at) == (at.is_in_range() and at.y < y and down.lights(at))
@@ -76,15 +69,11 @@ pub simd fn sight(poses: Poses, floor: Squares, wanted: Squares) -> Squares {
     }
   }
 
-  prove every at: Square {
-    if wanted.has(at) { is_marked(lit, at) == down.lights(at) }
-  }
-
   spec lit_going_down = lit
   light = Light {}
   proof rows_stay_dark(up, 0, max_side - end)
-  proof dark_light_is_dark_row(light, up, end - 1)
   for y in reverse wanted_rows.trailing_zeros()..end {
+    // The same, going up.
     invariant light.enters_row(up, y - 1)
     invariant every at: Square {
       is_marked(lit, at)
@@ -108,11 +97,6 @@ pub simd fn sight(poses: Poses, floor: Squares, wanted: Squares) -> Squares {
     }
   }
 
-  prove every at: Square {
-    if wanted.has(at) { is_marked(lit, at) == (down.lights(at) or up.lights(at)) }
-  }
-
-  proof sweeps_cover_every_chain(poses, floor)
   marked(lit, wanted)
 }
 
@@ -129,8 +113,6 @@ inline fn marked(lit: [u64; 2 * max_side], wanted: Squares) -> Squares {
     seen.rows[y] = wanted.rows[y] & (lit[2 * y] | lit[2 * y + 1].reverse_bits())
     prove every x in 0..64 {
       has_bit(seen.rows[y], x) == (wanted.has(Square { x, y }) and is_marked(lit, Square { x, y }))
-    } by {
-      either_side_is_seen(seen.rows[y], wanted.rows[y], lit[2 * y], lit[2 * y + 1], x)
     }
   }
 

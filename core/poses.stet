@@ -91,14 +91,13 @@ pub inline fn explore(
     _ = poses.search<32>(robot, floor, ticks, max_side / 2, goal, spare)
   }
 
-  spec (by_axis, searched) = (poses, ticks - poses.extent.spare_ticks)
+  spec searched = ticks - poses.extent.spare_ticks
   poses.allow_for_turning_around(robot, ticks - poses.extent.spare_ticks)
   prove every heading: Heading {
     every at: Square {
       poses.facing[Int(heading)].has(at) == ahead.has_pose(searched, Robot { square: at, heading })
     }
   } by {
-    prove by_axis.facing[Int(heading)].has(at) == ahead.stands(searched, is_across(heading), at)
     either_heading_will_do(ahead, searched, at, heading)
   }
 
@@ -107,7 +106,6 @@ pub inline fn explore(
       if poses.facing[side].has(at) { at == robot.square or floor.has(at) }
     }
   } by {
-    prove Int(Heading.all[side]) == side
     futures.pose_is_on_floor(ahead, searched, Robot { square: at, heading: Heading.all[side] })
   }
 
@@ -156,7 +154,6 @@ simd fn Poses.search<n>(
     ticks: 0,
   }
 
-  prove rows_in.fits(n, top, top_black)
   proof fold_holds_band(open, floor, rows_in, top_black)
   prove start.is_set_up(open) and start.is_across_on_black() != has_odd_tick
 
@@ -217,10 +214,6 @@ simd fn Poses.search<n>(
   rows = @take_last_step(across_rows, down_rows, floor, top)
   @extent = Extent { rows, spare_ticks: u8(2 * pairs_left) }
   proof if rows & ~band == 0 and (old self).are_in_rows(top, 2 * n) {
-    prove every row in 0..64 {
-      if has_bit(rows, row) { has_bit(band, row) }
-    }
-
     last_step_is_a_tick(last, floor, across_rows, down_rows, self)
   }
 
@@ -371,6 +364,7 @@ inline fn Poses.take_last_step<m>(
 
   var rows: u64 = 0
   for i in 0..m {
+    // Without these, the proof takes a long search.
     invariant if (old self).are_in_rows(top, m) { @are_in_rows(top, m) }
     invariant every j in 0..i { @has_last_row(across, down, floor, top, j) }
     invariant every j in 0..i {
@@ -414,6 +408,8 @@ inline fn Poses.allow_for_turning_around(edit self, robot: Robot, ticks: TravelT
   column = u64(1) << x
   if robot.heading.dy == 0 {
     (east, west) = (column <<% (ticks - 1), column >> (ticks - 1))
+
+    // Without these steps, and those below, the proof takes a long search.
     spec far = east | (east <<% 1) | west | (west >> 1)
     prove every at in 0..64 { has_bit(far, at) == (ticks - 1 <= (at - x).abs() <= ticks) } by bits
     turned[y] &= ~(east | (east <<% 1) | west | (west >> 1))

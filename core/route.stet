@@ -11,7 +11,6 @@ pub simd fn are_joined(floor: Squares, from: Square, to: Square) -> Bool {
 
   simd512.enable()
   proof if has_route(floor, from, to) { routes.route_goes_both_ways(floor, from, to) }
-  proof if has_route(floor, to, from) { routes.route_goes_both_ways(floor, to, from) }
   if not (floor.has(from) and floor.has(to)) { return false }
 
   var region = Stripes.only(from)

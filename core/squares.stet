@@ -80,8 +80,6 @@ pub proof fn growing_takes_room(before: Squares, after: Squares) {
   claim after.room() <= before.room()
   claim after.is_within(before) or after.room() < before.room()
 
-  unfold before.room()
-  unfold after.room()
   prove every at: Square {
     if after.has(at) and not before.has(at) { after.room() < before.room() }
   } by {

@@ -123,9 +123,7 @@ pub inline fn Stripes.is_empty(self) -> Bool {
     every k in 0..8 { @stripes[j][k] == @row(8 * k + j) }
   }
 
-  used = @used_eighths()
-  prove used == 0 or has_bit(used, used.trailing_zeros())
-  used == 0
+  @used_eighths() == 0
 }
 
 // Returns a mask with bit k set if there's a square in rows 8k to 8k + 7.
@@ -232,6 +230,8 @@ pub inline fn Stripes.flood(edit self, floor: Stripes, goal: Stripes) -> Bool {
     invariant @set().room() <= max_squares - pass
 
     before = copy self
+
+    // All that a pass can add is in the flood from the first seeds too.
     proof routes.flood_stays_in(@set(), floor.set(), all)
     @spread_south(floor)
     proof routes.flood_stays_in(@set(), floor.set(), all)

@@ -215,7 +215,6 @@ internal inline fn Walls.advance(edit self) -> Bool {
       has_bit(@moving_rows, y) == (@rising.rows[y] | @lowering.rows[y] != 0)
     }
 
-    invariant opened != 0 or @floor.is_within(was.floor)
     decreases rows_left
 
     y = masks.first_set_bit(rows_left)

@@ -92,15 +92,8 @@ pub proof fn exposure_carries_back(
       and (not later.has_pose(ticks - 1, pose) or earlier.has_pose(more - 1, pose))
   } by {
     futures.poses_carry_back(later, ticks, earlier, head_start, pose)
-    futures.poses_carry_back(later, ticks - 1, earlier, head_start, pose)
-    futures.waiting_keeps_pose(earlier, ticks + head_start, more, pose)
-    futures.waiting_keeps_pose(earlier, ticks + head_start - 1, more - 1, pose)
   }
 
-  unfold later.touches(ticks, at)
-  unfold earlier.touches(more, at)
-  unfold could_see(later, ticks, at)
-  unfold could_see(earlier, more, at)
   prove every heading: Heading {
     if chains_after(later, ticks, heading).lights(at) {
       chains_after(earlier, more, heading).lights(at)
@@ -117,8 +110,6 @@ pub proof fn one_step_back(chains: Chains, side: Heading, at: Square) {
       and is_across(side) != is_across(chains.heading)
       and (chains.cameras.has(behind)
         or (chains.floor.has(behind) and chains.reaches(side, behind))))
-
-  unfold chains.enters(side, at)
 }
 
 // Other chains light at least as much, if they have the same cameras, and all the floor that they
@@ -135,8 +126,6 @@ pub proof fn chains_carry_over(chains: Chains, other: Chains, at: Square) {
     if chains.reaches(side, at) { other.reaches(side, at) }
   } by {
     chain_carries_over(chains, other, side, at)
-    chain_carries_over(chains, other, side, next_to(at, opposite(side)))
-    one_step_back(other, side, next_to(at, opposite(side)))
   }
 }
 
@@ -151,12 +140,8 @@ proof fn chain_carries_over(chains: Chains, other: Chains, side: Heading, at: Sq
 
   spec behind = next_to(at, opposite(chains.heading))
   spec beside = next_to(behind, opposite(side))
-  one_step_back(chains, side, at)
-  one_step_back(other, side, at)
   if chains.enters(side, at) {
     chain_carries_over(chains, other, side, behind)
     chain_carries_over(chains, other, side, beside)
-    prove if other.reaches(side, behind) { other.lights(behind) }
-    prove if other.enters(side, beside) { other.lights(beside) }
   }
 }

@@ -91,10 +91,6 @@ pub proof fn command_gives_pose(futures: Futures, ticks: Int, before: Robot, com
     futures.has_pose(ticks + 1, obeyed(before, command, futures.floor))
       and futures.touches(ticks + 1, attempt(before, command).square)
   }
-
-  unfold futures.has_pose(ticks, before)
-  unfold futures.has_pose(ticks + 1, obeyed(before, command, futures.floor))
-  unfold futures.touches(ticks + 1, attempt(before, command).square)
 }
 
 // The robot only ever leaves its square for floor.
@@ -105,7 +101,6 @@ pub proof fn pose_is_on_floor(futures: Futures, ticks: Int, pose: Robot) {
 
   decreases ticks
 
-  unfold futures.has_pose(ticks, pose)
   if ticks > 0 {
     prove every before: Robot {
       if futures.has_pose(ticks - 1, before) {
@@ -131,14 +126,10 @@ pub proof fn one_tick_back(futures: Futures, ticks: Int, pose: Robot) {
         and (futures.has_pose(ticks, ahead) or futures.has_pose(ticks, behind))))
 
   unfold futures.has_pose(ticks + 1, pose)
-  command_gives_pose(futures, ticks, pose, :wait)
   command_gives_pose(futures, ticks, attempt(pose, :turn_left), :turn_right)
-  command_gives_pose(futures, ticks, attempt(pose, :turn_right), :turn_left)
   command_gives_pose(futures, ticks, ahead, :back)
-  command_gives_pose(futures, ticks, behind, :forward)
   pose_is_on_floor(futures, ticks, ahead)
   pose_is_on_floor(futures, ticks, behind)
-  cases pose.heading
 }
 
 pub proof fn stands_after_a_tick(futures: Futures, ticks: Int, across: Bool, at: Square) {
@@ -160,7 +151,6 @@ pub proof fn touches_after_a_tick(futures: Futures, ticks: Int, at: Square) {
       or futures.is_lined_up(ticks, true, at)
       or futures.is_lined_up(ticks, false, at))
 
-  unfold futures.touches(ticks + 1, at)
   prove every heading: Heading {
     if futures.has_pose(ticks, Robot { square: at, heading })
         or futures.has_pose(ticks, Robot { square: next_to(at, heading), heading })
@@ -170,9 +160,6 @@ pub proof fn touches_after_a_tick(futures: Futures, ticks: Int, at: Square) {
   } by {
     spec ahead = Robot { square: next_to(at, heading), heading }
     spec behind = Robot { square: next_to(at, opposite(heading)), heading }
-    command_gives_pose(futures, ticks, Robot { square: at, heading }, :wait)
-    command_gives_pose(futures, ticks, ahead, :back)
-    command_gives_pose(futures, ticks, behind, :forward)
     pose_is_on_floor(futures, ticks, ahead)
     pose_is_on_floor(futures, ticks, behind)
   }
@@ -191,7 +178,6 @@ pub proof fn poses_carry_back(
   claim if later.has_pose(ticks, pose) { earlier.has_pose(ticks + head_start, pose) }
   decreases ticks
 
-  unfold later.has_pose(ticks, pose)
   if ticks > 0 {
     prove every before: Robot {
       every command: Command {
@@ -201,8 +187,6 @@ pub proof fn poses_carry_back(
       }
     } by {
       poses_carry_back(later, ticks - 1, earlier, head_start, before)
-      command_gives_pose(earlier, ticks - 1 + head_start, before, command)
-      command_gives_pose(earlier, ticks - 1 + head_start, before, :wait)
     }
   }
 }
@@ -215,11 +199,8 @@ pub proof fn waiting_keeps_pose(futures: Futures, ticks: Int, later: Int, pose: 
 
   decreases max(later + 1, 0)
 
-  unfold futures.has_pose(later, pose)
-  pose_is_on_floor(futures, ticks, pose)
   if later > 0 {
     waiting_keeps_pose(futures, min(ticks, later - 1), later - 1, pose)
-    command_gives_pose(futures, later - 1, pose, :wait)
   }
 }
 
@@ -231,20 +212,6 @@ pub proof fn command_is_undone(robot: Robot, command: Command, floor: Squares, o
 
   claim Futures { robot, floor: open }.has_pose(1, next)
   claim Futures { robot: next, floor: open }.has_pose(1, robot)
-
-  spec (there, back) = (Futures { robot, floor: open }, Futures { robot: next, floor: open })
-  spec undo: Command = match command {
-    :wait => :wait
-    :forward => :back
-    :back => :forward
-    :turn_left => :turn_right
-    :turn_right => :turn_left
-  }
-
-  waiting_keeps_pose(there, 0, 0, robot)
-  waiting_keeps_pose(back, 0, 0, next)
-  command_gives_pose(there, 0, robot, if next == robot { :wait } else { command })
-  command_gives_pose(back, 0, next, if next == robot { :wait } else { undo })
 }
 
 pub proof fn robot_touches_its_square(futures: Futures, ticks: Int) {
@@ -252,5 +219,4 @@ pub proof fn robot_touches_its_square(futures: Futures, ticks: Int) {
   claim futures.touches(ticks, futures.robot.square)
 
   waiting_keeps_pose(futures, 0, ticks - 1, futures.robot)
-  command_gives_pose(futures, ticks - 1, futures.robot, :wait)
 }

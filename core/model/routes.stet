@@ -52,6 +52,7 @@ pub proof fn flood_is_closed(seeds: Squares, floor: Squares) {
   prove every at: Square {
     if floor.has(at) and flooded(seeds, floor).touches(at) { flooded(seeds, floor).has(at) }
   } by {
+    // The route to whichever neighbor is flooded goes one step further.
     step_is_flooded(seeds, floor, Square { x: at.x - 1, y: at.y }, at)
     step_is_flooded(seeds, floor, Square { x: at.x + 1, y: at.y }, at)
     step_is_flooded(seeds, floor, Square { x: at.x, y: at.y - 1 }, at)
@@ -63,7 +64,6 @@ proof fn step_is_flooded(seeds: Squares, floor: Squares, from: Square, to: Squar
   require floor.has(to), to.is_beside(from)
   claim if flooded(seeds, floor).has(from) { flooded(seeds, floor).has(to) }
 
-  unfold flooded(seeds, floor)
   prove every route: Route {
     if route.leads(seeds, floor, from) { flooded(seeds, floor).has(to) }
   } by {
@@ -76,7 +76,6 @@ pub proof fn flood_stays_in(seeds: Squares, floor: Squares, set: Squares) {
   require seeds.is_within(set), is_closed(set, floor)
   claim flooded(seeds, floor).is_within(set)
 
-  unfold flooded(seeds, floor)
   prove every at: Square {
     every route: Route {
       if route.leads(seeds, floor, at) { set.has(at) }
@@ -88,8 +87,6 @@ pub proof fn flood_stays_in(seeds: Squares, floor: Squares, set: Squares) {
 
 pub proof fn flood_stays_on_floor(seeds: Squares, floor: Squares) {
   claim flooded(seeds, floor).is_within(seeds.union(floor))
-
-  flood_stays_in(seeds, floor, seeds.union(floor))
 }
 
 // Whatever leads to some seeds, over at least as much floor, also leads to all that they do.
@@ -113,7 +110,6 @@ pub proof fn route_goes_both_ways(floor: Squares, from: Square, to: Square) {
   require has_route(floor, from, to)
   claim has_route(floor, to, from)
 
-  flood_stays_on_floor(Squares.of(to), floor)
   flood_is_closed(Squares.of(from), floor)
   if not flooded(Squares.of(from), floor).has(to) {
     flood_stays_out(Squares.of(to), floor, flooded(Squares.of(from), floor))

@@ -46,7 +46,6 @@ proof fn chokepoints_outlast(
   } by {
     spec around = floor.without(Squares.of(at))
     routes.flood_grows(Squares.of(exit), less.without(Squares.of(at)), around)
-    if has_route(around, next, exit) { routes.route_follows_a_step(around, next, robot, exit) }
   }
 }
 
@@ -101,7 +100,6 @@ proof fn moving_keeps_routes(was: Maze, robot: Robot, floor: Squares, chokepoint
   claim has_route(floor, to, was.exit) and are_chokepoints(chokepoints, floor, to, was.exit)
   claim leads_to_exit(was.home, floor.without(was.pending), was.exit)
 
-  routes.route_follows_a_step(was.walls.floor, from, to, was.exit)
   routes.flood_grows(Squares.of(was.exit), was.walls.floor, floor)
   home_outlasts(
     was.home,
@@ -143,7 +141,6 @@ proof fn growing_keeps_home(was: Maze, home: Squares) {
 
   routes.flood_is_closed(was.home, staying)
   routes.flood_carries_on(was.home, staying, exit, staying)
-  routes.flood_stays_on_floor(exit, staying)
   routes.flood_is_closed(home, was.walls.floor)
   routes.flood_carries_on(exit, was.walls.floor, home, was.walls.floor)
 }
@@ -211,8 +208,6 @@ proof fn walls_stay_hidden(was: Walls, now: Walls, robot: Robot, command: Comman
     if now.is_moving(at) { not now.could_be_caught(next, at) }
   } by {
     spec (before, after) = (was.futures_of(robot, at), now.futures_of(next, at))
-    prove was.is_moving(at) and now.ticks_left(at) == was.ticks_left(at) - 1
-    prove after.floor.is_within(before.floor)
     futures.command_is_undone(robot, command, was.floor, before.floor)
     chains.exposure_carries_back(after, now.ticks_left(at), before, 1, was.ticks_left(at), at)
   }
@@ -239,9 +234,6 @@ proof fn starting_hides_no_less(was: Walls, now: Walls, robot: Robot, started: S
   } by {
     spec ticks = now.ticks_left(at)
     spec before = if started.has(at) { was.futures(robot) } else { was.futures_of(robot, at) }
-    prove ticks == if started.has(at) { was.full_height } else { was.ticks_left(at) }
-    prove ticks <= was.full_height
-    prove now.futures_of(robot, at).floor.is_within(before.floor)
     chains.exposure_carries_back(now.futures_of(robot, at), ticks, before, 0, ticks, at)
   }
 }
@@ -256,12 +248,6 @@ proof fn no_wall_is_touched(walls: Walls, robot: Robot, command: Command) {
 
   if walls.is_moving(at) {
     futures.waiting_keeps_pose(walls.futures_of(robot, at), 0, walls.ticks_left(at) - 1, robot)
-    futures.command_gives_pose(
-      walls.futures_of(robot, at),
-      walls.ticks_left(at) - 1,
-      robot,
-      command,
-    )
   }
 }
 
@@ -283,7 +269,6 @@ proof fn no_wall_is_seen(walls: Walls, robot: Robot, command: Command, floor: Sq
     if walls.is_moving(at) { not chains_from(next, walls.floor).lights(at) }
   } by {
     spec (ahead, ticks) = (walls.futures_of(robot, at), walls.ticks_left(at))
-    futures.command_is_undone(robot, command, walls.floor, ahead.floor)
     futures.waiting_keeps_pose(ahead, 1, ticks, next)
     chains.chains_carry_over(
       chains_from(next, walls.floor),

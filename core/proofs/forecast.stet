@@ -6,8 +6,6 @@ proof fn light_is_sight(found: Poses, ahead: Futures, ticks: Int) {
   claim every at: Square {
     could_see(ahead, ticks, at)
       == any heading: Heading { found.chains(ahead.floor, heading).lights(at) }
-  } by {
-    unfold could_see(ahead, ticks, at)
   }
 
   prove every heading: Heading {
@@ -48,6 +46,8 @@ pub proof fn memory_outlasts_a_command(
     if pending.has(at) { now.is_true_at(after, ticks, at) }
   } by {
     spec (reach, sight) = (ticks + 1 - was.ticks_in_reach, ticks + 1 - was.ticks_exposed)
+
+    // Each count is one less, which pays for the tick that going back would take.
     chains.exposure_carries_back(before, reach, after, 1, reach + 1, at)
     chains.exposure_carries_back(before, sight, after, 1, sight + 1, at)
   }

@@ -89,7 +89,6 @@ proof fn carry_follows_chains(
     == chains.enters(way, Square { x: column(chains.heading, far), y })
   decreases far
 
-  model.one_step_back(chains, way, Square { x: column(chains.heading, far), y })
   if far > 0 {
     carry_follows_chains(chains, way, y, floor, cameras, along, far - 1)
   }
@@ -212,7 +211,6 @@ proof fn ahead_stays_dark(sweep: Sweep, first: Int, end: Int, side: Heading, at:
   decreases depth(at, sweep.way)
 
   spec behind = next_to(at, opposite(sweep.way))
-  model.one_step_back(sweep.facing(sweep.way), side, at)
   if at.is_in_range() and depth(at, sweep.way) > first {
     ahead_stays_dark(sweep, first, end, side, behind)
     ahead_stays_dark(sweep, first, end, side, next_to(behind, opposite(side)))
@@ -232,7 +230,6 @@ proof fn along_stays_dark(sweep: Sweep, first: Int, end: Int, heading: Heading, 
   decreases max(depth(at, heading) + 1, 0)
 
   spec behind = next_to(at, opposite(heading))
-  model.one_step_back(sweep.facing(heading), sweep.way, at)
   if at.is_in_range() {
     along_stays_dark(sweep, first, end, heading, behind)
     if depth(at, sweep.way) > first {
@@ -247,15 +244,6 @@ proof fn dark_light_is_dark_row(light: Light, sweep: Sweep, y: Int) {
     not is_across(sweep.way),
     -1 <= y <= max_side
   claim light.enters_row(sweep, y) == sweep.is_dark_at(depth(Square { x: 0, y }, sweep.way))
-
-  prove every at: Square {
-    if not at.is_in_range() {
-      not (sweep.facing(sweep.way).enters(:east, at) or sweep.facing(sweep.way).enters(:west, at))
-    }
-  } by {
-    model.one_step_back(sweep.facing(sweep.way), :east, at)
-    model.one_step_back(sweep.facing(sweep.way), :west, at)
-  }
 }
 
 // A mask's bits are all between its lowest and its highest.
@@ -263,18 +251,4 @@ proof fn bits_are_between_ends(mask: u64) {
   claim every y in 0..64 {
     if has_bit(mask, y) { mask.trailing_zeros() <= y < mask.bit_width() }
   } by bits
-}
-
-proof fn sweeps_cover_every_chain(poses: Poses, floor: Squares) {
-  claim every at: Square {
-    (Sweep { poses, floor, way: :south }.lights(at)
-        or Sweep { poses, floor, way: :north }.lights(at))
-      == any heading: Heading { poses.chains(floor, heading).lights(at) }
-  }
-}
-
-proof fn either_side_is_seen(seen: u64, wanted: u64, lit: u64, in_mirror: u64, x: Int) {
-  require 0 <= x < 64, seen == wanted & (lit | in_mirror.reverse_bits())
-  claim has_bit(seen, x)
-    == (has_bit(wanted, x) and (has_bit(lit, x) or has_bit(in_mirror, 63 - x))) by bits
 }

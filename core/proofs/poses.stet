@@ -61,9 +61,6 @@ proof fn fold_holds_band<n>(folded: Folded<n>, set: Squares, band: Band, top_bla
 
   claim every at: Square { folded.has(band, at) == band.part_of(set).has(at) } by {
     colors_agree(band, n, top_black, at)
-    prove if band.has(at) {
-      folded.has_bit(top_black, at.x, at.y - band.top) == set.has(at)
-    }
   }
 }
 
@@ -130,7 +127,6 @@ proof fn poses_alternate(ahead: Futures, ticks: Int, across: Bool, at: Square) {
 
   decreases ticks
 
-  stands_at_first(ahead, across, at)
   if ticks > 0 {
     spec (one, other) = (
       next_to(at, if across { :east } else { :north }),
@@ -141,14 +137,6 @@ proof fn poses_alternate(ahead: Futures, ticks: Int, across: Bool, at: Square) {
     poses_alternate(ahead, ticks - 1, not across, at)
     poses_alternate(ahead, ticks - 1, across, one)
     poses_alternate(ahead, ticks - 1, across, other)
-    if ticks > 1 {
-      futures.stands_after_a_tick(ahead, ticks - 2, across, at)
-      futures.stands_after_a_tick(ahead, ticks - 2, not across, at)
-    } else {
-      stands_at_first(ahead, not across, at)
-      stands_at_first(ahead, across, one)
-      stands_at_first(ahead, across, other)
-    }
   }
 }
 
@@ -215,30 +203,12 @@ proof fn step_is_a_tick<n>(
     poses_alternate(now.ahead, now.ticks + 1, true, at)
     prove is_in_step(now.ahead.robot, now.ticks + 1, true, at)
       == (now.band.is_black(at) != now.is_across_on_black())
-    prove across.has(now.band, at) == now.ahead.stands(now.ticks, true, at)
-    prove down.has(now.band, at) == now.ahead.stands(now.ticks, false, at)
-    prove floor.has(now.band, at) == now.ahead.floor.has(at)
-    prove across.has(now.band, next_to(at, :east))
-      == now.ahead.stands(now.ticks, true, next_to(at, :east))
-    prove across.has(now.band, next_to(at, :west))
-      == now.ahead.stands(now.ticks, true, next_to(at, :west))
-    cases now.is_across_on_black(), now.band.is_black(at), now.band.has(at)
   }
 
   prove every at: Square {
     next_down.has(now.band, at) == now.ahead.stands(now.ticks + 1, false, at)
   } by {
     poses_alternate(now.ahead, now.ticks + 1, false, at)
-    prove is_in_step(now.ahead.robot, now.ticks + 1, false, at)
-      == (now.band.is_black(at) == now.is_across_on_black())
-    prove across.has(now.band, at) == now.ahead.stands(now.ticks, true, at)
-    prove down.has(now.band, at) == now.ahead.stands(now.ticks, false, at)
-    prove floor.has(now.band, at) == now.ahead.floor.has(at)
-    prove down.has(now.band, next_to(at, :north))
-      == now.ahead.stands(now.ticks, false, next_to(at, :north))
-    prove down.has(now.band, next_to(at, :south))
-      == now.ahead.stands(now.ticks, false, next_to(at, :south))
-    cases now.is_across_on_black(), now.band.is_black(at), now.band.has(at)
   }
 }
 
@@ -274,9 +244,7 @@ proof fn robot_is_held<n>(
 
   claim start.is_held_in(across, down)
 
-  prove every at: Square { across.has(band, at) == start.ahead.stands(0, true, at) } by {
-    stands_at_first(start.ahead, true, at)
-  }
+  prove every at: Square { across.has(band, at) == start.ahead.stands(0, true, at) }
 
   prove every at: Square { down.has(band, at) == start.ahead.stands(0, false, at) } by {
     stands_at_first(start.ahead, false, at)
@@ -329,15 +297,6 @@ proof fn goal_is_touched<n>(
   require is_one_step_from(wanted.white, across.white, down.white, across.black, down.black)
   claim every at: Square {
     if goal.has(at) { now.is_at_or_beside(at) }
-  } by {
-    prove across.has(now.band, at)
-        or down.has(now.band, at)
-        or across.has(now.band, next_to(at, :east))
-        or across.has(now.band, next_to(at, :west))
-        or down.has(now.band, next_to(at, :north))
-        or down.has(now.band, next_to(at, :south)) by {
-      cases now.band.is_black(at)
-    }
   }
 }
 
@@ -401,10 +360,7 @@ proof fn band_is_enough(last: Stage, floor: Squares, ticks: Int, pose: Robot) {
 
   decreases ticks
 
-  if ticks == 0 {
-    unfold whole.has_pose(0, pose)
-    unfold last.ahead.has_pose(0, pose)
-  } else {
+  if ticks > 0 {
     futures.one_tick_back(whole, ticks - 1, pose)
     futures.one_tick_back(last.ahead, ticks - 1, pose)
     prove every command: Command {
@@ -417,7 +373,6 @@ proof fn band_is_enough(last: Stage, floor: Squares, ticks: Int, pose: Robot) {
     band_is_enough(last, floor, ticks - 1, pose)
     futures.waiting_keeps_pose(last.ahead, ticks - 1, last.ticks, futures.attempt(pose, :forward))
     futures.waiting_keeps_pose(last.ahead, ticks - 1, last.ticks, futures.attempt(pose, :back))
-    cases pose.heading
   }
 }
 
@@ -487,15 +442,12 @@ proof fn last_step_is_a_tick<m>(
   } by {
     futures.stands_after_a_tick(whole, last.ticks, side % 2 == 1, at)
     prove if last.band.has(at) { poses.has_last_row(across, down, floor, top, at.y - top) }
-    cases side, last.band.has(at)
   }
 
   prove every side in 0..4 {
     every at: Square {
       if poses.facing[side].has(at) { poses.reach.has(at) }
     }
-  } by {
-    futures.stands_after_a_tick(whole, last.ticks, side % 2 == 1, at)
   }
 }
 
@@ -528,16 +480,13 @@ proof fn poses_take_time(ahead: Futures, ticks: Int, pose: Robot) {
 
   decreases ticks
 
-  if ticks <= 0 {
-    unfold ahead.has_pose(ticks, pose)
-  } else {
+  if ticks > 0 {
     futures.one_tick_back(ahead, ticks - 1, pose)
     poses_take_time(ahead, ticks - 1, pose)
     poses_take_time(ahead, ticks - 1, futures.attempt(pose, :turn_left))
     poses_take_time(ahead, ticks - 1, futures.attempt(pose, :turn_right))
     poses_take_time(ahead, ticks - 1, futures.attempt(pose, :forward))
     poses_take_time(ahead, ticks - 1, futures.attempt(pose, :back))
-    cases pose.heading, robot.heading
   }
 }
 
@@ -572,10 +521,9 @@ proof fn either_heading_will_do(ahead: Futures, ticks: Int, at: Square, heading:
 
   spec turned = Robot { square: at, heading: futures.opposite(heading) }
   poses_take_time(ahead, ticks, pose)
-  if ticks == 0 {
-    unfold ahead.has_pose(0, pose)
-    unfold ahead.has_pose(0, turned)
-  } else if ahead.has_pose(ticks, turned) and not is_too_far_to_turn(robot, ticks, at, heading) {
+  if ticks > 0
+      and ahead.has_pose(ticks, turned)
+      and not is_too_far_to_turn(robot, ticks, at, heading) {
     futures.one_tick_back(ahead, ticks - 1, pose)
     futures.one_tick_back(ahead, ticks - 1, turned)
     either_heading_will_do(ahead, ticks - 1, at, heading)
@@ -585,18 +533,10 @@ proof fn either_heading_will_do(ahead: Futures, ticks: Int, at: Square, heading:
     if heading == futures.opposite(robot.heading) and is_in_line(robot, at) {
       if ahead.has_pose(ticks - 2, turned) {
         futures.command_gives_pose(ahead, ticks - 2, turned, :turn_right)
-        futures.command_gives_pose(
-          ahead,
-          ticks - 1,
-          futures.attempt(turned, :turn_right),
-          :turn_right,
-        )
       } else {
         came_straight(ahead, ticks, at)
       }
     }
-
-    cases heading
   }
 }
 
@@ -620,9 +560,7 @@ proof fn came_straight(ahead: Futures, ticks: Int, at: Square) {
     spec (there, apart) =
       (Robot { square: other, heading: robot.heading }, distance(robot.square, other))
     straight_run(ahead, ticks - 1, other)
-    futures.pose_is_on_floor(ahead, ticks - 1, there)
     if apart >= far {
-      futures.one_tick_back(ahead, apart - 1, there)
       prove every command: Command {
         if ahead.has_pose(apart - 1, futures.attempt(there, command)) {
           futures.attempt(there, command) == pose
@@ -635,6 +573,4 @@ proof fn came_straight(ahead: Futures, ticks: Int, at: Square) {
       futures.waiting_keeps_pose(ahead, apart - 1, ticks - 2, pose)
     }
   }
-
-  straight_run(ahead, ticks - 1, at)
 }

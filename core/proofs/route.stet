@@ -51,10 +51,7 @@ proof fn region_is_flood(search: Search, n: Int) {
   claim search.seeds(n).is_within(search.region(n)) and is_closed(search.region(n), search.lasting)
   claim search.region(n).is_within(search.seeds(n).union(search.lasting))
 
-  unfold search.region(n)
-  unfold search.seeds(n)
   routes.flood_is_closed(search.seeds(n), search.lasting)
-  routes.flood_stays_on_floor(search.seeds(n), search.lasting)
 }
 
 proof fn regions_grow(search: Search, n: Int, later: Int) {
@@ -151,7 +148,6 @@ proof fn walk_is_over(search: Search, here: Squares, home: Squares, open: Square
   require here.is_within(flooded(home, open))
   claim flooded(home, open).has(search.robot)
 
-  region_is_flood(search, 0)
   routes.flood_is_closed(home, open)
   if not flooded(home, open).has(search.robot) {
     routes.flood_stays_out(search.seeds(0), search.lasting, flooded(home, open))
