@@ -73,18 +73,39 @@ On a 63 by 63 maze a tick alone takes 0.4 to 0.8 µs, however slow the motors ar
 A Frame is about 9 KB, so lend it to your functions and copy it only to keep it.
 
 ## What's proved
-- The robot's square and the exit are always in `walls.floor`. That this set never has a raised or moving wall in it is only tested.
-- After a tick, each change that was pending has started or is still pending, and the frame reports exactly those that are pending. The series doesn't move on while there are any.
-- Canceling a change removes that one and no other, and adding a target removes none.
-- A tick never allocates.
+These hold for every table, every series of targets and cancels, and every way of steering. The claims are on `Maze` and its methods, in core/controller.stet. core/model/ says what they mean by a route, by steering and by sight.
+
+**The way home**
+- The robot always has a route to the exit over `walls.floor`. Every square of that set has height 0 and no running motor.
+- `Maze.new` accepts a maze exactly when it has such a route and its motors take 1 to 255 ticks.
+
+**Unseen motion**
+- While a wall is moving, no series of commands could touch it or bring it into view before it stops.
+- A tick's view never has a wall that moved in that tick or is moving after it, and the robot never drives at one.
+- The view has only the robot's own square, and squares at the end of a chain of floor that leads away from the camera. What it shows as floor is floor, and what it shows as a wall isn't. A chain may bend where a ray can't, so the exact shadows are only tested.
+
+**Changes**
+- Targets begin in the order that they were added, each on the first tick when nothing is pending or still moving. A target asks for exactly the squares in which it differs from the table. `add_target` refuses only one of another size or with a wall on the exit.
+- Each change that's asked for starts or stays pending, and nothing else starts. The frame reports exactly those that are pending.
+- A change waits only for a true reason. It's `:in_reach` exactly when the robot could touch it before its motor would stop. If not, it's `:in_sight` exactly when a chain could lead to it by then. It's `:on_last_route` only if there would be no route without its square.
+- A wall that has started moves one step in each tick, the way that was asked, until it has gone all the way.
+- `cancel` drops that one change, and `cancel_postponed` drops all that are pending. Neither touches the robot, a wall or a later target, and adding a target drops nothing.
+
+**The rest**
+- The robot does what each command says, unless that would take it off the floor. The frame's robot, bump, walls and count of targets are the maze's own.
+- `Layout.from_wall_rows` gives floor just where its masks have no wall.
+- Nothing in the package panics, unless you call `add` or `remove` on a set with a square outside 64 by 64. A tick and `Maze.new` always end, and a tick never allocates.
+
+The controller remembers some things in order to skip a search or a forecast. It's proved that they're true after every call, so all of the above includes them.
 
 ## What's only tested
-These are checked at every tick of random games, against plain versions that work a square at a time (tests/):
-- A route to the exit always remains, counting moving walls as closed.
-- The robot never sees or bumps into a moving wall. For motors of up to three ticks, a test tries every way of steering.
-- The view matches exact geometry.
-- Each target asks for the right changes, in order. A change starts as soon as nothing holds it back, and its wall moves one step in each tick until it's done.
+These are compared with plain versions, in random games and on random tables:
+- The view matches exact geometry, so it misses nothing and has nothing that's in a shadow. `View.at` puts each square in the right place.
+- As few walls as possible are held for the route. The proof only says that each of them is needed, given the others.
+- `Layout.parse` reads a drawing rightly, and a set's `list`, `count` and `first` agree with `has`.
 
-On tables of every size, each frame is also compared with that of an untuned controller, which remembers nothing from one tick to the next (tests/same.tests). That's the check on what the real one remembers in order to skip a search or a forecast. test/lab.sh runs the lab's batch through an optimized build, and expects the untuned controller's totals.
+Examples check which error a bad maze, target or layout gets.
 
-test/largest.stet checks the route and the unseen motion through long runs on the largest table. It's checked on every call that a running motor is never started again.
+A proof shares the mistakes of its definitions. So tests/rules.tests also checks every rule at every tick against a model that shares nothing with core/model/, and tries every way of steering for motors of up to three ticks. tests/same.tests compares each frame with an untuned controller's, on tables of every size.
+
+The proofs are of the source. test/lab.sh runs the lab's batch through an optimized build, and expects the untuned controller's totals. test/largest.stet checks the route and the unseen motion through long runs on the largest table.
