@@ -82,7 +82,7 @@ These hold for every table, every series of targets and cancels, and every way o
 **Unseen motion**
 - While a wall is moving, no series of commands could touch it or bring it into view before it stops.
 - A tick's view never has a wall that moved in that tick or is moving after it, and the robot never drives at one.
-- The view has only the robot's own square, and squares at the end of a chain of floor that leads away from the camera. What it shows as floor is floor, and what it shows as a wall isn't. A chain may bend where a ray can't, so the exact shadows are only tested.
+- The view has only the robot's own square, and squares at the end of a chain of floor that leads away from the camera. It never takes floor for a wall, or a wall for floor. A chain may bend where a ray can't, so the exact shadows are only tested.
 
 **Changes**
 - Targets begin in the order that they were added, each on the first tick when nothing is pending or still moving. A target asks for exactly the squares in which it differs from the table. `add_target` refuses only one of another size or with a wall on the exit.
