@@ -31,3 +31,12 @@ test "a roaming robot sees its maze rebuilt many times, and its memory goes stal
 
   expect finished >= 10 and has_been_wrong
 }
+
+// With this seed, the walls close around the robot after about 20 presses of r.
+test "the walls carry on after a target that can't be finished" {
+  var session = Session.new(3)
+  for _ in 0..30 { session.roam() }
+  before = session.frame.walls.floor
+  for _ in 0..300 { session.roam() }
+  expect session.frame.walls.floor != before
+}
