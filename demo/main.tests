@@ -40,3 +40,30 @@ test "the walls carry on after a target that can't be finished" {
   for _ in 0..300 { session.roam() }
   expect session.frame.walls.floor != before
 }
+
+// Says whether the robot, left to roam, comes across a square that isn't as it remembers it.
+fn Session.is_surprised_within(edit self, ticks: Int) -> Bool {
+  end = @ticks + ticks
+  while @ticks < end {
+    for command in wander.next_commands(edit @rng, @frame.view) {
+      memory = @memory
+      @tick(command)
+      seen = @frame.view.floor.union(@frame.view.walls)
+      if seen.list().any(at => draw.is_misremembered(memory, @frame, at)) { return true }
+    }
+  }
+
+  false
+}
+
+// This is what the demo is for, so it isn't enough that walls move where the robot can't get to.
+test "however long it has run, the robot has more changes to find" (
+  seed: Int,
+  keys: List<Command>,
+) {
+  set_time_limit(120s)
+  var session = Session.new(seed)
+  for command in keys { session.tick(command) }
+  for _ in 0..100 { session.roam() }
+  expect session.is_surprised_within(100_000)
+}
