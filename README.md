@@ -6,7 +6,7 @@ You steer a camera robot, one command for each tick, while slow motors raise and
 ## Try it
     stet build demo/main.stet -o tmp/demo && tmp/demo
 
-Type `w`, `s`, `a` and `d` to drive, or `r` to let the robot roam, and then press Enter. The demo draws the real table beside the map that the robot remembers, and marks where that has gone wrong. Try `rrr`.
+Type `w`, `s`, `a` and `d` to drive, or `r` to let the robot roam, and then press Enter. The demo draws the real table beside the map that the robot remembers, and marks where that has gone wrong. Try `rrr`. If no wall has moved for 200 ticks, it cancels the changes that are waiting and goes on to a new layout.
 
 ## Use it
 Add this folder with `stet add DIR lab/maze`.

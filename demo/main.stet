@@ -13,10 +13,18 @@ const width = 19
 const height = 13
 const travel_ticks = 4
 const stretches_to_roam = 20
+const ticks_of_patience = 200
 const exit = Square { x: width - 2, y: height - 2 }
 const help = "Type keys, then Enter: w forward, s back, a left, d right, . wait, r roam, q quit"
 
-type Session { table: Maze, frame: Frame, rng: Rng, memory: Memory = Map(), ticks: Int = 0 }
+type Session {
+  table: Maze,
+  frame: Frame,
+  rng: Rng,
+  memory: Memory = Map(),
+  ticks: Int = 0,
+  last_moving_tick: Int = 0,
+}
 
 fn Session.new(seed: Int) -> Session {
   var rng = random.new(seed)
@@ -31,12 +39,16 @@ fn Session.new(seed: Int) -> Session {
 }
 
 fn Session.tick(edit self, command: Command) {
+  // A target can shut the robot in where its other changes are never hidden, so give up on one that
+  // has stalled.
+  if @ticks - @last_moving_tick >= ticks_of_patience { @table.cancel_postponed() }
   if @table.targets_left() == 0 {
     @table.add_target(carve.random_layout(edit @rng, width, height))
   }
 
   @frame = @table.tick(command)
   @ticks += 1
+  if not @frame.walls.moving().is_empty() { @last_moving_tick = @ticks }
   @remember_view()
 }
 
