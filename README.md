@@ -65,6 +65,8 @@ A set of squares has `has`, `list` and `count`, and its `rows` are 64 bit masks.
 
 Slower motors give the robot longer to come and look, so more changes wait. In a small or open maze, very slow walls may never get to move.
 
+**A target may never finish,** even with fast motors and a route through every layout. Its first walls can shut the robot in with the exit, where the rest are never hidden, and then all later targets wait too. So call `cancel_postponed()` when no wall has moved for a long time, as the demo does.
+
 ## Speed
 A lab's batch of 300 trials, with 5,000 ticks in each, takes about 1 s on one core with AVX-512, or 1.5 s with AVX2. That's 0.7 or 1 µs a tick, and includes listing every moving wall and postponed change in every frame. The whole program fits in about 300 KB. bench/lab.stet is that batch.
 

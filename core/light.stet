@@ -12,8 +12,8 @@ import ./poses { Poses }
 import ./robot { Heading }
 import ./squares { Square, Squares, has_bit, max_side }
 
-// Returns the wanted squares that a pose's camera could see ahead of it, with a few more that are
-// just around a corner.
+// Returns the wanted squares that a pose's camera could see ahead of it, with any others that a
+// bent chain leads to.
 pub simd fn sight(poses: Poses, floor: Squares, wanted: Squares) -> Squares {
   proved require poses.are_on(floor) and poses.are_in_extent()
   claim every at: Square {
