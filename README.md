@@ -85,6 +85,7 @@ These hold for every table, every series of targets and cancels, and every way o
 - While a wall is moving, no series of commands could touch it or bring it into view before it stops.
 - A tick's view never has a wall that moved in that tick or is moving after it, and the robot never drives at one.
 - The view has only the robot's own square, and squares at the end of a chain of floor that leads away from the camera. It never takes floor for a wall, or a wall for floor. A chain may bend where a ray can't, so the exact shadows are only tested.
+- `View.at` gives the view's squares from where the robot stands and faces, and says `:exit` for the exit alone.
 
 **Changes**
 - Targets begin in the order that they were added, each on the first tick when nothing is pending or still moving. A target asks for exactly the squares in which it differs from the table. `add_target` refuses only one of another size or with a wall on the exit.
@@ -102,7 +103,7 @@ The controller remembers some things in order to skip a search or a forecast. It
 
 ## What's only tested
 These are compared with plain versions, in random games and on random tables:
-- The view matches exact geometry, so it misses nothing and has nothing that's in a shadow. `View.at` puts each square in the right place.
+- The view matches exact geometry, so it misses nothing and has nothing that's in a shadow.
 - As few walls as possible are held for the route. The proof only says that each of them is needed, given the others.
 - `Layout.parse` reads a drawing rightly, and a set's `list`, `count` and `first` agree with `has`.
 

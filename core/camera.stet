@@ -3,7 +3,7 @@
 // see through the crack where two walls meet at a corner.
 part proofs/camera
 
-import ./model/chains as model { Chains, chains_from }
+import ./model/chains as model { Chains, chains_from, seen_from }
 import ./model/futures { is_across }
 import ./robot { Heading, Robot }
 import ./squares { Coordinate, Square, Squares, has_bit, max_side }
@@ -22,10 +22,21 @@ internal spec fn View.shows(self, at: Square) -> Bool {
   @floor.has(at) or @walls.has(at) or @exit == at
 }
 
+internal spec fn View.is_from(self, robot: Robot) -> Bool { @robot == robot }
+
 // Says what's this far ahead of the robot and this far to its right, which gives away nothing about
 // where it is or which way it faces.
 pub fn View.at(self, ahead: Int, right: Int) -> Sight {
-  // It tells of nothing that isn't in the view.
+  // It tells of all that's in the view, truly and in the right place, and of nothing else.
+  claim every at: Square {
+    if at.is_in_range() and seen_from(@robot, at) == (ahead, right) and ahead >= 0 {
+      (result is not :unseen) == @shows(at)
+        and (result is :exit) == (@exit == at)
+        and (result is not :floor or @floor.has(at))
+        and (result is not :wall or @walls.has(at))
+    }
+  }
+
   claim result is :unseen or @shows(@robot.offset(ahead, right))
 
   if not (0 <= ahead < max_side and -max_side < right < max_side) { return :unseen }
@@ -47,6 +58,8 @@ pub simd fn look(robot: Robot, floor: Squares, area: Squares, exit: Square) -> V
 
   claim result.floor.is_within(floor) and result.walls.is_within(area.without(floor))
   claim result.exit is none or result.exit == exit
+  claim if result.floor.has(exit) { result.exit == exit }
+  claim result.is_from(robot)
   claim never panics except ["deep recursion"]
   claim terminates
 

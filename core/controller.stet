@@ -203,6 +203,11 @@ pub fn Maze.view(self) -> View {
   claim result.floor.is_within(@walls.floor)
     and result.walls.is_within(@walls.area.without(@walls.floor))
 
+  // It's from where the robot is, and marks the exit whenever it has that square.
+  claim result.is_from(@robot)
+  claim result.exit is none or result.exit == @exit
+  claim if result.floor.has(@exit) { result.exit == @exit }
+
   proof no_wall_is_seen(@walls, @robot, :wait, @walls.floor)
   camera.look(@robot, @walls.floor, @walls.area, @exit)
 }

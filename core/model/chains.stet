@@ -24,6 +24,12 @@ pub spec fn depth(at: Square, heading: Heading) -> Int {
   }
 }
 
+// How far a square is ahead of the robot, and how far to its right.
+pub spec fn seen_from(robot: Robot, at: Square) -> (Int, Int) {
+  (ahead, right) = (robot.heading, futures.clockwise(robot.heading))
+  (depth(at, ahead) - depth(robot.square, ahead), depth(at, right) - depth(robot.square, right))
+}
+
 // A chain that leans to this side steps ahead into this square.
 pub spec fn Chains.enters(self, side: Heading, at: Square) -> Bool {
   opaque
