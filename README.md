@@ -96,7 +96,7 @@ These hold for every table, every series of targets and cancels, and every way o
 
 **The rest**
 - The robot does what each command says, unless that would take it off the floor. The frame's robot, bump, walls and count of targets are the maze's own.
-- `Layout.from_wall_rows` gives floor just where its masks have no wall.
+- `Layout.from_wall_rows` accepts every table of 1 to 64 squares a side, unless a mask has a wall beyond its width. It gives floor just where its masks have no wall.
 - Nothing in the package panics, unless you call `add` or `remove` on a set with a square outside 64 by 64. A tick and `Maze.new` always end, and a tick never allocates.
 
 The controller remembers some things in order to skip a search or a forecast. It's proved that they're true after every call, so all of the above includes them.

@@ -131,10 +131,10 @@ pub data Frame {
 // A wall takes travel_ticks to rise or to lower, and the robot takes one to cross a square.
 pub fn Maze.new(layout: Layout, robot: Robot, exit: Square, travel_ticks: Int) -> Maze
     fails MazeError {
-  claim succeeds
-    == (1 <= travel_ticks <= max_travel_ticks and has_route(layout.floor, robot.square, exit))
+  claim succeeds == (1 <= travel_ticks <= 255 and has_route(layout.floor, robot.square, exit))
   claim if succeeds {
     result.walls.floor == layout.floor
+      and result.walls.area == layout.area()
       and result.walls.full_height == travel_ticks
       and result.robot == robot
       and result.exit == exit

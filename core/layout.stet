@@ -24,6 +24,10 @@ LayoutError is Shown {
 
 // Makes a layout from one mask for each row, in which bit x is set if column x has a wall.
 pub fn Layout.from_wall_rows(width: Int, wall_rows: [u64]) -> Layout fails LayoutError {
+  claim succeeds
+    == (1 <= width <= 64
+      and 1 <= wall_rows.size <= 64
+      and every walls in wall_rows { walls.bit_width() <= width })
   claim if succeeds { result.width == width and result.height == wall_rows.size }
   claim if succeeds {
     every at: Square {
