@@ -67,6 +67,8 @@ Slower motors give the robot longer to come and look, so more changes wait. In a
 
 **A target may never finish,** even with fast motors and a route through every layout. Its first walls can shut the robot in with the exit, where the rest are never hidden, and then all later targets wait too. So call `cancel_postponed()` when no wall has moved for a long time, as the demo does.
 
+Stet refuses `tick` and `view` in a program that says `must not panic`, though neither can panic. Instead, write `must only panic explicitly`, and give the calling function `claim never panics except ["deep recursion"]`. The camera recurses at most 64 deep.
+
 ## Speed
 A lab's batch of 300 trials, with 5,000 ticks in each, takes about 1 s on one core with AVX-512, or 1.5 s with AVX2. That's 0.7 or 1 µs a tick, and includes listing every moving wall and postponed change in every frame. The whole program fits in about 300 KB. bench/lab.stet is that batch.
 
