@@ -155,3 +155,16 @@ simd fn Forecaster.is_exposed_with_ticks_to_spare(
   @ticks_exposed = u8(spare + 1)
   true
 }
+
+// Returns the wanted squares that the robot could neither touch nor see within some ticks. It
+// remembers nothing, so it suits a pose that the robot isn't in.
+pub simd fn hidden(robot: Robot, floor: Squares, ticks: TravelTicks, wanted: Squares) -> Squares {
+  require robot.is_in_range()
+
+  simd512.enable()
+  ahead = poses.explore(robot, floor, ticks, wanted, Extent.around(robot, floor, ticks))
+  unreached = wanted.without(ahead.reach)
+  if unreached.is_empty() { return unreached }
+
+  unreached.without(light.sight(ahead, floor, unreached))
+}

@@ -61,6 +61,14 @@ pub data Extent {
   spare_ticks: u8 = 0,
 }
 
+// A guess for when there's no earlier search nearby, which has every row that may be needed.
+pub inline fn Extent.around(robot: Robot, floor: Squares, ticks: TravelTicks) -> Extent {
+  require robot.is_in_range()
+
+  y = robot.square.y
+  Extent { rows: floor.used_rows() & squares.span(max(y - ticks, 0), min(y + ticks, max_side - 1)) }
+}
+
 // The floor has to include the robot's square, and all that may be open at any of those ticks. The
 // guess says which rows to try first, and how early the search may stop.
 pub inline fn explore(
