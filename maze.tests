@@ -1,3 +1,5 @@
+import ./tests/steering
+
 const origin = Square { x: 0, y: 0 }
 
 // The robot starts in the northwest corner, facing east.
@@ -95,21 +97,6 @@ test "a target that cuts the robot off stays unfinished until the robot is throu
   expect maze.targets_left() == 0 and maze.walls.height(door) == 1
 }
 
-// Says whether any steering leads to a tick in which a wall is moving.
-fn can_move_a_wall(maze: Maze) -> Bool {
-  var poses = Set.of([maze.robot]), untried: List<Maze> = [maze]
-  while untried.pop() is some(before) {
-    for command in Command.all {
-      var after = copy before
-      if not after.tick(command).walls.moving().is_empty() { return true }
-      if poses.add(after.robot) { untried.push(after) }
-    }
-  }
-
-  false
-}
-
-// NOTES.md asks the owner whether this should be so.
 test "a target can shut the robot in so that only a cancel moves the series on" {
   (old_door, new_door) = (Square { x: 2, y: 2 }, Square { x: 3, y: 0 })
   start = "...#.\n##.#.\n##.#.\n##..."
@@ -117,14 +104,14 @@ test "a target can shut the robot in so that only a cancel moves the series on" 
   // The new door can open if the robot goes through the old one to hide from it.
   var both_doors = maze_of(start, origin, 2)
   both_doors.add_target(Layout.parse(".....\n##.#.\n##.#.\n##..."))
-  expect can_move_a_wall(both_doors)
+  expect steering.can_move_a_wall(both_doors)
 
   // But if the same target closes the old door, that happens first.
   var maze = maze_of(start, origin, 2)
   for drawing in [".....\n##.#.\n####.\n##...", start] { maze.add_target(Layout.parse(drawing)) }
   drive(edit maze, [:wait, :wait, :wait])
   expect maze.walls.height(old_door) == 2 and maze.pending.list() == [new_door]
-  expect not can_move_a_wall(maze)
+  expect not steering.can_move_a_wall(maze)
 
   maze.cancel_postponed()
   expect maze.tick(:wait).walls.lowering.list() == [old_door]

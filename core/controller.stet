@@ -4,6 +4,7 @@ part proofs/controller
 import cpu/simd512
 import ./camera { View }
 import ./forecast { Forecaster }
+import ./hiding
 import ./layout { Layout }
 import ./model/chains { chains_from, could_see, is_exposed }
 import ./model/futures
@@ -217,6 +218,14 @@ pub fn Maze.targets_left(self) -> Int {
   claim result == @queue.size + Int(any at: Square { @pending.has(at) or @walls.is_moving(at) })
 
   @queue.size + Int(not @is_settled())
+}
+
+// Says whether a change is pending, no wall is moving, and no series of commands would start one.
+// Then only a cancel moves the series on.
+pub fn Maze.is_stuck(self) -> Bool {
+  if @pending.is_empty() or not @walls.are_at_rest() { return false }
+
+  not hiding.can_start_any(@walls.floor, @walls.full_height, @exit, @pending)
 }
 
 // Whether the next tick begins a target: nothing is pending, and the last motors are stopping.

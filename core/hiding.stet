@@ -1,10 +1,45 @@
-// Searches every pose for one from which a wall would be hidden, while no motor is running.
+// Tells whether the robot could hide from a pending change, so that its wall would start.
 import cpu/simd512
 import ./forecast
 import ./poses
 import ./robot { Heading, Robot }
-import ./squares { Square, Squares }
+import ./route
+import ./squares { Square, Squares, max_side }
 import ./walls { TravelTicks }
+
+// Says whether a pending change would start in some pose, if no motor is running. The floor can't
+// change before one does, and the robot can get to just the floor that leads to the exit. So it
+// doesn't matter where the robot is now.
+pub fn can_start_any(floor: Squares, ticks: TravelTicks, exit: Square, pending: Squares) -> Bool {
+  require 0 <= exit.x < max_side, 0 <= exit.y < max_side
+
+  // No wall is held for the route while the robot is at the exit, so this usually settles it.
+  if find_hidden(floor, ticks, Squares.of(exit), pending) is not none { return true }
+
+  places = leading_to(exit, floor)
+  var untried = copy pending
+  while find_hidden(floor, ticks, places, untried) is some(square) {
+    if not floor.has(square) { return true }
+
+    // A wall only rises if the robot hides where it doesn't need that square to get home.
+    door = Squares.of(square)
+    if find_hidden(floor, ticks, leading_to(exit, floor.without(door)), door) is not none {
+      return true
+    }
+
+    untried.remove(square)
+  }
+
+  false
+}
+
+fn leading_to(exit: Square, floor: Squares) -> Squares {
+  require 0 <= exit.x < max_side, 0 <= exit.y < max_side
+
+  var region = Squares.of(exit)
+  route.grow(edit region, floor)
+  region
+}
 
 // Returns a wanted square that's out of reach and out of sight from some pose on one of the places,
 // if a motor runs for this many ticks. The places have to be floor.
@@ -12,7 +47,7 @@ import ./walls { TravelTicks }
 // There can be 16,384 poses, so it tries to rule out many with one forecast. The robot can always
 // go back the way it came. So what's exposed from one pose with some ticks to spare is also exposed
 // from every pose that's within that many commands of it.
-pub simd fn find_hidden(
+simd fn find_hidden(
   floor: Squares,
   ticks: TravelTicks,
   places: Squares,

@@ -1,0 +1,163 @@
+// Checks when a maze says that it's stuck.
+import random { Rng }
+import /demo/carve
+import /demo/wander
+import /maze { Command, Layout, Maze, Robot, Square }
+import ./samples
+import ./steering
+
+const origin = Square { x: 0, y: 0 }
+const loop_table = "...#./##.#./##.#./##..."
+
+fn layout_of(rows: Str) -> Layout { Layout.parse(rows.replace("/", "\n")) }
+
+// The robot starts in the northwest corner, facing east.
+fn maze_of(rows: Str, exit: Square, travel_ticks: Int, targets: [Str]) -> Maze {
+  robot = Robot { square: origin, heading: :east }
+  var maze = Maze.new(layout_of(rows), robot, exit, travel_ticks)
+  for target in targets { maze.add_target(layout_of(target)) }
+  maze
+}
+
+test "a maze is stuck from when its last wall stops until a cancel" {
+  (old_door, new_door) = (Square { x: 2, y: 2 }, Square { x: 3, y: 0 })
+  var maze = maze_of(loop_table, origin, 2, ["...../##.#./####./##...", loop_table])
+  expect not maze.is_stuck()
+  for _ in 0..2 {
+    expect maze.tick(:wait).walls.rising.list() == [old_door] and not maze.is_stuck()
+  }
+
+  for command in [Command.wait, Command.wait, Command.forward] {
+    expect maze.tick(command).postponed.all().list() == [new_door] and maze.is_stuck()
+  }
+
+  maze.cancel_postponed()
+  expect not maze.is_stuck()
+  frame = maze.tick(:wait)
+  expect frame.postponed.all().list() == [old_door] and frame.targets_left == 1
+}
+
+test "it isn't stuck while the robot merely lingers" {
+  var maze = maze_of(loop_table, origin, 2, ["...../##.#./##.#./##..."])
+  for _ in 0..501 {
+    frame = maze.tick(:wait)
+    expect frame.postponed.reason(Square { x: 3, y: 0 }) == :in_sight
+    expect frame.walls.moving().is_empty() and not maze.is_stuck()
+  }
+}
+
+test "it's stuck if the robot can always turn around in time" {
+  exit = Square { x: 5, y: 0 }
+  var fast = maze_of("......", exit, 1, ["#....."]), slow = maze_of("......", exit, 2, ["#....."])
+  _ = fast.tick(:wait)
+  _ = slow.tick(:wait)
+  expect not fast.is_stuck() and slow.is_stuck()
+
+  _ = fast.tick(:forward)
+  expect fast.tick(:forward).walls.rising.list() == [origin]
+}
+
+test "a door on the last route isn't stuck if the robot can hide beyond it" {
+  var maze = maze_of(".../##./##./##./##.", Square { x: 2, y: 4 }, 1, [".../##./###/##./##."])
+  expect maze.tick(:wait).postponed.reason(Square { x: 2, y: 2 }) == :on_last_route
+  expect not maze.is_stuck()
+}
+
+test "a door on the last route is stuck if the robot can't hide beyond it" {
+  var maze = maze_of(".../##./##./##.", Square { x: 2, y: 3 }, 1, [".../##./###/##."])
+  expect maze.tick(:wait).postponed.reason(Square { x: 2, y: 2 }) == :on_last_route
+  expect maze.is_stuck()
+}
+
+test "a cancel counts at once, either way, and a new target doesn't count" {
+  var maze = maze_of("......", Square { x: 5, y: 0 }, 1, ["#...#."])
+  _ = maze.tick(:wait)
+  expect not maze.is_stuck()
+  expect maze.cancel(origin) and maze.is_stuck()
+  maze.add_target(layout_of("......"))
+  expect maze.is_stuck()
+  expect maze.cancel(Square { x: 4, y: 0 }) and not maze.is_stuck()
+}
+
+test "a maze with no target isn't stuck" {
+  var maze = maze_of(".", origin, 255, [])
+  expect not maze.is_stuck()
+  _ = maze.tick(:wait)
+  expect not maze.is_stuck()
+}
+
+// One maze is asked after each thing that's done to it, and its twin never is.
+type Twins { asked: Maze, unasked: Maze, times_stuck: Int = 0, times_waiting: Int = 0 }
+
+fn Twins.ask(edit self) {
+  is_stuck = @asked.is_stuck()
+  expect is_stuck == steering.is_stuck(@unasked)
+  if is_stuck {
+    @times_stuck += 1
+  } else if not @asked.pending.is_empty() and @asked.walls.moving().is_empty() {
+    @times_waiting += 1
+  }
+}
+
+fn Twins.tick(edit self, command: Command) {
+  expect @asked.tick(command) == @unasked.tick(command)
+  @ask()
+}
+
+// The robot roams, so that the easy changes get done and the close calls are left.
+fn Twins.play(edit self, edit rng: Rng, stretches: Int, new_layout: fn(edit Rng) -> Layout) {
+  for _ in 0..stretches {
+    if @asked.targets_left() < 2 {
+      target = new_layout(edit rng)
+      @asked.add_target(target)
+      @unasked.add_target(target)
+      @ask()
+    }
+
+    for command in wander.next_commands(edit rng, @asked.view()) { @tick(command) }
+    if rng.below(4) == 0 { @tick(Command.all[rng.below(Command.all.size)]) }
+
+    if rng.below(5) == 0 and rng.choice(@asked.pending.list()) is some(square) {
+      expect @asked.cancel(square) and @unasked.cancel(square)
+      @ask()
+    }
+
+    if rng.below(40) == 0 {
+      @asked.cancel_postponed()
+      @unasked.cancel_postponed()
+      @ask()
+    }
+  }
+}
+
+test "the answer is what trying every way of steering finds, and changes no frame" (seed: u64) {
+  set_time_limit(120s)
+  var rng = random.new(seed)
+  (width, height) = samples.any_size(edit rng)
+  robot = samples.any_robot(edit rng, width, height)
+  exit = samples.any_square(edit rng, width, height)
+  layout = samples.joined(edit rng, width, height, robot.square, exit)
+  maze = Maze.new(layout, robot, exit, rng.between(1, 8))
+  var twins = Twins { asked: maze, unasked: maze }
+  twins.play(edit rng, 30, (edit rng_now) => {
+    percent = rng_now.between(15, 60)
+    samples.scattered(edit rng_now, width, height, percent, [exit])
+  })
+}
+
+// Here most doors are on the last route from somewhere.
+test "the same is true in a series of carved mazes, which gives both answers many times" {
+  set_time_limit(120s)
+  var rng = random.new(1), times_stuck = 0, times_waiting = 0
+  robot = Robot { square: Square { x: 1, y: 1 }, heading: :east }
+  for travel_ticks in [2, 5, 12, 20, 32] {
+    layout = carve.random_layout(edit rng, 11, 9)
+    maze = Maze.new(layout, robot, Square { x: 9, y: 7 }, travel_ticks)
+    var twins = Twins { asked: maze, unasked: maze }
+    twins.play(edit rng, 600, (edit rng_now) => carve.random_layout(edit rng_now, 11, 9))
+    times_stuck += twins.times_stuck
+    times_waiting += twins.times_waiting
+  }
+
+  expect times_stuck >= 100 and times_waiting >= 100
+}
