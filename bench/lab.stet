@@ -1,6 +1,8 @@
 // A lab's batch of 300 trials, in which a robot wanders through a series of random layouts.
 //
 // It prints a digest of all that it read, which two builds have to agree on, and logs its times.
+// An argument names the lab's Habit.
+import io
 import maze { Command, Frame, Layout, Maze, Robot, Square }
 import random { Rng }
 import /demo/carve
@@ -25,12 +27,16 @@ fn Table.random_layout(self, edit rng: Rng) -> Layout {
   }
 }
 
+// Whether the lab asks after every tick if the maze is stuck, and whether it cancels when it is.
+type Habit = never_ask | ask | ask_and_cancel
+
 // What the lab has read from its frames, and how long it took to make its own layouts.
 type Record {
   seen: Int = 0,
   heights: Int = 0,
   postponed: Int = 0,
   layouts: Int = 0,
+  stuck: Int = 0,
   making_layouts: Duration = 0s,
 }
 
@@ -46,7 +52,7 @@ fn Record.add(edit self, frame: Frame) {
   }
 }
 
-fn run_trial(table: Table, travel_ticks: Int, seed: Int, edit record: Record) {
+fn run_trial(table: Table, travel_ticks: Int, seed: Int, habit: Habit, edit record: Record) {
   var rng = random.new(seed)
   robot = Robot { square: Square { x: 1, y: 1 }, heading: :east }
   corner = (table.side - 2) | 1
@@ -70,24 +76,33 @@ fn run_trial(table: Table, travel_ticks: Int, seed: Int, edit record: Record) {
       (commands, next) = (wander.next_commands(edit rng, frame.view), 0)
     }
 
+    if habit != :never_ask and maze.is_stuck() {
+      record.stuck += 1
+      if habit == :ask_and_cancel { maze.cancel_postponed() }
+    }
+
     if tick % ticks_between_cancels == 0 { maze.cancel_postponed() }
   }
 }
 
-fn main() {
-  var total = 0s, making_layouts = 0s, seed = 0
+fn main() -> u8 {
+  habit = Habit.from_name(Env.args().first() else "never_ask")
+    else return io.report(2, "usage: lab [never_ask | ask | ask_and_cancel]")
+
+  var total = 0s, making_layouts = 0s, seed = 0, stuck = List<Int>()
   for table in Table.all {
     for travel_ticks in [4, 12, 32, 120] {
       var record = Record {}
       start = Clock.monotonic()
       for _ in 0..trials_of_each_kind {
         seed += 1
-        run_trial(table, travel_ticks, seed, edit record)
+        run_trial(table, travel_ticks, seed, habit, edit record)
       }
 
       taken = Clock.monotonic() - start - record.making_layouts
       total += taken
       making_layouts += record.making_layouts
+      stuck.push(record.stuck)
 
       each_tick = 1000 * taken.micros() / (trials_of_each_kind * ticks_in_a_trial)
       Log.line("{table.name}, motors take {travel_ticks}: {each_tick} ns a tick")
@@ -95,5 +110,7 @@ fn main() {
     }
   }
 
+  if habit != :never_ask { Console.print("stuck: {stuck}") }
   Log.line("{total.ms()} ms for the ticks, and {making_layouts.ms()} ms to make the layouts")
+  0
 }

@@ -34,6 +34,10 @@ pub type Maze {
   home: Squares,
 
   forecaster: Forecaster = Forecaster.new(),
+
+  // What `is_stuck` last found by searching. The robot can always go back to where it was, so only
+  // a wall that starts, or a cancel, can change that.
+  known_stuck: Bool? = none,
 } where robot.is_in_range()
   // The robot is always on floor, and the exit never closes.
   claim @walls.floor.has(@robot.square)
@@ -177,6 +181,7 @@ pub fn Maze.cancel(edit self, square: Square) -> Bool {
 
   if not @pending.has(square) { return false }
   @pending.remove(square)
+  @known_stuck = none
   proof canceling_keeps_home(old self, @pending)
   true
 }
@@ -187,6 +192,7 @@ pub fn Maze.cancel_postponed(edit self) {
   claim @queue == old @queue
 
   @pending = Squares {}
+  @known_stuck = none
   proof canceling_keeps_home(old self, @pending)
 }
 
@@ -221,11 +227,14 @@ pub fn Maze.targets_left(self) -> Int {
 }
 
 // Says whether a change is pending, no wall is moving, and no series of commands would start one.
-// Then only a cancel moves the series on.
-pub fn Maze.is_stuck(self) -> Bool {
-  if @pending.is_empty() or not @walls.are_at_rest() { return false }
+// Then only a cancel moves the series on. It edits the maze only to remember the answer.
+pub fn Maze.is_stuck(edit self) -> Bool {
+  if @known_stuck is some(answer) { return answer }
+  if not @walls.are_at_rest() or @pending.is_empty() { return false }
 
-  not hiding.can_start_any(@walls.floor, @walls.full_height, @exit, @pending)
+  answer = not hiding.can_start_any(@walls.floor, @walls.full_height, @exit, @pending)
+  @known_stuck = answer
+  answer
 }
 
 // Whether the next tick begins a target: nothing is pending, and the last motors are stopping.
@@ -401,6 +410,7 @@ simd fn Maze.start_safe_changes(edit self) -> Postponed {
     @walls.start(started)
     proof starting_hides_no_less(old @walls, @walls, @robot, started)
     @pending = @pending.without(started)
+    @known_stuck = none
   }
 
   proof squares.same_squares(@walls.floor, left)

@@ -6,8 +6,7 @@ program=$(mktemp -d)/lab
 trap 'rm -r "$(dirname "$program")"' EXIT
 
 stet build bench/lab.stet -o "$program"
-"$program" >"$program.out"
-diff - "$program.out" <<END
+cat >"$program.expected" <<END
 4036 2012391 2682599 25538742
 1453 2024294 8403040 30664391
 428 2056089 15557549 48687475
@@ -21,3 +20,11 @@ diff - "$program.out" <<END
 175 12923130 6606506 1317108602
 175 13134900 0 1634787821
 END
+"$program" >"$program.out"
+diff "$program.expected" "$program.out"
+
+# Asking after every tick changes no digest. The counts of stuck ticks are those that trying every
+# way of steering finds.
+echo "stuck: [2523, 5338, 9109, 39683, 0, 1243, 815, 465, 0, 0, 0, 125000]" >>"$program.expected"
+"$program" ask >"$program.out"
+diff "$program.expected" "$program.out"
