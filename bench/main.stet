@@ -1,8 +1,10 @@
 // Times ticks on the largest table, for a typical run and for the hardest ones that we know of.
+// It also times the hardest question of whether a maze is stuck.
 import maze { Command, Layout, Maze, Robot, Square }
 import random
 import /demo/carve
 import /demo/wander
+import ./staircase
 
 const ticks = 200_000
 
@@ -10,6 +12,7 @@ fn main() {
   for travel_ticks in [4, 32, 255] { roam(travel_ticks) }
   stand_in_the_open()
   hold_a_long_corridor()
+  ask_about_a_staircase()
 }
 
 // The robot wanders through a series of mazes. It would take a long time to leave each changed wall
@@ -66,6 +69,14 @@ fn hold_a_long_corridor() {
   var table = Maze.new(winding, Robot { square: Square { x: 0, y: 0 }, heading: :east }, exit, 4)
   table.add_target(Layout.from_wall_rows(64, solid))
   time("2,000 walls on the last route", ticks / 100, _ => table.tick(:wait))
+}
+
+fn ask_about_a_staircase() {
+  var table = staircase.stuck_maze()
+  start = Clock.monotonic()
+  is_stuck = table.is_stuck()
+  taken = Clock.monotonic() - start
+  Console.print("a staircase off a hall: {taken.ms()} ms to say that is_stuck is {is_stuck}")
 }
 
 fn time<E>(name: Str, count: Int, tick: fn(Int) -> maze.Frame fails E) {

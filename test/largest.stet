@@ -2,6 +2,7 @@
 // rules at every tick using only what a caller can see.
 import maze { Frame, Layout, Maze, MazeError, Robot, Square }
 import random
+import /bench/staircase
 import /demo/carve
 import /demo/wander
 
@@ -9,6 +10,9 @@ const exit = Square { x: 61, y: 61 }
 
 fn main() {
   for travel_ticks in [1, 8, 255] { roam(travel_ticks) }
+
+  var hardest = staircase.stuck_maze()
+  if not hardest.is_stuck() { panic("the staircase wasn't stuck") }
 }
 
 fn roam(travel_ticks: Int) {

@@ -1,5 +1,6 @@
 // Checks when a maze says that it's stuck.
 import random { Rng }
+import /bench/staircase
 import /demo/carve
 import /demo/wander
 import /maze { Command, Layout, Maze, Robot, Square }
@@ -160,4 +161,28 @@ test "the same is true in a series of carved mazes, which gives both answers man
   }
 
   expect times_stuck >= 100 and times_waiting >= 100
+}
+
+test "no steering moves a wall of the staircase, which is stuck" {
+  set_time_limit(120s)
+  var maze = staircase.stuck_maze()
+  expect maze.pending.count() == 42 and maze.is_stuck() and steering.is_stuck(maze)
+}
+
+// One change at a time is asked for near the exit, so that it can't start from there.
+test "the answer is right on the largest table, for fast motors and slow ones" {
+  set_time_limit(120s)
+  travel_ticks = each(3, 40, 90, 255)
+  var rng = random.new(travel_ticks)
+  exit = samples.any_square(edit rng, 64, 64)
+  percent = each(5, 38)
+  layout = samples.scattered(edit rng, 64, 64, percent, [exit])
+  for _ in 0..3 {
+    var walls = layout.floor.rows.map(row => ~row)
+    walls[exit.y ^ rng.below(8)] ^= u64(1) << (exit.x ^ rng.between(1, 7))
+    var maze = Maze.new(layout, Robot { square: exit, heading: :east }, exit, travel_ticks)
+    maze.add_target(Layout.from_wall_rows(64, walls))
+    _ = maze.tick(:wait)
+    expect maze.is_stuck() == steering.is_stuck(maze)
+  }
 }
