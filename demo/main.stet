@@ -3,7 +3,7 @@
 // It reads lines of keys from standard input, and draws the table after each line. An argument
 // chooses another series of mazes.
 import io
-import maze { Command, Frame, Heading, Maze, Robot, Square }
+import maze { Command, Frame, Heading, Maze, Postponed, Robot, Square }
 import random { Rng }
 import ./carve
 import ./draw { Memory }
@@ -24,6 +24,9 @@ type Session {
   memory: Memory = Map(),
   ticks: Int = 0,
   last_moving_tick: Int = 0,
+
+  // How many stuck targets it has given up on since it last drew the table.
+  stuck_targets: Int = 0,
 }
 
 fn Session.new(seed: Int) -> Session {
@@ -39,8 +42,8 @@ fn Session.new(seed: Int) -> Session {
 }
 
 fn Session.tick(edit self, command: Command) {
-  // A target can shut the robot in where its other changes are never hidden, so give up on one that
-  // has stalled.
+  // The robot may never go where a target's last changes are hidden, so give up on one that has
+  // stalled, even if it isn't stuck.
   if @ticks - @last_moving_tick >= ticks_of_patience { @table.cancel_postponed() }
   if @table.targets_left() == 0 {
     @table.add_target(carve.random_layout(edit @rng, width, height))
@@ -50,6 +53,15 @@ fn Session.tick(edit self, command: Command) {
   @ticks += 1
   if not @frame.walls.moving().is_empty() { @last_moving_tick = @ticks }
   @remember_view()
+  if @table.is_stuck() { @give_up_on_stuck_target() }
+}
+
+fn Session.give_up_on_stuck_target(edit self) {
+  @table.cancel_postponed()
+  @stuck_targets += 1
+
+  // The frame is from before the cancel, and its changes mustn't be drawn as waiting.
+  @frame.postponed = Postponed {}
 }
 
 fn Session.remember_view(edit self) {
@@ -66,7 +78,7 @@ fn Session.roam(edit self) {
   }
 }
 
-fn Session.show(self) {
+fn Session.show(edit self) {
   Console.print(draw.maps(@frame, @memory, exit, width, height))
   Console.print(draw.camera(@frame))
 
@@ -74,6 +86,11 @@ fn Session.show(self) {
   moving = @frame.walls.moving().count()
   waiting = @frame.postponed.all().count()
   Console.print("Tick {@ticks}: {moving} moving, {waiting} postponed, {stale} misremembered.")
+  if @stuck_targets > 0 {
+    Console.print("Gave up on {@stuck_targets.with_noun("stuck target", "stuck targets")}.")
+    @stuck_targets = 0
+  }
+
   if @frame.has_bumped { Console.print("Bump!") }
   if @frame.is_at_exit { Console.print("The robot is home.") }
 }

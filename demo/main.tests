@@ -1,4 +1,5 @@
 import system { FakeEnv, FakeLog, FakeStdin, FakeStdout }
+import /tests/steering
 
 test "it draws the table after each line of keys, until it's told to quit" {
   var stdout = FakeStdout.new()
@@ -39,6 +40,55 @@ test "the walls carry on after a target that can't be finished" {
   before = session.frame.walls.floor
   for _ in 0..300 { session.roam() }
   expect session.frame.walls.floor != before
+}
+
+fn Session.drawing(edit self) -> Text {
+  var stdout = FakeStdout.new()
+  with Console = edit stdout { @show() }
+  stdout.out.utf8_lossy()
+}
+
+// Roams up to the tick that leaves its target stuck, and returns the command for that tick.
+fn Session.roam_until_nearly_stuck(edit self) -> Command {
+  loop {
+    for command in wander.next_commands(edit @rng, @frame.view) {
+      var ahead = copy @table
+      _ = ahead.tick(command)
+      if steering.is_stuck(ahead) { return command }
+      @tick(command)
+    }
+  }
+}
+
+test "it gives up on a stuck target in that very tick, and says so in the next drawing alone" {
+  var session = Session.new(3)
+  command = session.roam_until_nearly_stuck()
+  expect not session.drawing().contains("Gave up")
+
+  session.tick(command)
+  expect session.table.targets_left() == 0
+  var drawn_at_once = copy session
+  drawing = drawn_at_once.drawing()
+  expect drawing.contains("0 postponed") and drawing.contains("Gave up on 1 stuck target.")
+
+  for _ in 0..3 { session.tick(:wait) }
+  expect session.drawing().contains("Gave up on 1 stuck target.")
+  expect not session.drawing().contains("Gave up")
+}
+
+test "a target that isn't stuck is kept until no wall has moved for 200 ticks" {
+  var session = Session.new(1)
+  for _ in 0..50 { session.tick(:wait) }
+  waiting = session.table.pending
+  expect not waiting.is_empty() and not steering.is_stuck(session.table)
+
+  while session.ticks < session.last_moving_tick + 200 {
+    session.tick(:wait)
+    expect session.table.pending == waiting
+  }
+
+  session.tick(:wait)
+  expect not session.frame.walls.moving().is_empty() and not session.drawing().contains("Gave up")
 }
 
 // Says whether the robot, left to roam, comes across a square that isn't as it remembers it.
