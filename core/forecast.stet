@@ -159,12 +159,22 @@ simd fn Forecaster.is_exposed_with_ticks_to_spare(
 // Returns the wanted squares that the robot could neither touch nor see within some ticks. It
 // remembers nothing, so it suits a pose that the robot isn't in.
 pub simd fn hidden(robot: Robot, floor: Squares, ticks: TravelTicks, wanted: Squares) -> Squares {
+  spec future = Futures { robot, floor }
   require robot.is_in_range()
+  proved require floor.has(robot.square)
+  claim every at: Square {
+    result.has(at) == (wanted.has(at) and not is_exposed(future, ticks, at))
+  }
+
+  claim never panics
+  claim terminates
 
   simd512.enable()
   ahead = poses.explore(robot, floor, ticks, wanted, Extent.around(robot, floor, ticks))
   unreached = wanted.without(ahead.reach)
+  proof time_only_adds(future, ticks - ahead.extent.spare_ticks, ticks)
   if unreached.is_empty() { return unreached }
 
+  proof light_is_sight(ahead, future, ticks)
   unreached.without(light.sight(ahead, floor, unreached))
 }

@@ -178,6 +178,9 @@ pub fn Squares.remove(edit self, square: Square) {
 // Returns the first square in reading order.
 pub fn Squares.first(self) -> Square? {
   claim if result is some(square) { @has(square) }
+  claim if result is none {
+    every at: Square { not @has(at) }
+  }
 
   y = try @rows.find_where(row => row != 0)
   Square { x: @rows[y].trailing_zeros(), y }
