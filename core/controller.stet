@@ -9,6 +9,7 @@ import ./layout { Layout }
 import ./model/chains { chains_from, could_see, is_exposed }
 import ./model/futures
 import ./model/routes { flooded, has_route }
+import ./model/standstills { Standstill }
 import ./robot { Command, Robot }
 import ./route
 import ./squares { Square, Squares }
@@ -74,6 +75,16 @@ pub type Maze {
 
   // And so is what's remembered about reach and sight.
   claim @forecaster.is_true_of(@walls.futures(@robot), @walls.full_height, @pending)
+
+  // And about being stuck.
+  claim if @known_stuck is some(answer) {
+    @is_at_standstill() and answer != @standstill().can_end()
+  }
+
+  // A maze that's stuck stays so, with no wall moving, until something is canceled.
+  claim every pub method except [cancel, cancel_postponed] {
+    if (old self).needs_a_cancel() { @needs_a_cancel() }
+  }
 
 pub type MazeError =
   | travel_ticks_out_of_range
@@ -162,6 +173,7 @@ pub fn Maze.new(layout: Layout, robot: Robot, exit: Square, travel_ticks: Int) -
 pub fn Maze.add_target(edit self, target: Layout) fails MazeError {
   claim fails == (target.area() != @walls.area or not target.floor.has(@exit))
   claim @queue.items() == (old @queue).items() + if succeeds { [target.floor] } else { [] }
+  claim @needs_a_cancel() == (old self).needs_a_cancel()
 
   if target.area() != @walls.area { fail :wrong_size }
   if not target.floor.has(@exit) { fail :exit_not_on_floor }
@@ -226,9 +238,30 @@ pub fn Maze.targets_left(self) -> Int {
   @queue.size + Int(not @is_settled())
 }
 
+// A change is pending, and no wall is moving.
+spec fn Maze.is_at_standstill(self) -> Bool {
+  (any at: Square { @pending.has(at) }) and every at: Square { not @walls.is_moving(at) }
+}
+
+spec fn Maze.standstill(self) -> Standstill {
+  Standstill { floor: @walls.floor, ticks: @walls.full_height, exit: @exit, pending: @pending }
+}
+
+// And no series of commands would start a wall.
+spec fn Maze.needs_a_cancel(self) -> Bool {
+  @is_at_standstill() and not @standstill().can_be_ended_by(@robot)
+}
+
 // Says whether a change is pending, no wall is moving, and no series of commands would start one.
 // Then only a cancel moves the series on. It edits the maze only to remember the answer.
 pub fn Maze.is_stuck(edit self) -> Bool {
+  claim result == (old self).needs_a_cancel()
+  claim identical(self, Maze { ..old self, known_stuck: @known_stuck })
+  claim never allocates
+  claim never panics
+  claim terminates
+
+  proof standstills.any_pose_will_do(@standstill(), @robot)
   if @known_stuck is some(answer) { return answer }
   if not @walls.are_at_rest() or @pending.is_empty() { return false }
 
@@ -311,6 +344,15 @@ pub simd fn Maze.tick(edit self, command: Command) -> Frame {
     }
   }
 
+  // A standstill ends just when the robot's pose frees a change. Until then it stays as it was.
+  claim if was.is_at_standstill() {
+    if was.standstill().ends_in(@robot) {
+      any at: Square { @walls.is_moving(at) }
+    } else {
+      @is_at_standstill() and @standstill() == was.standstill()
+    }
+  }
+
   claim @robot == futures.obeyed(was.robot, command, was.walls.floor)
   claim result.has_bumped == (@robot != futures.attempt(was.robot, command))
   claim result.robot == @robot and result.walls == @walls and result.view == @view()
@@ -328,6 +370,8 @@ pub simd fn Maze.tick(edit self, command: Command) -> Frame {
   proof moving_keeps_forecast(was, command, @walls, @forecaster)
   proof walls_stay_hidden(was.walls, @walls, was.robot, command)
 
+  proof if was.is_at_standstill() { squares.same_squares(@walls.floor, was.walls.floor) }
+
   if @is_settled() and @queue.pop_front() is some(target) {
     @pending = target.without(@walls.floor).union(@walls.floor.without(target))
     @home = Squares.of(@exit)
@@ -335,7 +379,15 @@ pub simd fn Maze.tick(edit self, command: Command) -> Frame {
     proof exit_is_home(@walls.floor.without(@pending), @exit)
   }
 
+  spec before = self
   postponed = @start_safe_changes()
+  proof if was.is_at_standstill() {
+    prove before.is_at_standstill() and before.standstill() == was.standstill()
+    standstill_ends_when_freed(before, self, postponed)
+    standstills.any_pose_will_do(was.standstill(), was.robot)
+    standstills.any_pose_will_do(@standstill(), @robot)
+  }
+
   proof no_wall_is_touched(was.walls, was.robot, command)
   proof no_wall_is_touched(@walls, @robot, command)
   proof no_wall_is_seen(was.walls, was.robot, command, @walls.floor)

@@ -284,3 +284,58 @@ proof fn no_wall_is_seen(walls: Walls, robot: Robot, command: Command, floor: Sq
     chains.chains_carry_over(chains_from(next, floor), chains_from(next, walls.floor), at)
   }
 }
+
+// If nothing starts, the floor is as it was, so each reason that's given is about that floor. And
+// a wall that rises has left a route, so it wasn't on the last one.
+proof fn standstill_ends_when_freed(was: Maze, now: Maze, postponed: Postponed) {
+  spec (still, robot) = (was.standstill(), was.robot)
+
+  require was.is_at_standstill(), now.robot == robot, now.exit == was.exit
+  require now.walls.full_height == still.ticks
+  require every at: Square {
+    (postponed.in_reach.has(at) or postponed.in_sight.has(at))
+      == (was.pending.has(at) and is_exposed(was.walls.futures(robot), still.ticks, at))
+  }
+
+  require every at: Square {
+    if postponed.on_last_route.has(at) {
+      routes.is_chokepoint(now.walls.floor, robot.square, now.exit, at)
+    }
+  }
+
+  require every at: Square { (postponed.reason(at) is not none) == now.pending.has(at) }
+  require every at: Square {
+    if was.pending.has(at) and not now.pending.has(at) {
+      now.walls.has_started(was.walls, at)
+    } else {
+      now.pending.has(at) == was.pending.has(at) and now.walls.is_unchanged(was.walls, at)
+    }
+  }
+
+  claim if still.ends_in(robot) {
+    any at: Square { now.walls.is_moving(at) }
+  } else {
+    now.is_at_standstill() and now.standstill() == still
+  }
+
+  squares.same_squares(was.walls.futures(robot).floor, still.floor)
+  prove every at: Square {
+    if was.pending.has(at) and not now.pending.has(at) { still.frees(robot, at) }
+  } by {
+    if still.floor.has(at) {
+      routes.flood_grows(Squares.of(was.exit), now.walls.floor, still.floor.without(Squares.of(at)))
+    }
+  }
+
+  if every at: Square { now.pending.has(at) == was.pending.has(at) } {
+    squares.same_squares(now.pending, was.pending)
+    squares.same_squares(now.walls.floor, still.floor)
+    prove every at: Square {
+      if was.pending.has(at) { not still.frees(robot, at) }
+    } by {
+      if not still.floor.has(at) {
+        squares.same_squares(still.floor.without(Squares.of(at)), still.floor)
+      }
+    }
+  }
+}
