@@ -339,3 +339,28 @@ proof fn standstill_ends_when_freed(was: Maze, now: Maze, postponed: Postponed) 
     }
   }
 }
+
+// Nothing calls this. It shows that the claims about single ticks add up over a whole series of
+// commands, so that a Standstill is a true account of what the maze would do.
+internal fn moves_a_wall(maze: Maze, commands: [Command]) -> Bool {
+  spec still = maze.standstill()
+  spec last_pose = standstills.steered(maze.robot, commands, still.floor)
+  claim if maze.needs_a_cancel() { not result }
+  claim if maze.is_at_standstill() and commands.size > 0 and still.ends_in(last_pose) { result }
+
+  var now = copy maze
+  for done, command in commands {
+    invariant if maze.needs_a_cancel() { now.needs_a_cancel() }
+    invariant if maze.is_at_standstill() {
+      now.is_at_standstill()
+        and now.standstill() == still
+        and now.robot == standstills.steered(maze.robot, commands[..done], still.floor)
+        and (done == 0 or not still.ends_in(now.robot))
+    }
+
+    prove commands[..done + 1][..done] == commands[..done]
+    if not now.tick(command).walls.moving().is_empty() { return true }
+  }
+
+  false
+}
