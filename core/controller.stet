@@ -382,7 +382,6 @@ pub simd fn Maze.tick(edit self, command: Command) -> Frame {
   spec before = self
   postponed = @start_safe_changes()
   proof if was.is_at_standstill() {
-    prove before.is_at_standstill() and before.standstill() == was.standstill()
     standstill_ends_when_freed(before, self, postponed)
     standstills.any_pose_will_do(was.standstill(), was.robot)
     standstills.any_pose_will_do(@standstill(), @robot)

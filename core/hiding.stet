@@ -62,7 +62,6 @@ fn leading_to(exit: Square, floor: Squares) -> Squares {
   var region = Squares.of(exit)
   route.grow(edit region, floor)
   proof squares.same_squares(region, flooded(Squares.of(exit), floor))
-  proof routes.flood_stays_on_floor(Squares.of(exit), floor)
   region
 }
 

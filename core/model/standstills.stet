@@ -108,6 +108,7 @@ proof fn turning_gives_every_heading(robot: Robot, floor: Squares, pose: Robot) 
   require pose == robot or can_steer_to(robot, floor, pose)
   claim can_turn_on(robot, floor, pose.square)
 
+  // It faces each of the four ways after no turn, one turn or two.
   one_more_command(robot, floor, pose, :wait)
   one_more_command(robot, floor, pose, :turn_left)
   one_more_command(robot, floor, pose, :turn_right)
@@ -130,16 +131,9 @@ proof fn steering_follows_routes(robot: Robot, floor: Squares, exit: Square) {
   } by {
     spec from = Robot { square: futures.next_to(at, heading), heading }
     one_more_command(robot, floor, from, :back)
-    turning_gives_every_heading(robot, floor, Robot { square: at, heading })
-  }
 
-  prove every at: Square {
-    if floor.has(at) and visited.touches(at) { visited.has(at) }
-  } by {
-    prove visited.has(futures.next_to(at, :north))
-      or visited.has(futures.next_to(at, :east))
-      or visited.has(futures.next_to(at, :south))
-      or visited.has(futures.next_to(at, :west))
+    // It has backed onto the square, and can turn there.
+    turning_gives_every_heading(robot, floor, Robot { square: at, heading })
   }
 
   routes.route_goes_both_ways(floor, robot.square, exit)

@@ -358,7 +358,6 @@ internal fn moves_a_wall(maze: Maze, commands: [Command]) -> Bool {
         and (done == 0 or not still.ends_in(now.robot))
     }
 
-    prove commands[..done + 1][..done] == commands[..done]
     if not now.tick(command).walls.moving().is_empty() { return true }
   }
 

@@ -52,6 +52,8 @@ proof fn way_back(ahead: Futures, far: Int, pose: Robot) {
     } by {
       way_back(ahead, far - 1, before)
       futures.pose_is_on_floor(ahead, far - 1, before)
+
+      // It undoes the last command, and goes back from there.
       futures.command_is_undone(before, command, ahead.floor, ahead.floor)
       futures.poses_carry_back(
         Futures { robot: before, floor: ahead.floor },
@@ -109,9 +111,6 @@ proof fn freeing_is_hiding(still: Standstill, at: Square) {
 
   routes.flood_grows(Squares.of(exit), floor.without(Squares.of(at)), floor)
   routes.flood_is_closed(Squares.of(exit), floor.without(Squares.of(at)))
-  prove every pose: Robot {
-    routes.is_chokepoint(floor, pose.square, exit, at) == not home_side(still, at).has(pose.square)
-  }
 }
 
 proof fn ending_is_freeing(still: Standstill) {
