@@ -18,7 +18,7 @@ import ./walls { TravelTicks }
 // doesn't matter where the robot is now.
 pub fn can_start_any(floor: Squares, ticks: TravelTicks, exit: Square, pending: Squares) -> Bool {
   spec still = Standstill { floor, ticks, exit, pending }
-  require floor.has(exit), not pending.has(exit)
+  proved require floor.has(exit), not pending.has(exit)
   claim result == still.can_end()
   claim never panics
   claim terminates
@@ -31,14 +31,13 @@ pub fn can_start_any(floor: Squares, ticks: TravelTicks, exit: Square, pending: 
 
   places = leading_to(exit, floor)
   var untried = copy pending
-  while find_hidden(floor, ticks, places, untried) is some(square) {
-    invariant untried.is_within(pending)
+  for tried in 0..max_squares {
+    invariant untried.is_within(pending) and untried.room() >= tried
     invariant every at: Square {
       if pending.has(at) and not untried.has(at) { not can_free(still, at) }
     }
 
-    decreases max_squares - untried.room()
-
+    square = find_hidden(floor, ticks, places, untried) else return false
     if not floor.has(square) { return true }
 
     // A wall only rises if the robot hides where it doesn't need that square to get home.
@@ -52,11 +51,12 @@ pub fn can_start_any(floor: Squares, ticks: TravelTicks, exit: Square, pending: 
     proof squares.growing_takes_room(untried, before)
   }
 
+  proof squares.growing_takes_room(Squares {}, untried)
   false
 }
 
 fn leading_to(exit: Square, floor: Squares) -> Squares {
-  require floor.has(exit)
+  proved require floor.has(exit)
   claim result == flooded(Squares.of(exit), floor) and result.is_within(floor)
 
   var region = Squares.of(exit)
@@ -96,19 +96,22 @@ simd fn find_hidden(
       every at: Square { not unchecked[side].has(at) }
     }
 
-    while unchecked[turn].first() is some(square) {
+    for checked in 0..max_squares {
       invariant 0 <= spare < ticks and is_all_that_is_left(unchecked, floor, ticks, places, wanted)
       invariant every side in 0..turn {
         every at: Square { not unchecked[side].has(at) }
       }
 
-      decreases (max_squares - unchecked[turn].room(), spare)
+      invariant unchecked[turn].room() >= checked
 
+      square = unchecked[turn].first() else break
       pose = Robot { square, heading }
-      if forecast.hidden(pose, floor, ticks - spare, wanted).first() is some(found) {
+      while forecast.hidden(pose, floor, ticks - spare, wanted).first() is some(found) {
+        invariant 0 <= spare < ticks
+        decreases spare
+
         if spare == 0 { return found }
         spare /= 2
-        continue
       }
 
       spec (ahead, before) = (Futures { robot: pose, floor }, unchecked[turn])
@@ -125,6 +128,8 @@ simd fn find_hidden(
       proof squares.growing_takes_room(unchecked[turn], before)
       spare = min(2 * spare + 1, ticks - 1)
     }
+
+    proof squares.growing_takes_room(Squares {}, unchecked[turn])
   }
 
   none
