@@ -6,7 +6,7 @@ You steer a camera robot, one command for each tick, while slow motors raise and
 ## Try it
     stet build demo/main.stet -o tmp/demo && tmp/demo
 
-Type `w`, `s`, `a` and `d` to drive, or `r` to let the robot roam, and then press Enter. The demo draws the real table beside the map that the robot remembers, and marks where that has gone wrong. Try `rrr`. If no wall has moved for 200 ticks, it cancels the changes that are waiting and goes on to a new layout.
+Type `w`, `s`, `a` and `d` to drive, or `r` to let the robot roam, and then press Enter. The demo draws the real table beside the map that the robot remembers, and marks where that has gone wrong. Try `rrr`. It gives up on a stuck target at once, says so, and goes on to a new layout. It gives up on any other if no wall has moved for 200 ticks.
 
 ## Use it
 Add this folder with `stet add DIR lab/maze`.
@@ -52,6 +52,7 @@ two ahead: wall, old door: height 2
 | `add_target(layout)` | Adds a layout to the series. It begins when the one before it is done. |
 | `tick(command)` | Takes `:forward`, `:back`, `:turn_left`, `:turn_right` or `:wait`, and returns a Frame. |
 | `cancel(square)`, `cancel_postponed()` | Gives up on one postponed change, or on all of them. |
+| `is_stuck()` | Says whether only a cancel can move the series on. See below. |
 | `view()`, `targets_left()`, `robot`, `exit`, `walls`, `pending` | Reads the maze between ticks. |
 
 | In a Frame | What it has |
@@ -65,19 +66,46 @@ A set of squares has `has`, `list` and `count`, and its `rows` are 64 bit masks.
 
 Slower motors give the robot longer to come and look, so more changes wait. In a small or open maze, very slow walls may never get to move.
 
-**A target may never finish,** even with fast motors and a route through every layout. Its first walls can shut the robot in with the exit, where the rest are never hidden, and then all later targets wait too. So call `cancel_postponed()` when no wall has moved for a long time, as the demo does.
+**A target may never finish,** even with fast motors and a route through every layout. Its first walls can shut the robot in with the exit, where the rest are never hidden, and then all later targets wait too. So ask between ticks whether the maze is stuck, and cancel if it is:
 
-Stet refuses `tick` and `view` in a program that says `must not panic`, though neither can panic. Instead, write `must only panic explicitly`, and give the calling function `claim never panics except ["deep recursion"]`. The camera recurses at most 64 deep.
+```stet
+import lab/maze { Layout, Maze, Robot, Square }
+
+fn main() {
+  robot = Robot { square: Square { x: 0, y: 0 }, heading: :east }
+  var table = Maze.new(Layout.parse("......"), robot, Square { x: 5, y: 0 }, travel_ticks: 2)
+
+  // Wherever the robot goes, it could turn around in time to see this wall rise.
+  table.add_target(Layout.parse("#....."))
+
+  _ = table.tick(:forward)
+  if table.is_stuck() {
+    Console.print("giving up on {table.pending.count()} of this target's changes")
+    table.cancel_postponed()
+  }
+}
+```
+```text
+giving up on 1 of this target's changes
+```
+
+A maze is stuck when a change is pending, no wall is moving, and no series of commands would start one. So it isn't stuck while a participant merely lingers. A cancel counts at once, and canceling one change can leave the rest stuck. The maze remembers its answer, so it has to be a `var` or an `edit` parameter, but asking changes nothing that you can see.
+
+Stet refuses `tick`, `view` and `is_stuck` in a program that says `must not panic`, though none of them can panic. Instead, write `must only panic explicitly`, and give the calling function `claim never panics except ["deep recursion"]`. The camera recurses at most 64 deep.
 
 ## Speed
 A lab's batch of 300 trials, with 5,000 ticks in each, takes about 1 s on one core with AVX-512, or 1.5 s with AVX2. That's 0.7 or 1 µs a tick, and includes listing every moving wall and postponed change in every frame. The whole program fits in about 300 KB. bench/lab.stet is that batch.
 
 On a 63 by 63 maze a tick alone takes 0.4 to 0.8 µs, however slow the motors are, and in an open hall with the slowest motors it takes 1.5 µs. The hardest tick that we know of takes about 130 µs, to find that 2,000 walls are all on the last route. bench/main.stet measures these.
 
+With `is_stuck()` after every tick, the batch takes about 1.1 s with AVX-512 (`lab ask`), since the maze only searches again once a wall has started or something is canceled. If the lab also cancels whenever it's stuck, that's about 5 s (`lab ask_and_cancel`). Most of it goes to 25 trials whose motors are so slow that a new target is stuck at every tick.
+
+The slowest single answer that we could find on 64 by 64 takes about 60 ms, and took up to 130 ms on a busy machine. It's for a table that was built to be slow, in bench/staircase.stet, and bench/main.stet times it. The slowest on a random table took about 10 ms.
+
 A Frame is about 9 KB, so lend it to your functions and copy it only to keep it.
 
 ## What's proved
-These hold for every table, every series of targets and cancels, and every way of steering. The claims are on `Maze` and its methods, in core/controller.stet. core/model/ says what they mean by a route, by steering and by sight.
+These hold for every table, every series of targets and cancels, and every way of steering. The claims are on `Maze` and its methods, in core/controller.stet. core/model/ says what they mean by a route, by steering, by sight and by being stuck.
 
 **The way home**
 - The robot always has a route to the exit over `walls.floor`. Every square of that set has height 0 and no running motor.
@@ -96,10 +124,16 @@ These hold for every table, every series of targets and cancels, and every way o
 - A wall that has started moves one step in each tick, the way that was asked, until it has gone all the way.
 - `cancel` drops that one change, and `cancel_postponed` drops all that are pending. Neither touches the robot, a wall or a later target, and adding a target drops nothing.
 
+**Being stuck**
+- If the maze says that it's stuck, no wall moves and it stays stuck until you cancel something, however the robot is steered.
+- If a change is pending and it says that it isn't stuck, then a wall is moving, or some series of commands starts one.
+- It's never stuck while a wall is moving or nothing is pending, and adding a target doesn't change the answer.
+- Asking changes nothing in the maze but the answer that it remembers. That the frames are the same either way is only tested.
+
 **The rest**
 - The robot does what each command says, unless that would take it off the floor. The frame's robot, bump, walls and count of targets are the maze's own.
 - `Layout.from_wall_rows` accepts every table of 1 to 64 squares a side, unless a mask has a wall beyond its width. It gives floor just where its masks have no wall.
-- Nothing in the package panics, unless you call `add` or `remove` on a set with a square outside 64 by 64. A tick and `Maze.new` always end, and a tick never allocates.
+- Nothing in the package panics, unless you call `add` or `remove` on a set with a square outside 64 by 64. A tick, `is_stuck` and `Maze.new` always end, and the first two never allocate.
 
 The controller remembers some things in order to skip a search or a forecast. It's proved that they're true after every call, so all of the above includes them.
 
@@ -109,8 +143,10 @@ These are compared with plain versions, in random games and on random tables:
 - As few walls as possible are held for the route. The proof only says that each of them is needed, given the others.
 - `Layout.parse` reads a drawing rightly, and a set's `list`, `count` and `first` agree with `has`.
 
+Random games also tick a maze that's asked whether it's stuck beside one that never is, and expect the same frames.
+
 Examples check which error a bad maze, target or layout gets.
 
-A proof shares the mistakes of its definitions. So tests/rules.tests also checks every rule at every tick against a model that shares nothing with core/model/, and tries every way of steering for motors of up to three ticks. tests/same.tests compares each frame with an untuned controller's, on tables of every size.
+A proof shares the mistakes of its definitions. So tests/rules.tests also checks every rule at every tick against a model that shares nothing with core/model/, and tries every way of steering for motors of up to three ticks. tests/same.tests compares each frame with an untuned controller's, on tables of every size. tests/stuck.tests compares `is_stuck` with what ticking copies of the maze into every pose finds.
 
-The proofs are of the source. test/lab.sh runs the lab's batch through an optimized build, and expects the untuned controller's totals. test/largest.stet checks the route and the unseen motion through long runs on the largest table.
+The proofs are of the source. test/lab.sh runs the lab's batch through an optimized build, and expects the untuned controller's totals, whether or not it asks after every tick. test/largest.stet checks the route and the unseen motion through long runs on the largest table.
