@@ -9,6 +9,7 @@ must not panic
 import ./core/camera
 import ./core/controller
 import ./core/layout
+import ./core/memory
 import ./core/robot
 import ./core/squares
 import ./core/walls
@@ -29,6 +30,10 @@ pub type Sight = camera.Sight
 pub type Walls = walls.Walls
 pub type Postponed = controller.Postponed
 pub type Reason = controller.Reason
+
+// What the robot knows.
+pub type Memory = memory.Memory
+pub type Belief = memory.Belief
 
 // Places and sizes.
 pub type Square = squares.Square

@@ -6,6 +6,7 @@ import ./camera { View }
 import ./forecast { Forecaster }
 import ./hiding
 import ./layout { Layout }
+import ./memory { Memory }
 import ./model/chains { chains_from, could_see, is_exposed }
 import ./model/futures
 import ./model/routes { flooded, has_route }
@@ -22,6 +23,9 @@ pub type Maze {
 
   // The squares that differ from the current target, and whose motors haven't started.
   pub readonly pending: Squares = Squares {},
+
+  // What the robot remembers of each square. No decision about a wall depends on it.
+  pub readonly memory: Memory,
 
   // The floors of the targets after the current one.
   queue: Deque<Squares> = Deque(),
@@ -165,7 +169,9 @@ pub fn Maze.new(layout: Layout, robot: Robot, exit: Square, travel_ticks: Int) -
   if not route.are_joined(layout.floor, robot.square, exit) { fail :no_route }
 
   proof exit_is_home(layout.floor.without(Squares {}), exit)
-  Maze { walls: Walls.new(layout, full_height), robot, exit, home: Squares.of(exit) }
+  walls = Walls.new(layout, full_height)
+  memory = Memory.of_view(camera.look(robot, walls.floor, walls.area, exit))
+  Maze { walls, robot, exit, memory, home: Squares.of(exit) }
 }
 
 // Adds a layout to the end of the series. It may wall in the robot or cut it off from the exit, in
@@ -231,6 +237,13 @@ pub fn Maze.view(self) -> View {
   camera.look(@robot, @walls.floor, @walls.area, @exit)
 }
 
+// Has the robot remember every square as it stands, and a moving wall as it stood before its motor
+// started.
+pub fn Maze.show_plan(edit self) { @memory = Memory.of_plan(@walls) }
+
+// Has the robot forget all but its present view.
+pub fn Maze.forget(edit self) { @memory = Memory.of_view(@view()) }
+
 // Returns how many targets aren't finished.
 pub fn Maze.targets_left(self) -> Int {
   claim result == @queue.size + Int(any at: Square { @pending.has(at) or @walls.is_moving(at) })
@@ -285,6 +298,7 @@ spec fn Maze.asks_for(self, at: Square) -> Bool {
 }
 
 // The robot obeys the command, the motors run, and then every pending change starts if it can.
+// Last, the robot remembers what it sees, and any wall that it bumped into.
 pub simd fn Maze.tick(edit self, command: Command) -> Frame {
   spec was = old self
   spec driven_at = futures.attempt(was.robot, command).square
@@ -390,12 +404,21 @@ pub simd fn Maze.tick(edit self, command: Command) -> Frame {
   proof no_wall_is_touched(was.walls, was.robot, command)
   proof no_wall_is_touched(@walls, @robot, command)
   proof no_wall_is_seen(was.walls, was.robot, command, @walls.floor)
+  view = @view()
+  var walls_found = copy view.walls
+  if has_bumped {
+    // The rim isn't a square of the table, so it teaches nothing.
+    obstacle = @robot.destination(command)
+    if @walls.area.has(obstacle) { walls_found.add(obstacle) }
+  }
+
+  @memory.learn(view.floor, walls_found)
   Frame {
     robot: @robot,
     has_bumped,
     is_at_exit: @robot.square == @exit,
     postponed,
-    view: @view(),
+    view,
     walls: @walls,
     targets_left: @targets_left(),
   }

@@ -38,6 +38,17 @@ internal fn Robot.offset(self, ahead: Int, right: Int) -> Square {
   }
 }
 
+// Returns the square that a command would take the robot to, if nothing were in its way.
+internal fn Robot.destination(self, command: Command) -> Square {
+  require @is_in_range()
+
+  match command {
+    :forward => @offset(1, 0)
+    :back => @offset(-1, 0)
+    :wait | :turn_left | :turn_right => @square
+  }
+}
+
 // Returns false if the robot bumped into something, and so stayed where it was.
 internal fn Robot.obey(edit self, command: Command, floor: Squares) -> Bool {
   require @is_in_range()
@@ -50,7 +61,7 @@ internal fn Robot.obey(edit self, command: Command, floor: Squares) -> Bool {
     :turn_left => @heading = @heading.left()
     :turn_right => @heading = @heading.right()
     :forward | :back => {
-      next = @offset(if command == :forward { 1 } else { -1 }, 0)
+      next = @destination(command)
       if not floor.has(next) { return false }
       @square = next
     }

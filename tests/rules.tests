@@ -17,6 +17,9 @@ type Table {
 
   pending: Set<Square> = Set(),
   targets: Deque<Layout> = Deque(),
+
+  // Whether each square that the robot knows of is remembered as floor.
+  memory: Map<Square, Bool> = Map(),
 }
 
 fn Table.floor(self) -> Set<Square> {
@@ -99,6 +102,31 @@ fn Table.check_report(self, frame: Frame) {
   }
 }
 
+// Remembers each square in view, and the one that was bumped into if that's on the table.
+fn Table.look(edit self, bumped: Square? = none) {
+  floor = @floor()
+  walls = @squares.filter(square => not floor.has(square))
+  for square in @squares {
+    if plain.sees(@robot, square, walls) { @memory[square] = floor.has(square) }
+    if bumped == square { @memory[square] = false }
+  }
+}
+
+fn Table.show_plan(edit self) {
+  for square in @squares {
+    @memory[square] = if @motors.get(square) is some(step) {
+      step > 0
+    } else {
+      @heights.get(square) == 0
+    }
+  }
+}
+
+fn Table.check_memory(self, maze: Maze) {
+  expect maze.memory.floor.list() == @squares.filter(square => @memory.get(square) == true)
+  expect maze.memory.walls.list() == @squares.filter(square => @memory.get(square) == false)
+}
+
 type Game { maze: Maze, table: Table, width: Int, height: Int }
 
 fn Game.new(edit rng: Rng, width: Int, height: Int, travel_ticks: Int) -> Game {
@@ -108,15 +136,21 @@ fn Game.new(edit rng: Rng, width: Int, height: Int, travel_ticks: Int) -> Game {
   squares = List.filled_by(width * height, i => Square { x: i % width, y: i / width })
   heights = Map.of(squares, at => (at, if layout.floor.has(at) { 0 } else { travel_ticks }))
   maze = Maze.new(layout, robot, exit, travel_ticks)
-  Game { maze, table: Table { squares, exit, travel_ticks, robot, heights }, width, height }
+  var table = Table { squares, exit, travel_ticks, robot, heights }
+  table.look()
+  table.check_memory(maze)
+  Game { maze, table, width, height }
 }
 
 fn Game.tick(edit self, command: Command) {
+  driven_at = plain.attempt(@table.robot, command).square
   frame = @maze.tick(command)
   expect frame.has_bumped == @table.move(command)
   @table.begin_target_if_due()
   @table.check_decisions(frame)
   @table.check_report(frame)
+  @table.look(if frame.has_bumped { driven_at } else { none })
+  @table.check_memory(@maze)
 }
 
 // Does what a caller might do between two ticks.
@@ -138,6 +172,22 @@ fn Game.meddle(edit self, edit rng: Rng) {
   }
 }
 
+// Now and then, shows the plan or has the robot forget.
+fn Game.meddle_with_memory(edit self, edit rng: Rng) {
+  if rng.below(10) == 0 {
+    @maze.show_plan()
+    @table.show_plan()
+  }
+
+  if rng.below(25) == 0 {
+    @maze.forget()
+    @table.memory.clear()
+    @table.look()
+  }
+
+  @table.check_memory(@maze)
+}
+
 // The robot mostly drives forward, so that it gets somewhere.
 fn any_command(edit rng: Rng) -> Command {
   if rng.below(3) == 0 { :forward } else { Command.all[rng.below(Command.all.size)] }
@@ -150,6 +200,7 @@ test "every rule holds at every tick of a random game" (seed: u64) {
   var game = Game.new(edit rng, width, height, travel_ticks)
   for _ in 0..30 {
     game.meddle(edit rng)
+    game.meddle_with_memory(edit rng)
     game.tick(any_command(edit rng))
   }
 }
@@ -187,6 +238,7 @@ test "every rule holds while the robot roams a cluttered table" {
   var game = Game.new(edit rng, 10, 10, travel_ticks)
   for _ in 0..60 {
     game.meddle(edit rng)
+    game.meddle_with_memory(edit rng)
     game.tick(Command.all[rng.between(1, 4)])
   }
 }

@@ -4,21 +4,11 @@ import /bench/staircase
 import /demo/carve
 import /demo/wander
 import /maze { Command, Layout, Maze, Robot, Square }
+import ./drawn { layout_of, maze_of, origin }
 import ./samples
 import ./steering
 
-const origin = Square { x: 0, y: 0 }
 const loop_table = "...#./##.#./##.#./##..."
-
-fn layout_of(rows: Str) -> Layout { Layout.parse(rows.replace("/", "\n")) }
-
-// The robot starts in the northwest corner, facing east.
-fn maze_of(rows: Str, exit: Square, travel_ticks: Int, targets: [Str]) -> Maze {
-  robot = Robot { square: origin, heading: :east }
-  var maze = Maze.new(layout_of(rows), robot, exit, travel_ticks)
-  for target in targets { maze.add_target(layout_of(target)) }
-  maze
-}
 
 test "a maze is stuck from when its last wall stops until a cancel" {
   (old_door, new_door) = (Square { x: 2, y: 2 }, Square { x: 3, y: 0 })

@@ -1,0 +1,28 @@
+// What the robot remembers of the table.
+import ./camera { View }
+import ./squares { Square, Squares }
+import ./walls { Walls }
+
+pub type Belief = unknown | floor | wall
+
+// A square that's in neither set is unknown.
+pub type Memory { pub readonly floor: Squares, pub readonly walls: Squares }
+
+// Knows of nothing but one view.
+internal fn Memory.of_view(view: View) -> Memory { Memory { floor: view.floor, walls: view.walls } }
+
+// Knows of every square, and has a moving wall as it stood before its motor started.
+internal fn Memory.of_plan(walls: Walls) -> Memory {
+  floor = walls.floor.union(walls.rising)
+  Memory { floor, walls: walls.area.without(floor) }
+}
+
+pub fn Memory.at(self, square: Square) -> Belief {
+  if @floor.has(square) { :floor } else if @walls.has(square) { :wall } else { :unknown }
+}
+
+// Takes in the floor and the walls that a tick has found.
+internal inline fn Memory.learn(edit self, floor: Squares, walls: Squares) {
+  @floor = @floor.without(walls).union(floor)
+  @walls = @walls.without(floor).union(walls)
+}
