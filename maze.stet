@@ -30,6 +30,7 @@ pub type Sight = camera.Sight
 pub type Walls = walls.Walls
 pub type Postponed = controller.Postponed
 pub type Reason = controller.Reason
+pub type Surprises = memory.Surprises
 
 // What the robot knows.
 pub type Memory = memory.Memory

@@ -6,7 +6,7 @@ import ./camera { View }
 import ./forecast { Forecaster }
 import ./hiding
 import ./layout { Layout }
-import ./memory { Memory }
+import ./memory { Memory, Surprises }
 import ./model/chains { chains_from, could_see, is_exposed }
 import ./model/futures
 import ./model/routes { flooded, has_route }
@@ -143,6 +143,7 @@ pub data Frame {
   view: View,
   walls: Walls,
   postponed: Postponed,
+  surprises: Surprises,
 
   // This counts the target that's being built.
   targets_left: Int,
@@ -243,6 +244,10 @@ pub fn Maze.show_plan(edit self) { @memory = Memory.of_plan(@walls) }
 
 // Has the robot forget all but its present view.
 pub fn Maze.forget(edit self) { @memory = Memory.of_view(@view()) }
+
+// Returns the known squares that aren't as the robot remembers them. A moving wall counts as
+// closed.
+pub fn Maze.misremembered(self) -> Squares { @memory.mistakes(@walls.floor) }
 
 // Returns how many targets aren't finished.
 pub fn Maze.targets_left(self) -> Int {
@@ -412,12 +417,13 @@ pub simd fn Maze.tick(edit self, command: Command) -> Frame {
     if @walls.area.has(obstacle) { walls_found.add(obstacle) }
   }
 
-  @memory.learn(view.floor, walls_found)
+  surprises = @memory.learn(view.floor, walls_found)
   Frame {
     robot: @robot,
     has_bumped,
     is_at_exit: @robot.square == @exit,
     postponed,
+    surprises,
     view,
     walls: @walls,
     targets_left: @targets_left(),

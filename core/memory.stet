@@ -8,6 +8,11 @@ pub type Belief = unknown | floor | wall
 // A square that's in neither set is unknown.
 pub type Memory { pub readonly floor: Squares, pub readonly walls: Squares }
 
+// The squares that a tick found different from what was remembered.
+pub data Surprises { found_open: Squares, found_closed: Squares }
+
+pub fn Surprises.count(self) -> Int { @found_open.count() + @found_closed.count() }
+
 // Knows of nothing but one view.
 internal fn Memory.of_view(view: View) -> Memory { Memory { floor: view.floor, walls: view.walls } }
 
@@ -21,8 +26,19 @@ pub fn Memory.at(self, square: Square) -> Belief {
   if @floor.has(square) { :floor } else if @walls.has(square) { :wall } else { :unknown }
 }
 
+// Returns the known squares that it has wrong, if this is the real floor.
+internal fn Memory.mistakes(self, floor: Squares) -> Squares {
+  @floor.without(floor).union(@walls.intersection(floor))
+}
+
 // Takes in the floor and the walls that a tick has found.
-internal inline fn Memory.learn(edit self, floor: Squares, walls: Squares) {
+internal inline fn Memory.learn(edit self, floor: Squares, walls: Squares) -> Surprises {
+  surprises = Surprises {
+    found_open: @walls.intersection(floor),
+    found_closed: @floor.intersection(walls),
+  }
+
   @floor = @floor.without(walls).union(floor)
   @walls = @walls.without(floor).union(walls)
+  surprises
 }

@@ -1,9 +1,7 @@
-// Checks what the robot remembers. tests/rules.tests does so in random games.
+// Checks what the robot remembers, and what surprises it. tests/rules.tests does so in random
+// games.
 import /maze { Belief, Command, Maze, Square }
-import ./drawn { maze_of, origin }
-
-const two_doors = "....##/###.##/###.../###.##/###..."
-const doors_swapped = "....##/###.##/###.../#####./###..."
+import ./drawn { new_door_table, drive_unsurprised, maze_of, origin, old_door_table }
 
 table symbol(belief: Belief) -> Str {
   :unknown => "?"
@@ -16,10 +14,6 @@ fn remembered(maze: Maze) -> Text {
   rows.map(row => row.map(square => symbol(maze.memory.at(square))).join("")).join("/")
 }
 
-fn drive(edit maze: Maze, commands: [Command]) {
-  for command in commands { _ = maze.tick(command) }
-}
-
 test "the robot remembers what it has seen or been shown, until it forgets" {
   var maze = maze_of("...#./##.#./##.#./##...", Square { x: 4, y: 0 }, 2, [])
   expect remembered(maze) == "...#?/?#.#?/?????/?????"
@@ -28,7 +22,7 @@ test "the robot remembers what it has seen or been shown, until it forgets" {
   maze.forget()
   expect remembered(maze) == "...#?/?#.#?/?????/?????"
 
-  drive(edit maze, [:forward, :forward, :turn_right])
+  drive_unsurprised(edit maze, [:forward, :forward, :turn_right])
   expect remembered(maze) == "...#?/?#.#?/?#.#?/?#..?"
   maze.forget()
   expect remembered(maze) == "??.??/?#.#?/?#.#?/?#..?"
@@ -36,7 +30,7 @@ test "the robot remembers what it has seen or been shown, until it forgets" {
 
 test "backing into a wall teaches that it's there, though it isn't in view" {
   var maze = maze_of("./#", origin, 1, [])
-  drive(edit maze, [:turn_left, :wait])
+  drive_unsurprised(edit maze, [:turn_left, :wait])
   expect remembered(maze) == "./?"
   expect maze.tick(:back).has_bumped and remembered(maze) == "./#"
   maze.forget()
@@ -46,9 +40,10 @@ test "backing into a wall teaches that it's there, though it isn't in view" {
 test "the rim teaches nothing, on any side" {
   var maze = maze_of(".", origin, 255, [])
   for _ in 0..4 {
-    expect maze.tick(each(Command.forward, Command.back)).has_bumped
+    frame = maze.tick(each(Command.forward, Command.back))
+    expect frame.has_bumped and frame.surprises.count() == 0
     expect maze.memory.floor.list() == [origin] and maze.memory.walls.is_empty()
-    drive(edit maze, [:turn_left])
+    drive_unsurprised(edit maze, [:turn_left])
   }
 
   maze.show_plan()
@@ -56,17 +51,51 @@ test "the rim teaches nothing, on any side" {
 }
 
 test "the plan has a moving wall as it stood before its motor started" {
-  var maze = maze_of(two_doors, Square { x: 4, y: 4 }, 2, [doors_swapped])
+  var maze = maze_of(old_door_table, Square { x: 4, y: 4 }, 2, [new_door_table])
   expect maze.tick(:wait).walls.lowering.list() == [Square { x: 5, y: 3 }]
   maze.show_plan()
-  expect remembered(maze) == two_doors
+  expect remembered(maze) == old_door_table and maze.misremembered().is_empty()
 
-  drive(edit maze, [:wait, :wait])
+  drive_unsurprised(edit maze, [:wait, :wait])
   maze.show_plan()
   expect maze.walls.rising.list() == [Square { x: 3, y: 3 }]
   expect remembered(maze) == "....##/###.##/###.../###.#./###..."
+  expect maze.misremembered().list() == [Square { x: 3, y: 3 }]
 
-  drive(edit maze, [:wait, :wait])
+  drive_unsurprised(edit maze, [:wait, :wait])
   maze.show_plan()
-  expect remembered(maze) == doors_swapped
+  expect remembered(maze) == new_door_table and maze.misremembered().is_empty()
+}
+
+test "backing into a new wall is a surprise, but only once" {
+  var maze = maze_of("......", Square { x: 5, y: 0 }, 1, ["#....."])
+  drive_unsurprised(edit maze, [:forward, :forward])
+  expect maze.walls.rising.list() == [origin] and maze.misremembered().list() == [origin]
+
+  drive_unsurprised(edit maze, [:wait, :back])
+  bump = maze.tick(:back)
+  expect bump.has_bumped and bump.surprises.found_closed.list() == [origin]
+  expect bump.surprises.found_open.is_empty() and maze.misremembered().is_empty()
+
+  again = maze.tick(:back)
+  expect again.has_bumped and again.surprises.count() == 0
+}
+
+test "a wall that changed and changed back unseen is no surprise" {
+  var maze = maze_of("......", Square { x: 5, y: 0 }, 1, ["#.....", "......"])
+  drive_unsurprised(edit maze, [:forward, :forward, :wait])
+  expect maze.walls.lowering.list() == [origin] and maze.misremembered().list() == [origin]
+  drive_unsurprised(edit maze, [:wait])
+  expect maze.misremembered().is_empty()
+  drive_unsurprised(edit maze, [:turn_left, :turn_left])
+  expect maze.view().floor.has(origin)
+}
+
+test "a change that the plan has shown, or that's been forgotten, is no surprise" {
+  var maze = maze_of("......", Square { x: 5, y: 0 }, 1, ["#....."])
+  drive_unsurprised(edit maze, [:forward, :forward, :wait])
+  if each(true, false) { maze.show_plan() } else { maze.forget() }
+  expect maze.misremembered().is_empty()
+  drive_unsurprised(edit maze, [:turn_left, :turn_left])
+  expect maze.view().walls.has(origin)
 }

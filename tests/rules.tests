@@ -125,6 +125,18 @@ fn Table.show_plan(edit self) {
 fn Table.check_memory(self, maze: Maze) {
   expect maze.memory.floor.list() == @squares.filter(square => @memory.get(square) == true)
   expect maze.memory.walls.list() == @squares.filter(square => @memory.get(square) == false)
+
+  floor = @floor()
+  expect maze.misremembered().list()
+    == @squares.filter(square => @memory.get(square) == not floor.has(square))
+}
+
+fn Table.check_surprises(self, frame: Frame, memory_before: Map<Square, Bool>) {
+  changed =
+    @squares.filter(at => memory_before.has(at) and memory_before.get(at) != @memory.get(at))
+  expect frame.surprises.found_open.list() == changed.filter(at => @memory.get(at) == true)
+  expect frame.surprises.found_closed.list() == changed.filter(at => @memory.get(at) == false)
+  expect frame.surprises.count() == changed.size
 }
 
 type Game { maze: Maze, table: Table, width: Int, height: Int }
@@ -149,7 +161,9 @@ fn Game.tick(edit self, command: Command) {
   @table.begin_target_if_due()
   @table.check_decisions(frame)
   @table.check_report(frame)
+  memory_before = @table.memory
   @table.look(if frame.has_bumped { driven_at } else { none })
+  @table.check_surprises(frame, memory_before)
   @table.check_memory(@maze)
 }
 
