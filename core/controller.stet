@@ -15,6 +15,7 @@ import ./robot { Command, Robot }
 import ./route
 import ./squares { Square, Squares }
 import ./walls { TravelTicks, Walls, max_travel_ticks }
+import ./ways
 
 pub type Maze {
   pub readonly walls: Walls,
@@ -248,6 +249,17 @@ pub fn Maze.forget(edit self) { @memory = Memory.of_view(@view()) }
 // Returns the known squares that aren't as the robot remembers them. A moving wall counts as
 // closed.
 pub fn Maze.misremembered(self) -> Squares { @memory.mistakes(@walls.floor) }
+
+// Returns a shortest route over the real floor, as its squares from the robot's to the exit. In a
+// tie, each step prefers north, then east, south and west.
+pub fn Maze.true_way_home(self) -> List<Square> {
+  ways.shortest(@walls.floor, @robot.square, @exit) else panic("a route always remains")
+}
+
+// Returns the same over the floor that the robot remembers, or none if that has no route.
+pub fn Maze.remembered_way_home(self) -> List<Square>? {
+  ways.shortest(@memory.floor, @robot.square, @exit)
+}
 
 // Returns how many targets aren't finished.
 pub fn Maze.targets_left(self) -> Int {

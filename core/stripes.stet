@@ -71,6 +71,11 @@ pub inline fn Stripes.squares(self) -> Squares {
   set
 }
 
+pub inline fn Stripes.has(self, square: Square) -> Bool {
+  Square { x, y } = square
+  0 <= x < max_side and 0 <= y < max_side and has_bit(@stripes[y % 8][y / 8], x)
+}
+
 inline fn Stripes.combine(self, other: Stripes, rule: fn(u64, u64) -> u64) -> Stripes {
   claim every y in 0..max_side { result.row(y) == rule(@row(y), other.row(y)) }
 

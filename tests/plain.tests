@@ -78,6 +78,35 @@ pub fn has_route(floor: Set<Square>, from: Square, to: Square) -> Bool {
   route_cost(floor, Set(), from, to) is not none
 }
 
+// Returns the fewest steps to a square, from all the floor that leads to it.
+pub fn steps_to(floor: Set<Square>, to: Square) -> Map<Square, Int> {
+  var steps = Map<Square, Int>(), queue = Deque<(Square, Int)>()
+  queue.push_back((to, 0))
+  while queue.pop_front() is some((square, count)) {
+    if not floor.has(square) or steps.has(square) { continue }
+    steps[square] = count
+    for next in beside(square) { queue.push_back((next, count + 1)) }
+  }
+
+  steps
+}
+
+// Returns the squares that are one step nearer than this one, from north around to west.
+fn nearer(steps: Map<Square, Int>, square: Square) -> List<Square> {
+  count = steps.get(square) else return []
+  [west, east, north, south] = beside(square)
+  [north, east, south, west].filter(next => steps.get(next) == count - 1)
+}
+
+pub fn shortest_way(floor: Set<Square>, from: Square, to: Square) -> List<Square>? {
+  steps = steps_to(floor, to)
+  if not steps.has(from) { return none }
+
+  var way: List<Square> = [from]
+  while nearer(steps, way[way.size - 1]).first() is some(next) { way.push(next) }
+  way
+}
+
 // Returns where a command would take the robot if nothing were in its way.
 pub fn attempt(robot: Robot, command: Command) -> Robot {
   clockwise = [Heading.north, Heading.east, Heading.south, Heading.west]

@@ -131,6 +131,13 @@ fn Table.check_memory(self, maze: Maze) {
     == @squares.filter(square => @memory.get(square) == not floor.has(square))
 }
 
+fn Table.check_ways_home(self, maze: Maze) {
+  remembered_floor = Set.of(@squares.filter(square => @memory.get(square) == true))
+  true_way = plain.shortest_way(@floor(), @robot.square, @exit) else panic("a route always remains")
+  remembered_way = plain.shortest_way(remembered_floor, @robot.square, @exit)
+  expect maze.true_way_home() == true_way and maze.remembered_way_home() == remembered_way
+}
+
 fn Table.check_surprises(self, frame: Frame, memory_before: Map<Square, Bool>) {
   changed =
     @squares.filter(at => memory_before.has(at) and memory_before.get(at) != @memory.get(at))
@@ -165,6 +172,7 @@ fn Game.tick(edit self, command: Command) {
   @table.look(if frame.has_bumped { driven_at } else { none })
   @table.check_surprises(frame, memory_before)
   @table.check_memory(@maze)
+  @table.check_ways_home(@maze)
 }
 
 // Does what a caller might do between two ticks.
