@@ -6,6 +6,7 @@ pub module
 // Every guard in the package has to be proved, and so does each `panic` being unreachable.
 must not panic
 
+import ./core/bearings
 import ./core/camera
 import ./core/controller
 import ./core/layout
@@ -32,9 +33,11 @@ pub type Postponed = controller.Postponed
 pub type Reason = controller.Reason
 pub type Surprises = memory.Surprises
 
-// What the robot knows.
+// What the robot knows, and how lost it is.
 pub type Memory = memory.Memory
 pub type Belief = memory.Belief
+pub type Bearings = bearings.Bearings
+pub type Verdict = bearings.Verdict
 
 // Places and sizes.
 pub type Square = squares.Square

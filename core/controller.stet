@@ -2,6 +2,7 @@
 part proofs/controller
 
 import cpu/simd512
+import ./bearings { Bearings, take_bearings }
 import ./camera { View }
 import ./forecast { Forecaster }
 import ./hiding
@@ -259,6 +260,11 @@ pub fn Maze.true_way_home(self) -> List<Square> {
 // Returns the same over the floor that the robot remembers, or none if that has no route.
 pub fn Maze.remembered_way_home(self) -> List<Square>? {
   ways.shortest(@memory.floor, @robot.square, @exit)
+}
+
+// Says how lost the robot is, and how many steps each way home takes.
+pub fn Maze.bearings(self) -> Bearings {
+  take_bearings(@memory, @walls.floor, @robot.square, @exit)
 }
 
 // Returns how many targets aren't finished.

@@ -1,6 +1,9 @@
 // Checks what the robot remembers, and what surprises it. tests/rules.tests does so in random
 // games.
-import /maze { Belief, Command, Maze, Square }
+import random
+import /demo/carve
+import /demo/wander
+import /maze { Belief, Command, Frame, Maze, Robot, Square }
 import ./drawn { new_door_table, drive_unsurprised, maze_of, origin, old_door_table }
 
 table symbol(belief: Belief) -> Str {
@@ -98,4 +101,29 @@ test "a change that the plan has shown, or that's been forgotten, is no surprise
   expect maze.misremembered().is_empty()
   drive_unsurprised(edit maze, [:turn_left, :turn_left])
   expect maze.view().walls.has(origin)
+}
+
+test "showing the plan, forgetting and asking change nothing in a frame but its surprises" (
+  seed: u64,
+) {
+  var rng = random.new(seed)
+  robot = Robot { square: Square { x: 1, y: 1 }, heading: :east }
+  layout = carve.random_layout(edit rng, 11, 9)
+  var left_alone = Maze.new(layout, robot, Square { x: 9, y: 7 }, rng.between(1, 8))
+  for _ in 0..3 { left_alone.add_target(carve.random_layout(edit rng, 11, 9)) }
+
+  var meddled = copy left_alone
+  for _ in 0..30 {
+    for command in wander.next_commands(edit rng, left_alone.view()) {
+      match rng.below(4) {
+        0 => meddled.show_plan()
+        1 => meddled.forget()
+        else => _ = meddled.bearings()
+      }
+
+      expected = left_alone.tick(command)
+      expect Frame { ..meddled.tick(command), surprises: expected.surprises } == expected
+      expect meddled.is_stuck() == left_alone.is_stuck()
+    }
+  }
 }

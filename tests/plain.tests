@@ -107,6 +107,22 @@ pub fn shortest_way(floor: Set<Square>, from: Square, to: Square) -> List<Square
   way
 }
 
+// Follows every shortest route over the floor, and says whether any stays on the open squares.
+pub fn is_a_shortest_way_open(
+  floor: Set<Square>,
+  open: Set<Square>,
+  from: Square,
+  to: Square,
+) -> Bool {
+  steps = steps_to(floor, to)
+  var reached = Set.of([from])
+  while not reached.is_empty() and not reached.has(to) {
+    reached = Set.of(reached.keys().flat_map(square => nearer(steps, square))).intersection(open)
+  }
+
+  reached.has(to)
+}
+
 // Returns where a command would take the robot if nothing were in its way.
 pub fn attempt(robot: Robot, command: Command) -> Robot {
   clockwise = [Heading.north, Heading.east, Heading.south, Heading.west]

@@ -1,6 +1,6 @@
 // Plays random games beside a plain model of the table, and checks each rule at every tick.
 import random { Rng }
-import /maze { Command, Frame, Layout, Maze, Reason, Robot, Square }
+import /maze { Bearings, Command, Frame, Layout, Maze, Reason, Robot, Square, Verdict }
 import ./plain
 import ./samples
 
@@ -136,6 +136,21 @@ fn Table.check_ways_home(self, maze: Maze) {
   true_way = plain.shortest_way(@floor(), @robot.square, @exit) else panic("a route always remains")
   remembered_way = plain.shortest_way(remembered_floor, @robot.square, @exit)
   expect maze.true_way_home() == true_way and maze.remembered_way_home() == remembered_way
+
+  verdict: Verdict = if not @memory.has(@exit) {
+    :exploring
+  } else if remembered_way is none {
+    :lost
+  } else if not plain.is_a_shortest_way_open(remembered_floor, @floor(), @robot.square, @exit) {
+    :misled
+  } else if remembered_way is some(way) and true_way.size < way.size {
+    :roundabout
+  } else {
+    :on_course
+  }
+
+  remembered_steps = remembered_way.map(way => way.size - 1)
+  expect maze.bearings() == Bearings { verdict, true_steps: true_way.size - 1, remembered_steps }
 }
 
 fn Table.check_surprises(self, frame: Frame, memory_before: Map<Square, Bool>) {
@@ -263,4 +278,23 @@ test "every rule holds while the robot roams a cluttered table" {
     game.meddle_with_memory(edit rng)
     game.tick(Command.all[rng.between(1, 4)])
   }
+}
+
+// The robot has to come across a change before it can be lost, so these games are longer.
+test "every rule holds after the plan goes out of date, which gives each verdict many times" {
+  set_time_limit(120s)
+  var rng = random.new(1), verdicts = List<Verdict>()
+  for _ in 0..150 {
+    var game = Game.new(edit rng, 8, 8, 1)
+    game.maze.show_plan()
+    game.table.show_plan()
+    for _ in 0..100 {
+      game.meddle(edit rng)
+      game.meddle_with_memory(edit rng)
+      game.tick(any_command(edit rng))
+      verdicts.push(game.maze.bearings().verdict)
+    }
+  }
+
+  for verdict in Verdict.all { expect verdicts.count(given => given == verdict) >= 10 }
 }

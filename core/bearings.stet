@@ -1,0 +1,34 @@
+// Says how lost the robot is.
+import ./memory { Memory }
+import ./squares { Square, Squares }
+import ./ways
+
+// If several apply, it's the first of them.
+pub type Verdict =
+  | exploring   // The exit's square is unknown.
+  | lost        // There's no remembered way.
+  | misled      // Every shortest route over remembered floor crosses a square that's closed now.
+  | roundabout  // The true way is shorter than the remembered one.
+  | on_course
+
+// The lengths are those of the two ways home.
+pub data Bearings { verdict: Verdict, true_steps: Int, remembered_steps: Int? }
+
+internal fn take_bearings(memory: Memory, floor: Squares, robot: Square, exit: Square) -> Bearings {
+  true_steps = ways.fewest_steps(floor, robot, exit) else panic("a route always remains")
+  remembered_steps = ways.fewest_steps(memory.floor, robot, exit)
+  verdict: Verdict = if memory.at(exit) == :unknown {
+    :exploring
+  } else if remembered_steps is none {
+    :lost
+  } else if ways.fewest_steps(memory.floor.intersection(floor), robot, exit) != remembered_steps {
+    // If a shortest remembered route were still open, this search would have found one as short.
+    :misled
+  } else if remembered_steps is some(steps) and true_steps < steps {
+    :roundabout
+  } else {
+    :on_course
+  }
+
+  Bearings { verdict, true_steps, remembered_steps }
+}
