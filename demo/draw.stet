@@ -1,5 +1,5 @@
 // Draws a frame as text, with two characters for each square.
-import maze { Frame, Heading, Sight, Square }
+import maze { Bearings, Belief, Frame, Heading, Maze, Sight, Square, Verdict }
 
 const camera_depth = 5
 
@@ -8,20 +8,15 @@ pub const legend = """
   ?? remembered as floor, now a wall           !! remembered as a wall, now floor
   """
 
-// For each square that the robot has seen, whether it was floor when it last looked.
-pub type Memory = Map<Square, Bool>
-
-pub fn is_misremembered(memory: Memory, frame: Frame, square: Square) -> Bool {
-  memory.get(square) is some(was_floor) and was_floor != frame.walls.floor.has(square)
-}
-
 // Draws the real table, and beside it the map that the robot believes in.
-pub fn maps(frame: Frame, memory: Memory, exit: Square, width: Int, height: Int) -> Text {
+pub fn maps(table: Maze, frame: Frame, width: Int, height: Int) -> Text {
+  (exit, wrong) = (table.exit, table.misremembered())
   var out = "The table".pad_end(2 * width + 3) + "What the robot remembers\n"
   for y in 0..height {
     row = List.filled_by(width, x => Square { x, y })
     real = row.map(at => marker(frame, exit, at) else real_square(frame, at))
-    remembered = row.map(at => marker(frame, exit, at) else remembered_square(memory, frame, at))
+    remembered =
+      row.map(at => marker(frame, exit, at) else belief(table.memory.at(at), wrong.has(at)))
     out.add("{real.join("")}   {remembered.join("").trim_end()}\n")
   }
 
@@ -39,6 +34,13 @@ pub fn camera(frame: Frame) -> Text {
 
   out + "  ".repeat(camera_depth) + arrow(:north)
 }
+
+pub fn bearings(taken: Bearings) -> Text {
+  remembered = if taken.remembered_steps is some(count) { steps(count) } else { "none" }
+  "{verdict(taken.verdict)}. True way home: {steps(taken.true_steps)}. Remembered way: {remembered}."
+}
+
+fn steps(count: Int) -> Text { count.with_noun("step", "steps") }
 
 fn marker(frame: Frame, exit: Square, square: Square) -> Str? {
   if square == frame.robot.square { return arrow(frame.robot.heading) }
@@ -60,13 +62,20 @@ fn real_square(frame: Frame, square: Square) -> Str {
   if is_waiting { "▒▒" } else { sight(:wall) }
 }
 
-fn remembered_square(memory: Memory, frame: Frame, square: Square) -> Str {
-  was_floor = memory.get(square) else return sight(:unseen)
-  if is_misremembered(memory, frame, square) {
-    return if was_floor { "??" } else { "!!" }
-  }
+table belief(remembered: Belief, is_wrong: Bool) -> Str {
+  :unknown | _     => sight(:unseen)
+  :floor   | false => sight(:floor)
+  :floor   | true  => "??"
+  :wall    | false => sight(:wall)
+  :wall    | true  => "!!"
+}
 
-  sight(if was_floor { :floor } else { :wall })
+table verdict(given: Verdict) -> Str {
+  :exploring  => "Exploring"
+  :lost       => "Lost"
+  :misled     => "Misled"
+  :roundabout => "Roundabout"
+  :on_course  => "On course"
 }
 
 table bar(thirds: Int) -> Str {

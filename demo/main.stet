@@ -6,7 +6,7 @@ import io
 import maze { Command, Frame, Heading, Maze, Postponed, Robot, Square }
 import random { Rng }
 import ./carve
-import ./draw { Memory }
+import ./draw
 import ./wander
 
 const width = 19
@@ -15,17 +15,20 @@ const travel_ticks = 4
 const stretches_to_roam = 20
 const ticks_of_patience = 200
 const exit = Square { x: width - 2, y: height - 2 }
-const help = "Type keys, then Enter: w forward, s back, a left, d right, . wait, r roam, q quit"
+const help = """
+  Type keys, then Enter: w forward, s back, a left, d right, . wait, r roam,
+  m show the plan, f forget, q quit
+  """
 
 type Session {
   table: Maze,
   frame: Frame,
   rng: Rng,
-  memory: Memory = Map(),
   ticks: Int = 0,
   last_moving_tick: Int = 0,
 
-  // How many stuck targets it has given up on since it last drew the table.
+  // These count the surprises, and the stuck targets given up on, since it last drew the table.
+  surprises: Int = 0,
   stuck_targets: Int = 0,
 }
 
@@ -36,9 +39,7 @@ fn Session.new(seed: Int) -> Session {
   robot = Robot { square: Square { x: 1, y: 1 }, heading }
   var table = Maze.new(layout, robot, exit, travel_ticks)
   frame = table.tick(:wait)
-  var session = Session { table, frame, rng }
-  session.remember_view()
-  session
+  Session { table, frame, rng }
 }
 
 fn Session.tick(edit self, command: Command) {
@@ -52,7 +53,7 @@ fn Session.tick(edit self, command: Command) {
   @frame = @table.tick(command)
   @ticks += 1
   if not @frame.walls.moving().is_empty() { @last_moving_tick = @ticks }
-  @remember_view()
+  @surprises += @frame.surprises.count()
   if @table.is_stuck() { @give_up_on_stuck_target() }
 }
 
@@ -62,11 +63,6 @@ fn Session.give_up_on_stuck_target(edit self) {
 
   // The frame is from before the cancel, and its changes mustn't be drawn as waiting.
   @frame.postponed = Postponed {}
-}
-
-fn Session.remember_view(edit self) {
-  for square in @frame.view.floor.list() { @memory[square] = true }
-  for square in @frame.view.walls.list() { @memory[square] = false }
 }
 
 fn Session.roam(edit self) {
@@ -79,13 +75,16 @@ fn Session.roam(edit self) {
 }
 
 fn Session.show(edit self) {
-  Console.print(draw.maps(@frame, @memory, exit, width, height))
+  Console.print(draw.maps(@table, @frame, width, height))
   Console.print(draw.camera(@frame))
 
-  stale = @memory.count((square, _) => draw.is_misremembered(@memory, @frame, square))
+  stale = @table.misremembered().count()
   moving = @frame.walls.moving().count()
   waiting = @frame.postponed.all().count()
   Console.print("Tick {@ticks}: {moving} moving, {waiting} postponed, {stale} misremembered.")
+  Console.print(draw.bearings(@table.bearings()))
+  Console.print("{@surprises.with_noun("surprise", "surprises")} since the last drawing.")
+  @surprises = 0
   if @stuck_targets > 0 {
     Console.print("Gave up on {@stuck_targets.with_noun("stuck target", "stuck targets")}.")
     @stuck_targets = 0
@@ -114,6 +113,8 @@ fn main() -> u8 {
         'd' => session.tick(:turn_right)
         '.' => session.tick(:wait)
         'r' => session.roam()
+        'm' => session.table.show_plan()
+        'f' => session.table.forget()
         'q' => return 0
         else => Console.print(help)
       }

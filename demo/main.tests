@@ -15,6 +15,36 @@ test "it draws the table after each line of keys, until it's told to quit" {
   expect printed.contains("Tick 4:")
 }
 
+// Runs the demo on some lines of keys, and returns its drawings, of which the first is before any.
+fn drawings_after(keys: Str) -> List<Text> {
+  var stdout = FakeStdout.new()
+  code = with Env = FakeEnv.new(),
+      Stdin = FakeStdin.new(keys),
+      Console = edit stdout,
+      Log = FakeLog.new() {
+    main()
+  }
+
+  expect code == 0
+  stdout.out.utf8_lossy().split_text("The table").map(drawing => Text(drawing.trim())).split_off(1)
+}
+
+test "m shows the plan and f forgets it, and neither takes a tick" {
+  [first, with_plan, forgotten] = drawings_after("m\nf\n") else panic("each line is drawn")
+  expect first.contains("Exploring. True way home: 66 steps. Remembered way: none.")
+  expect with_plan.contains("On course. True way home: 66 steps. Remembered way: 66 steps.")
+  expect with_plan.contains("Tick 0:") and forgotten == first
+
+  last_row = "██          ██  ██                ()██   "
+  expect first.contains("{last_row}{" ".repeat(34)}()\n")
+  expect with_plan.contains("{last_row}██. . . . . ██. ██. . . . . . . . ()██\n")
+}
+
+test "it draws the wall that the robot has backed into" {
+  [_, turned, bumped] = drawings_after("a\ns\n") else panic("each line is drawn")
+  expect turned.contains("██     =>██") and bumped.contains("██   ██=>██")
+}
+
 test "a roaming robot sees its maze rebuilt many times, and its memory goes stale" {
   var session = Session.new(each(1, 2, 3)), finished = 0, has_been_wrong = false
   for _ in 0..3000 {
@@ -24,10 +54,7 @@ test "a roaming robot sees its maze rebuilt many times, and its memory goes stal
       if session.frame.targets_left == 0 { finished += 1 }
     }
 
-    memory = session.memory
-    if memory.any((at, _) => draw.is_misremembered(memory, session.frame, at)) {
-      has_been_wrong = true
-    }
+    if not session.table.misremembered().is_empty() { has_been_wrong = true }
   }
 
   expect finished >= 10 and has_been_wrong
@@ -46,6 +73,28 @@ fn Session.drawing(edit self) -> Text {
   var stdout = FakeStdout.new()
   with Console = edit stdout { @show() }
   stdout.out.utf8_lossy()
+}
+
+test "a drawing marks what's misremembered, and counts the surprises since the one before" {
+  var session = Session.new(1), surprises = 0
+  session.table.show_plan()
+  while surprises < 10 {
+    for command in wander.next_commands(edit session.rng, session.frame.view) {
+      session.tick(command)
+      surprises += session.frame.surprises.count()
+    }
+  }
+
+  session.tick(:wait)
+  expect session.frame.surprises.count() == 0
+  drawing = session.drawing()
+  expect drawing.contains("\n{surprises} surprises since the last drawing.")
+  expect session.drawing().contains("\n0 surprises since the last drawing.")
+
+  (wrong, memory) = (session.table.misremembered(), session.table.memory)
+  expect not wrong.is_empty() and drawing.contains(" {wrong.count()} misremembered.")
+  expect drawing.count("??") == wrong.intersection(memory.floor).count()
+  expect drawing.count("!!") == wrong.intersection(memory.walls).count()
 }
 
 // Roams up to the tick that leaves its target stuck, and returns the command for that tick.
@@ -96,10 +145,8 @@ fn Session.is_surprised_within(edit self, ticks: Int) -> Bool {
   end = @ticks + ticks
   while @ticks < end {
     for command in wander.next_commands(edit @rng, @frame.view) {
-      memory = @memory
       @tick(command)
-      seen = @frame.view.floor.union(@frame.view.walls)
-      if seen.list().any(at => draw.is_misremembered(memory, @frame, at)) { return true }
+      if @frame.surprises.count() > 0 { return true }
     }
   }
 
