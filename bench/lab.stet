@@ -3,7 +3,7 @@
 // It prints a digest of all that it read, which two builds have to agree on, and logs its times.
 // An argument names the lab's Habit.
 import io
-import maze { Command, Frame, Layout, Maze, Robot, Square }
+import maze { Bearings, Command, Frame, Layout, Maze, Robot, Square }
 import random { Rng }
 import /demo/carve
 import /demo/wander
@@ -27,8 +27,13 @@ fn Table.random_layout(self, edit rng: Rng) -> Layout {
   }
 }
 
-// Whether the lab asks after every tick if the maze is stuck, and whether it cancels when it is.
-type Habit = never_ask | ask | ask_and_cancel
+// What the lab does after every tick.
+type Habit =
+  | never_ask
+  | ask                // It asks whether the maze is stuck.
+  | ask_and_cancel     // And cancels if it is.
+  | bearings           // It asks for the bearings.
+  | plan_and_bearings  // It shows the plan first, so that the bearings need all their searches.
 
 // What the lab has read from its frames, and how long it took to make its own layouts.
 type Record {
@@ -38,6 +43,15 @@ type Record {
   layouts: Int = 0,
   stuck: Int = 0,
   making_layouts: Duration = 0s,
+}
+
+// What the lab has read from the bearings: how often each verdict came, and the total lengths.
+type Tally { verdicts: [Int; 5] = [0; 5], true_steps: Int = 0, remembered_steps: Int = 0 }
+
+fn Tally.add(edit self, bearings: Bearings) {
+  @verdicts[Int(bearings.verdict)] += 1
+  @true_steps += bearings.true_steps
+  if bearings.remembered_steps is some(steps) { @remembered_steps += steps }
 }
 
 fn Record.add(edit self, frame: Frame) {
@@ -52,7 +66,14 @@ fn Record.add(edit self, frame: Frame) {
   }
 }
 
-fn run_trial(table: Table, travel_ticks: Int, seed: Int, habit: Habit, edit record: Record) {
+fn run_trial(
+  table: Table,
+  travel_ticks: Int,
+  seed: Int,
+  habit: Habit,
+  edit record: Record,
+  edit tally: Tally,
+) {
   var rng = random.new(seed)
   robot = Robot { square: Square { x: 1, y: 1 }, heading: :east }
   corner = (table.side - 2) | 1
@@ -76,27 +97,29 @@ fn run_trial(table: Table, travel_ticks: Int, seed: Int, habit: Habit, edit reco
       (commands, next) = (wander.next_commands(edit rng, frame.view), 0)
     }
 
-    if habit != :never_ask and maze.is_stuck() {
+    if habit is :ask | :ask_and_cancel and maze.is_stuck() {
       record.stuck += 1
       if habit == :ask_and_cancel { maze.cancel_postponed() }
     }
 
+    if habit == :plan_and_bearings { maze.show_plan() }
+    if habit is :bearings | :plan_and_bearings { tally.add(maze.bearings()) }
     if tick % ticks_between_cancels == 0 { maze.cancel_postponed() }
   }
 }
 
 fn main() -> u8 {
   habit = Habit.from_name(Env.args().first() else "never_ask")
-    else return io.report(2, "usage: lab [never_ask | ask | ask_and_cancel]")
+    else return io.report(2, "usage: lab [{Habit.all.map(known => known.name).join(" | ")}]")
 
-  var total = 0s, making_layouts = 0s, seed = 0, stuck = List<Int>()
+  var total = 0s, making_layouts = 0s, seed = 0, stuck = List<Int>(), tally = Tally {}
   for table in Table.all {
     for travel_ticks in [4, 12, 32, 120] {
       var record = Record {}
       start = Clock.monotonic()
       for _ in 0..trials_of_each_kind {
         seed += 1
-        run_trial(table, travel_ticks, seed, habit, edit record)
+        run_trial(table, travel_ticks, seed, habit, edit record, edit tally)
       }
 
       taken = Clock.monotonic() - start - record.making_layouts
@@ -110,7 +133,11 @@ fn main() -> u8 {
     }
   }
 
-  if habit != :never_ask { Console.print("stuck: {stuck}") }
+  if habit is :ask | :ask_and_cancel { Console.print("stuck: {stuck}") }
+  if habit is :bearings | :plan_and_bearings {
+    Console.print("bearings: {tally.verdicts} {tally.true_steps} {tally.remembered_steps}")
+  }
+
   Log.line("{total.ms()} ms for the ticks, and {making_layouts.ms()} ms to make the layouts")
   0
 }

@@ -1,10 +1,11 @@
 // Times ticks on the largest table, for a typical run and for the hardest ones that we know of.
-// It also times the hardest question of whether a maze is stuck.
+// It also times the hardest question of whether a maze is stuck, and the longest way home.
 import maze { Command, Layout, Maze, Robot, Square }
 import random
 import /demo/carve
 import /demo/wander
 import ./staircase
+import ./zigzag
 
 const ticks = 200_000
 
@@ -13,6 +14,7 @@ fn main() {
   stand_in_the_open()
   hold_a_long_corridor()
   ask_about_a_staircase()
+  ask_about_a_zigzag()
 }
 
 // The robot wanders through a series of mazes. It would take a long time to leave each changed wall
@@ -77,6 +79,17 @@ fn ask_about_a_staircase() {
   is_stuck = table.is_stuck()
   taken = Clock.monotonic() - start
   Console.print("a staircase off a hall: {taken.ms()} ms to say that is_stuck is {is_stuck}")
+}
+
+fn ask_about_a_zigzag() {
+  table = zigzag.longest_maze()
+  start = Clock.monotonic()
+  bearings = table.bearings()
+  halfway = Clock.monotonic()
+  way = table.true_way_home()
+  end = Clock.monotonic()
+  Console.print("a zigzag: {(halfway - start).micros()} us to say {bearings.verdict.name}")
+  Console.print("a zigzag: {(end - halfway).micros()} us for its way of {way.size - 1} steps")
 }
 
 fn time<E>(name: Str, count: Int, tick: fn(Int) -> maze.Frame fails E) {

@@ -23,8 +23,16 @@ END
 "$program" >"$program.out"
 diff "$program.expected" "$program.out"
 
+expect_one_more_line() {
+  "$program" "$1" >"$program.out"
+  echo "$2" | cat "$program.expected" - | diff - "$program.out"
+}
+
 # Asking after every tick changes no digest. The counts of stuck ticks are those that trying every
 # way of steering finds.
-echo "stuck: [2523, 5338, 9109, 39683, 0, 1243, 815, 465, 0, 0, 0, 125000]" >>"$program.expected"
-"$program" ask >"$program.out"
-diff "$program.expected" "$program.out"
+expect_one_more_line ask "stuck: [2523, 5338, 9109, 39683, 0, 1243, 815, 465, 0, 0, 0, 125000]"
+
+# Nor does asking for bearings, or showing the plan. The verdicts and lengths are those that a plain
+# memory and a plain search give.
+expect_one_more_line bearings "bearings: [859067, 176299, 160494, 7176, 296964] 198615089 15820122"
+expect_one_more_line plan_and_bearings "bearings: [0, 0, 173103, 0, 1326897] 198615089 180768387"

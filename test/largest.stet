@@ -1,8 +1,9 @@
 // Roams the largest table for a long time, with the fastest motors and the slowest, and checks the
-// rules at every tick using only what a caller can see.
-import maze { Frame, Layout, Maze, MazeError, Robot, Square }
+// rules using only what a caller can see. It does so at every tick, except for the ways home.
+import maze { Bearings, Frame, Layout, Maze, MazeError, Robot, Square, Squares }
 import random
 import /bench/staircase
+import /bench/zigzag
 import /demo/carve
 import /demo/wander
 
@@ -13,6 +14,13 @@ fn main() {
 
   var hardest = staircase.stuck_maze()
   if not hardest.is_stuck() { panic("the staircase wasn't stuck") }
+
+  longest = zigzag.longest_maze()
+  check_ways_home(longest)
+  if longest.bearings()
+      != Bearings { verdict: :on_course, true_steps: 2646, remembered_steps: 2646 } {
+    panic("the zigzag's bearings were wrong")
+  }
 }
 
 fn roam(travel_ticks: Int) {
@@ -22,10 +30,13 @@ fn roam(travel_ticks: Int) {
   var frame = table.tick(:wait), started = 0
   for stretch in 0..10_000 {
     if stretch % 500 == 0 { table.cancel_postponed() }
+    if stretch % 1000 == 100 { table.show_plan() }
+    if stretch % 1000 == 900 { table.forget() }
     if table.targets_left() == 0 { table.add_target(carve.random_layout(edit rng, 64, 64)) }
 
     for command in wander.next_commands(edit rng, frame.view) {
       was_moving = frame.walls.moving()
+      wrong = table.misremembered()
       frame = table.tick(command)
       moving = frame.walls.moving()
       started += moving.without(was_moving).count()
@@ -36,10 +47,41 @@ fn roam(travel_ticks: Int) {
       }
 
       if not has_route(frame) { panic("the robot was cut off") }
+
+      // The robot never sees a wall stop, so it was already wrong about all that surprises it.
+      surprises = frame.surprises.found_open.union(frame.surprises.found_closed)
+      if surprises != wrong.intersection(seen) {
+        panic("the surprises weren't the mistakes that the robot saw")
+      }
     }
+
+    if stretch % 20 == 0 { check_ways_home(table) }
   }
 
   if started < 4096 { panic("only {started} walls moved") }
+}
+
+fn check_ways_home(table: Maze) {
+  bearings = table.bearings()
+  if steps_home(table, table.true_way_home(), table.walls.floor) != bearings.true_steps
+      or table.remembered_way_home().map(way => steps_home(table, way, table.memory.floor))
+        != bearings.remembered_steps {
+    panic("a way home wasn't as long as the bearings said")
+  }
+}
+
+// Follows a way from the robot to the exit, and returns its length.
+fn steps_home(table: Maze, way: [Square], floor: Squares) -> Int {
+  if way.first() != table.robot.square or way.last() != table.exit {
+    panic("a way didn't lead home")
+  }
+
+  for i in 1..way.size {
+    stride = (way[i].x - way[i - 1].x).abs() + (way[i].y - way[i - 1].y).abs()
+    if stride != 1 or not floor.has(way[i]) { panic("a way left the floor") }
+  }
+
+  way.size - 1
 }
 
 // A new maze is refused unless it has a route.
