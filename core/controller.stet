@@ -92,6 +92,22 @@ pub type Maze {
     if (old self).needs_a_cancel() { @needs_a_cancel() }
   }
 
+  // The robot only remembers squares of the table, and never takes the exit for a wall.
+  claim @memory.floor.is_within(@walls.area) and @memory.walls.is_within(@walls.area)
+  claim not @memory.walls.has(@exit)
+
+  // Only a tick, the plan or forgetting changes a memory, and never to what a wall is moving
+  // toward.
+  claim every pub method except [tick, show_plan, forget] { @memory == old @memory }
+  claim every pub method {
+    every at: Square {
+      if @memory.at(at) != (old @memory).at(at) {
+        not (@walls.rising.has(at) and @memory.at(at) == :wall)
+          and not (@walls.lowering.has(at) and @memory.at(at) == :floor)
+      }
+    }
+  }
+
 pub type MazeError =
   | travel_ticks_out_of_range
   | robot_not_on_floor
@@ -162,6 +178,7 @@ pub fn Maze.new(layout: Layout, robot: Robot, exit: Square, travel_ticks: Int) -
       and result.robot == robot
       and result.exit == exit
       and result.targets_left() == 0
+      and result.remembers_just_its_view()
   }
 
   claim terminates
@@ -240,16 +257,46 @@ pub fn Maze.view(self) -> View {
   camera.look(@robot, @walls.floor, @walls.area, @exit)
 }
 
+spec fn Maze.remembers_just_its_view(self) -> Bool {
+  @memory.floor == @view().floor and @memory.walls == @view().walls
+}
+
 // Has the robot remember every square as it stands, and a moving wall as it stood before its motor
 // started.
-pub fn Maze.show_plan(edit self) { @memory = Memory.of_plan(@walls) }
+pub fn Maze.show_plan(edit self) {
+  claim every at: Square {
+    @memory.at(at)
+      == if not @walls.area.has(at) {
+        :unknown
+      } else if @walls.is_moving(at) {
+        if @walls.rising.has(at) { :floor } else { :wall }
+      } else {
+        if @walls.level(at) == 0 { :floor } else { :wall }
+      }
+  }
+
+  claim identical(self, Maze { ..old self, memory: @memory })
+
+  @memory = Memory.of_plan(@walls)
+}
 
 // Has the robot forget all but its present view.
-pub fn Maze.forget(edit self) { @memory = Memory.of_view(@view()) }
+pub fn Maze.forget(edit self) {
+  claim @remembers_just_its_view()
+  claim identical(self, Maze { ..old self, memory: @memory })
+
+  @memory = Memory.of_view(@view())
+}
 
 // Returns the known squares that aren't as the robot remembers them. A moving wall counts as
 // closed.
-pub fn Maze.misremembered(self) -> Squares { @memory.mistakes(@walls.floor) }
+pub fn Maze.misremembered(self) -> Squares {
+  claim every at: Square {
+    result.has(at) == (@memory.at(at) == if @walls.floor.has(at) { :wall } else { :floor })
+  }
+
+  @memory.mistakes(@walls.floor)
+}
 
 // Returns a shortest route over the real floor, as its squares from the robot's to the exit. In a
 // tie, each step prefers north, then east, south and west.
@@ -388,6 +435,35 @@ pub simd fn Maze.tick(edit self, command: Command) -> Frame {
     } else {
       @is_at_standstill() and @standstill() == was.standstill()
     }
+  }
+
+  // The robot remembers what it sees, and a square that it bumps into. All other memories stay.
+  claim every at: Square {
+    @memory.at(at)
+      == if result.view.floor.has(at) {
+        :floor
+      } else if result.view.walls.has(at)
+          or (result.has_bumped and at == driven_at and @walls.area.has(at)) {
+            :wall
+          } else {
+            was.memory.at(at)
+          }
+  }
+
+  // All that it learns is true, and is of a square that was at rest all through the tick.
+  claim every at: Square {
+    if @memory.at(at) != was.memory.at(at) {
+      not was.walls.is_moving(at)
+        and not @walls.is_moving(at)
+        and @memory.at(at) == if @walls.floor.has(at) { :floor } else { :wall }
+    }
+  }
+
+  // The surprises are exactly the known squares whose memory has changed.
+  claim every at: Square {
+    result.surprises.found_open.has(at) == (was.memory.at(at) == :wall and @memory.at(at) == :floor)
+      and result.surprises.found_closed.has(at)
+        == (was.memory.at(at) == :floor and @memory.at(at) == :wall)
   }
 
   claim @robot == futures.obeyed(was.robot, command, was.walls.floor)

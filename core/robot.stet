@@ -41,6 +41,7 @@ internal fn Robot.offset(self, ahead: Int, right: Int) -> Square {
 // Returns the square that a command would take the robot to, if nothing were in its way.
 internal fn Robot.destination(self, command: Command) -> Square {
   require @is_in_range()
+  claim result == futures.attempt(self, command).square
 
   match command {
     :forward => @offset(1, 0)
