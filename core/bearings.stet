@@ -1,5 +1,6 @@
 // Says how lost the robot is.
 import ./memory { Memory }
+import ./model/routes { has_route }
 import ./squares { Square, Squares }
 import ./ways
 
@@ -15,6 +16,8 @@ pub type Verdict =
 pub data Bearings { verdict: Verdict, true_steps: Int, remembered_steps: Int? }
 
 internal fn take_bearings(memory: Memory, floor: Squares, robot: Square, exit: Square) -> Bearings {
+  proved require has_route(floor, robot, exit)
+
   true_steps = ways.fewest_steps(floor, robot, exit) else panic("a route always remains")
   remembered_steps = ways.fewest_steps(memory.floor, robot, exit)
   verdict: Verdict = if memory.at(exit) == :unknown {

@@ -11,6 +11,7 @@ import ./memory { Memory, Surprises }
 import ./model/chains { chains_from, could_see, is_exposed }
 import ./model/futures
 import ./model/routes { flooded, has_route }
+import ./model/shortest { is_best_way, is_fewest }
 import ./model/standstills { Standstill }
 import ./robot { Command, Robot }
 import ./route
@@ -301,11 +302,25 @@ pub fn Maze.misremembered(self) -> Squares {
 // Returns a shortest route over the real floor, as its squares from the robot's to the exit. In a
 // tie, each step prefers north, then east, south and west.
 pub fn Maze.true_way_home(self) -> List<Square> {
+  claim is_best_way(result, @walls.floor, @robot.square, @exit)
+  claim every at in result { @walls.level(at) == 0 and not @walls.is_moving(at) }
+  claim never panics
+  claim terminates
+
   ways.shortest(@walls.floor, @robot.square, @exit) else panic("a route always remains")
 }
 
 // Returns the same over the floor that the robot remembers, or none if that has no route.
 pub fn Maze.remembered_way_home(self) -> List<Square>? {
+  claim if result is some(way) {
+    is_best_way(way, @memory.floor, @robot.square, @exit)
+  } else {
+    is_fewest(none, @memory.floor, @robot.square, @exit)
+  }
+
+  claim never panics
+  claim terminates
+
   ways.shortest(@memory.floor, @robot.square, @exit)
 }
 

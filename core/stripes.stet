@@ -72,6 +72,8 @@ pub inline fn Stripes.squares(self) -> Squares {
 }
 
 pub inline fn Stripes.has(self, square: Square) -> Bool {
+  claim result == @set().has(square)
+
   Square { x, y } = square
   0 <= x < max_side and 0 <= y < max_side and has_bit(@stripes[y % 8][y / 8], x)
 }
