@@ -326,6 +326,14 @@ pub fn Maze.remembered_way_home(self) -> List<Square>? {
 
 // Says how lost the robot is, and how many steps each way home takes.
 pub fn Maze.bearings(self) -> Bearings {
+  claim result.are_right(@memory, @walls.floor, @robot.square, @exit)
+
+  // A robot that's on course remembers a way that's as short as any on the real floor.
+  claim if result.verdict == :on_course { result.remembered_steps == result.true_steps }
+  claim never allocates
+  claim never panics
+  claim terminates
+
   take_bearings(@memory, @walls.floor, @robot.square, @exit)
 }
 

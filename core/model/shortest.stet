@@ -53,3 +53,40 @@ pub spec fn is_best_way(way: [Square], floor: Squares, from: Square, to: Square)
     and is_fewest(way.size - 1, floor, from, to)
     and wins_ties(way, floor, from, to)
 }
+
+// Every way of this many steps over the remembered floor crosses a square that isn't really floor.
+pub spec fn are_all_blocked(
+  steps: Int,
+  remembered: Squares,
+  floor: Squares,
+  from: Square,
+  to: Square,
+) -> Bool {
+  opaque
+  every route: Route {
+    if is_way(route.squares, remembered, from, to) and route.squares.size == steps + 1 {
+      any at in route.squares { not floor.has(at) }
+    }
+  }
+}
+
+// A way is open just if it's also a way over the squares that both floors have.
+pub proof fn blocked_ways_are_missed(
+  steps: Int,
+  open_steps: Int?,
+  remembered: Squares,
+  floor: Squares,
+  from: Square,
+  to: Square,
+) {
+  spec open = remembered.intersection(floor)
+
+  require is_fewest(steps, remembered, from, to), is_fewest(open_steps, open, from, to)
+
+  claim are_all_blocked(steps, remembered, floor, from, to) == (open_steps != steps)
+
+  prove every route: Route {
+    is_way(route.squares, open, from, to)
+      == (is_way(route.squares, remembered, from, to) and is_way(route.squares, floor, from, to))
+  }
+}
