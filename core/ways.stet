@@ -3,7 +3,7 @@ part proofs/ways
 
 import cpu/simd512
 import ./model/routes { Route, has_route, is_closed }
-import ./model/shortest as model { has_way_of, is_best_way, is_fewest, is_way, rank, wins_ties }
+import ./model/shortest as model { is_best_way, is_fewest, is_way, rank, wins_ties }
 import ./squares { Square, Squares, max_side, max_squares, squares_where }
 import ./stripes { Stripes }
 
@@ -18,7 +18,6 @@ pub simd fn fewest_steps(floor: Squares, from: Square, to: Square) -> Int? {
   claim terminates
 
   simd512.enable()
-  proof if has_route(floor, from, to) { routes.route_goes_both_ways(floor, from, to) }
   if not (floor.has(from) and floor.has(to)) { return none }
 
   (open, goal) = (Stripes.of(floor), Stripes.only(from))
@@ -64,7 +63,6 @@ pub simd fn shortest(floor: Squares, from: Square, to: Square) -> List<Square>? 
   simd512.enable()
   steps = try fewest_steps(floor, from, to)
   proof fewest_is_ring(spread, steps, from)
-  proof one_step_out(spread, steps)
   proof search_begins(spread)
 
   // Ring n has the floor that's n steps from the end. A square only touches its own ring and the

@@ -26,8 +26,6 @@ proof fn one_step_out(spread: Spread, n: Int) {
         and spread.floor.has(at)
         and (at == spread.to or inner.has(at) or inner.touches(at)))
   }
-
-  unfold spread.near(n)
 }
 
 proof fn near_grows(spread: Spread, n: Int, later: Int) {
@@ -35,11 +33,7 @@ proof fn near_grows(spread: Spread, n: Int, later: Int) {
   claim spread.near(n).is_within(spread.near(later))
   decreases later - n
 
-  if n < later {
-    near_grows(spread, n, later - 1)
-    one_step_out(spread, later - 1)
-    one_step_out(spread, later)
-  }
+  if n < later { near_grows(spread, n, later - 1) }
 }
 
 // The set that a search holds is the next one, once it has added a ring.
@@ -50,9 +44,6 @@ proof fn ring_is_added(spread: Spread, n: Int) {
     spread.near(n + 1).has(at)
       == (spread.near(n).has(at) or (spread.floor.has(at) and spread.near(n).touches(at)))
   }
-
-  one_step_out(spread, n)
-  one_step_out(spread, n + 1)
 }
 
 proof fn search_begins(spread: Spread) {
@@ -60,8 +51,6 @@ proof fn search_begins(spread: Spread) {
   claim spread.near(0) == Squares.of(spread.to)
   claim every at: Square { not spread.near(-1).has(at) }
 
-  one_step_out(spread, -1)
-  one_step_out(spread, 0)
   squares.same_squares(spread.near(0), Squares.of(spread.to))
 }
 
@@ -71,11 +60,7 @@ proof fn way_is_near(spread: Spread, way: [Square], from: Square, i: Int) {
   claim spread.near(way.size - 1 - i).has(way[i])
   decreases way.size - i
 
-  one_step_out(spread, way.size - 1 - i)
-  if i + 1 < way.size {
-    way_is_near(spread, way, from, i + 1)
-    prove way[i + 1].is_beside(way[i])
-  }
+  if i + 1 < way.size { way_is_near(spread, way, from, i + 1) }
 }
 
 spec fn Spread.has_way_within(self, n: Int, from: Square) -> Bool {
@@ -142,14 +127,11 @@ proof fn ring_is_fewest(spread: Spread, n: Int, from: Square) {
 
   near_has_way(spread, n, from)
   far_has_no_way(spread, n - 1, from)
-  prove has_way_of(spread.floor, from, spread.to, n)
 }
 
 proof fn fewest_is_ring(spread: Spread, n: Int, from: Square) {
   require is_fewest(n, spread.floor, from, spread.to)
   claim spread.is_in_ring(n, from) and spread.floor.has(spread.to) and n >= 0
-
-  prove has_way_of(spread.floor, from, spread.to, n)
 
   near_has_way(spread, n - 1, from)
   if not spread.near(n).has(from) { far_has_no_way(spread, n, from) }
@@ -225,11 +207,7 @@ proof fn best_steps_make_best_way(spread: Spread, way: [Square], from: Square) {
   require every i in 1..way.size { spread.is_best_step(way.size - 1 - i, way[i - 1], way[i]) }
   claim is_way(way, spread.floor, from, spread.to) and wins_ties(way, spread.floor, from, spread.to)
 
-  one_step_out(spread, -1)
-  one_step_out(spread, 0)
-  prove every i in 1..way.size { spread.floor.has(way[i]) } by {
-    one_step_out(spread, way.size - 1 - i)
-  }
+  prove every i in 1..way.size { spread.floor.has(way[i]) }
 
   prove every other: Route {
     if is_way(other.squares, spread.floor, from, spread.to) and other.squares.size == way.size {
