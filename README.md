@@ -6,7 +6,7 @@ You steer a camera robot, one command for each tick, while slow motors raise and
 ## Try it
     stet build demo/main.stet -o tmp/demo && tmp/demo
 
-Type `w`, `s`, `a` and `d` to drive, or `r` to let the robot roam, and then press Enter. The demo draws the real table beside the map that the robot remembers, and marks where that has gone wrong. Try `rrr`. It gives up on a stuck target at once, says so, and goes on to a new layout. It gives up on any other if no wall has moved for 200 ticks.
+Type `w`, `s`, `a` and `d` to drive, `r` to let the robot roam, `m` to show it the plan or `f` to have it forget, and then press Enter. The demo draws the real table beside the map that the robot remembers, and marks where that has gone wrong. It also gives the robot's bearings, and counts its surprises since the last drawing. Try `mrrr`. It gives up on a stuck target at once, says so, and goes on to a new layout. It gives up on any other if no wall has moved for 200 ticks.
 
 ## Use it
 Add this folder with `stet add DIR lab/maze`.
@@ -53,6 +53,8 @@ two ahead: wall, old door: height 2
 | `tick(command)` | Takes `:forward`, `:back`, `:turn_left`, `:turn_right` or `:wait`, and returns a Frame. |
 | `cancel(square)`, `cancel_postponed()` | Gives up on one postponed change, or on all of them. |
 | `is_stuck()` | Says whether only a cancel can move the series on. See below. |
+| `show_plan()`, `forget()` | Has the robot remember every square, or nothing but its present view. |
+| `memory`, `misremembered()`, `true_way_home()`, `remembered_way_home()`, `bearings()` | Says what the robot knows, and how lost it is. See below. |
 | `view()`, `targets_left()`, `robot`, `exit`, `walls`, `pending` | Reads the maze between ticks. |
 
 | In a Frame | What it has |
@@ -60,6 +62,7 @@ two ahead: wall, old door: height 2
 | `view` | What the camera sees, 45 degrees to each side and at any distance. `at(ahead, right)` gives `:floor`, `:wall`, `:exit` or `:unseen`, and is all that a participant should be shown. `floor` and `walls` have the same squares in the table's coordinates. |
 | `walls` | `height(square)`, from 0 to `full_height`, and the sets `floor`, `rising` and `lowering`. |
 | `postponed` | `all()` the squares that are waiting, and each one's `reason(square)`: `:in_reach`, `:in_sight` or `:on_last_route`. One that's floor is waiting to rise, and any other to lower. |
+| `surprises` | The squares that this tick found different from what was remembered, as the sets `found_open` and `found_closed`, and their `count()`. |
 | `robot`, `has_bumped`, `is_at_exit`, `targets_left` | Where things stand. |
 
 A set of squares has `has`, `list` and `count`, and its `rows` are 64 bit masks.
@@ -91,21 +94,77 @@ giving up on 1 of this target's changes
 
 A maze is stuck when a change is pending, no wall is moving, and no series of commands would start one. So it isn't stuck while a participant merely lingers. A cancel counts at once, and canceling one change can leave the rest stuck. The maze remembers its answer, so it has to be a `var` or an `edit` parameter, but asking changes nothing that you can see.
 
-Stet refuses `tick`, `view` and `is_stuck` in a program that says `must not panic`, though none of them can panic. Instead, write `must only panic explicitly`, and give the calling function `claim never panics except ["deep recursion"]`. The camera recurses at most 64 deep.
+## How lost is the participant?
+The maze keeps what its robot remembers, so a trial can show the plan, steer, and report surprises and bearings:
+
+```stet
+import lab/maze { Command, Layout, Maze, Robot, Square }
+
+fn main() {
+  start = Layout.parse("....##\n###.##\n###...\n###.##\n###...")
+  robot = Robot { square: Square { x: 0, y: 0 }, heading: :east }
+  var table = Maze.new(start, robot, Square { x: 4, y: 4 }, travel_ticks: 1)
+
+  // The participant studies the plan, and then the door at (3, 3) is swapped for one at (5, 3).
+  table.show_plan()
+  table.add_target(Layout.parse("....##\n###.##\n###...\n#####.\n###..."))
+
+  to_old_door: List<Command> = [:forward, :forward, :forward, :turn_right]
+  to_new_door: List<Command> = [:forward, :forward, :turn_left]
+  for command in to_old_door + to_new_door {
+    surprises = table.tick(command).surprises
+    now = table.bearings()
+    remembered = if now.remembered_steps is some(steps) { "{steps}" } else { "none" }
+    Console.print("{command}: {now.verdict}, true way {now.true_steps}, remembered {remembered}")
+    for at in surprises.found_closed.list() { Console.print("  found ({at.x}, {at.y}) closed") }
+    for at in surprises.found_open.list() { Console.print("  found ({at.x}, {at.y}) open") }
+  }
+}
+```
+```text
+forward: on_course, true way 7, remembered 7
+forward: misled, true way 8, remembered 6
+forward: misled, true way 7, remembered 5
+turn_right: lost, true way 7, remembered none
+  found (3, 3) closed
+forward: lost, true way 6, remembered none
+forward: lost, true way 5, remembered none
+turn_left: on_course, true way 5, remembered 5
+  found (5, 3) open
+```
+
+`memory.at(square)` is `:floor`, `:wall` or `:unknown`, and `memory.floor` and `memory.walls` have the same as sets. The robot remembers its first view, each tick's view, and any wall that it bumps, forward or back. The plan has a moving wall as it stood before its motor started. `misremembered()` gives the known squares that it has wrong, with a moving wall counted as closed.
+
+`true_way_home()` is a shortest route over the real floor, as its squares from the robot's to the exit. `remembered_way_home()` is the same over remembered floor, or none. In a tie, each step prefers north, then east, south and west. `bearings()` gives their lengths in steps, and the first of these verdicts that applies:
+
+| Verdict | When |
+|-|-|
+| `:exploring` | The exit's square is unknown. |
+| `:lost` | There's no remembered way. |
+| `:misled` | Every shortest route over remembered floor crosses a square that's closed now. |
+| `:roundabout` | The true way is shorter than the remembered one. |
+| `:on_course` | Otherwise. A shortest remembered route is open, though it may not be the one that wins the tie. |
+
+## In a program that mustn't panic
+Stet refuses `Maze.new`, `tick`, `view`, `forget`, `is_stuck`, `true_way_home` and `bearings` in a program that says `must not panic`, though none of them can panic. Instead, write `must only panic explicitly`, and give the calling function `claim never panics except ["deep recursion"]`. The camera recurses at most 64 deep.
 
 ## Speed
-A lab's batch of 300 trials, with 5,000 ticks in each, takes about 1 s on one core with AVX-512, or 1.5 s with AVX2. That's 0.7 or 1 µs a tick, and includes listing every moving wall and postponed change in every frame. The whole program fits in about 300 KB. bench/lab.stet is that batch.
+A lab's batch of 300 trials, with 5,000 ticks in each, takes about 1.1 s on one core with AVX-512, or 1.6 s with AVX2. That's 0.7 or 1.1 µs a tick, and includes listing every moving wall and postponed change in every frame. It also includes remembering, which adds up to 4% with AVX-512 and 7% with AVX2. The whole program fits in about 300 KB. bench/lab.stet is that batch.
 
-On a 63 by 63 maze a tick alone takes 0.4 to 0.8 µs, however slow the motors are, and in an open hall with the slowest motors it takes 1.5 µs. The hardest tick that we know of takes about 130 µs, to find that 2,000 walls are all on the last route. bench/main.stet measures these.
+On a 63 by 63 maze a tick alone takes 0.5 to 0.9 µs, however slow the motors are, and in an open hall with the slowest motors it takes 1.5 µs. The hardest tick that we know of takes about 130 µs, to find that 2,000 walls are all on the last route. bench/main.stet measures these.
 
-With `is_stuck()` after every tick, the batch takes about 1.1 s with AVX-512 (`lab ask`), since the maze only searches again once a wall has started or something is canceled. If the lab also cancels whenever it's stuck, that's about 5 s (`lab ask_and_cancel`). Most of it goes to 25 trials whose motors are so slow that a new target is stuck at every tick.
+With `is_stuck()` after every tick, the batch takes about 1.2 s with AVX-512 (`lab ask`), since the maze only searches again once a wall has started or something is canceled. If the lab also cancels whenever it's stuck, that's about 5 s (`lab ask_and_cancel`). Most of it goes to 25 trials whose motors are so slow that a new target is stuck at every tick.
 
-The slowest single answer that we could find on 64 by 64 takes about 60 ms, and took up to 130 ms on a busy machine. It's for a table that was built to be slow, in bench/staircase.stet, and bench/main.stet times it. The slowest on a random table took about 10 ms.
+The slowest single answer from `is_stuck` that we could find on 64 by 64 takes about 60 ms, and took up to 130 ms on a busy machine. It's for a table that was built to be slow, in bench/staircase.stet, and bench/main.stet times it. The slowest on a random table took about 10 ms.
 
-A Frame is about 9 KB, so lend it to your functions and copy it only to keep it.
+With `bearings()` after every tick, the batch takes about 2.7 s with AVX-512, or 5.6 s with AVX2 (`lab bearings`). If the plan is shown before each answer, so that it needs all three of its searches, that's about 5 s or 11 s (`lab plan_and_bearings`).
+
+The slowest single answer about the way home that we could find on 64 by 64 takes about 55 µs with AVX-512, or 125 µs with AVX2. That's for the bearings or for either way, and the time goes by the number of steps. The table is in bench/zigzag.stet, with a way of 2,646 steps, and bench/main.stet times it.
+
+A Frame is about 10 KB, so lend it to your functions and copy it only to keep it.
 
 ## What's proved
-These hold for every table, every series of targets and cancels, and every way of steering. The claims are on `Maze` and its methods, in core/controller.stet. core/model/ says what they mean by a route, by steering, by sight and by being stuck.
+These hold for every table, every series of targets and cancels, and every way of steering. The claims are on `Maze` and its methods, in core/controller.stet. core/model/ says what they mean by a route, by a shortest way, by steering, by sight and by being stuck.
 
 **The way home**
 - The robot always has a route to the exit over `walls.floor`. Every square of that set has height 0 and no running motor.
@@ -130,10 +189,22 @@ These hold for every table, every series of targets and cancels, and every way o
 - It's never stuck while a wall is moving or nothing is pending, and adding a target doesn't change the answer.
 - Asking changes nothing in the maze but the answer that it remembers. That the frames are the same either way is only tested.
 
+**Memory**
+- A new maze, or one that has just forgotten, remembers exactly its view. The plan gives every square of the table as it stands, and a moving wall as it stood before its motor started.
+- A tick has the robot remember its view, and a square of the table that it bumped as a wall. All other memories stay, and all that it learns is true and at rest.
+- No other call changes a memory, and none changes it to what a moving wall is about to be.
+- A tick's surprises are exactly the known squares whose memory it changed, each in the right set. `misremembered` gives exactly the known squares that are wrong, with a moving wall counted as closed.
+- Showing the plan and forgetting change nothing in the maze but the memory.
+
+**Bearings**
+- The true way leads from the robot to the exit over floor that's flat and at rest, and no route is shorter. The remembered way is a shortest route over remembered floor, and is none only if there's no such route.
+- Wherever an equally short route parts from either way, the way takes the step that comes first of north, east, south and west.
+- The bearings have those two lengths, and the first verdict that applies. If it's `:on_course`, the lengths are equal.
+
 **The rest**
 - The robot does what each command says, unless that would take it off the floor. The frame's robot, bump, walls and count of targets are the maze's own.
 - `Layout.from_wall_rows` accepts every table of 1 to 64 squares a side, unless a mask has a wall beyond its width. It gives floor just where its masks have no wall.
-- Nothing in the package panics, unless you call `add` or `remove` on a set with a square outside 64 by 64. A tick, `is_stuck` and `Maze.new` always end, and the first two never allocate.
+- Nothing in the package panics, unless you call `add` or `remove` on a set with a square outside 64 by 64. A tick, `is_stuck`, `bearings`, `Maze.new` and the two ways home always end, and the first three never allocate.
 
 The controller remembers some things in order to skip a search or a forecast. It's proved that they're true after every call, so all of the above includes them.
 
@@ -141,12 +212,12 @@ The controller remembers some things in order to skip a search or a forecast. It
 These are compared with plain versions, in random games and on random tables:
 - The view matches exact geometry, so it misses nothing and has nothing that's in a shadow.
 - As few walls as possible are held for the route. The proof only says that each of them is needed, given the others.
-- `Layout.parse` reads a drawing rightly, and a set's `list`, `count` and `first` agree with `has`.
+- `Layout.parse` reads a drawing rightly, a set's `list`, `count` and `first` agree with `has`, and `Surprises.count` counts both its sets.
 
-Random games also tick a maze that's asked whether it's stuck beside one that never is, and expect the same frames.
+Random games also tick a maze that's asked whether it's stuck beside one that never is, and expect the same frames. Others tick one that's shown the plan, forgets and is asked for bearings beside one that's left alone, and expect only the surprises to differ.
 
 Examples check which error a bad maze, target or layout gets.
 
 A proof shares the mistakes of its definitions. So tests/rules.tests also checks every rule at every tick against a model that shares nothing with core/model/, and tries every way of steering for motors of up to three ticks. tests/same.tests compares each frame with an untuned controller's, on tables of every size. tests/stuck.tests compares `is_stuck` with what ticking copies of the maze into every pose finds.
 
-The proofs are of the source. test/lab.sh runs the lab's batch through an optimized build, and expects the untuned controller's totals, whether or not it asks after every tick. test/largest.stet checks the route and the unseen motion through long runs on the largest table.
+The proofs are of the source. test/lab.sh runs the lab's batch through an optimized build, and expects the untuned controller's totals, whether or not it asks after every tick, and a plain search's totals for the bearings. test/largest.stet checks the route, the unseen motion, the surprises and the ways home through long runs on the largest table.
