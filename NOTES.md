@@ -35,12 +35,11 @@ None.
 - So a maze isn't stuck before a tick has begun its target, or while a wall is moving, even if it will be once that wall stops.
 - A cancel counts at once, with no tick between, and can make a maze stuck as well as free it. Adding a target changes nothing about the answer.
 - A caller that never asks whether it's stuck pays nothing for it. One that asks after every tick still gets through the lab's batch in seconds.
-- The robot remembers each square as floor, a wall or unknown. It starts with its first view, and each tick adds that tick's view. A bump, forward or back, teaches that the square is a wall, but the rim teaches nothing, and a square off the table is always unknown.
-- The plan replaces every memory, and has a moving wall as it stood before its motor started. Forgetting leaves just the present view, so it also drops a wall that the robot has just backed into. Neither causes a surprise.
-- A moving wall counts as closed, both for what's misremembered and for the ways home. So the plan leaves a rising wall misremembered. An unknown square is never misremembered.
-- A surprise is a square found open or found closed. A first sight is none, nor is a wall that changed and changed back unseen.
-- A way home is a shortest route, as its squares from the robot's to the exit, both included. Its length is in steps, and turns don't count. In a tie, each step prefers north, then east, south and west. The remembered way uses only remembered floor, so it may not exist.
-- The verdict is the first that applies: exploring if the exit's square is unknown, lost if there's no remembered way, misled if every shortest remembered route crosses a closed square, roundabout if the true way is shorter, and else on course. So a robot can be on course while the one remembered way that the maze gives is blocked.
+- Bumping the rim teaches nothing, and a square off the table is always unknown.
+- Forgetting leaves just the present view, so it also drops a wall that the robot has just backed into.
+- A moving wall counts as closed, but the plan has it as it stood before. So the plan leaves a rising wall misremembered.
+- A first sight is no surprise, nor is a wall that changed and changed back unseen. Showing the plan and forgetting cause none.
+- A way home has both of its ends, and turns don't count in its length. At the exit it's one square, of 0 steps.
 - Remembering adds at most a fifth to the time of the lab's batch. With bearings after every tick, the batch takes under half a minute.
 - Each of the demo's drawings says the verdict, both lengths and the surprises since the last drawing, in which a square counts each time that it surprises. `m` and `f` take no tick. Both maps mark the exit, even while the robot doesn't know its square.
 - The demo gives up on a stuck target at once, and says so the next time that it draws. It gives up on any other once no wall has moved for 200 ticks.
