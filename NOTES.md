@@ -1,22 +1,25 @@
 # Notes
 
 ## Open questions about the spec
-None.
+- Should a carry be allowed to break rules 1 to 3? Its ticket allows any floor square, but some have no route to the exit, and from some the robot could see or touch a moving wall. The rules win, so those carries are refused.
 
 ## Rules that must always hold
 1. The robot always has a route to the exit, even if every moving wall counts as closed.
-2. The robot never sees a wall move, however it is steered.
+2. The robot never sees a wall move, however it is steered or carried.
 3. The robot never touches a moving wall, and is never inside a wall.
 4. A postponed change is never forgotten. Every tick reports it until it starts or is canceled, and a wall that starts goes all the way.
 5. Layouts are built in the order given, and a change starts on the first tick that nothing holds it back.
 6. The view has what the camera could see, and nothing that is behind a wall.
-7. If the maze says that it's stuck, no wall moves again until the caller cancels something, however the robot is steered.
+7. If the maze says that it's stuck, no wall moves again until the caller cancels something, however the robot is steered or carried.
 8. If a change is pending and the maze says that it isn't stuck, then a wall is moving, or some steering starts one.
 9. Every frame is the same whether the caller asks or not. The maze never cancels by itself.
 10. A memory changes only when the robot sees or bumps that square, is shown the plan, or forgets. It never gives away a move that hasn't finished.
 11. A tick's surprises are exactly the known squares whose memory that tick changed.
 12. The true way home runs only over floor that's at rest, and no route is shorter.
 13. What the robot remembers has no effect on what it sees, on when a wall starts, or on whether the maze is stuck. Asking about it changes nothing that a caller can see.
+14. A carry moves no wall, and neither starts nor drops a change.
+15. A carry teaches the robot its new view and nothing else. Its surprises are exactly the known squares whose memory it changed.
+16. A refused carry changes nothing.
 
 ## Other rules that a user would notice
 - In a tick the robot moves first, then the motors run, and then new ones start. So a wall is listed as moving, and counts as closed, one frame before its height changes.
@@ -41,5 +44,7 @@ None.
 - A first sight is no surprise, nor is a wall that changed and changed back unseen. Showing the plan and forgetting cause none.
 - A way home has both of its ends, and turns don't count in its length. At the exit it's one square, of 0 steps.
 - Remembering adds at most a fifth to the time of the lab's batch. With bearings after every tick, the batch takes under half a minute.
+- A carry is refused for a moving wall only if the robot could touch or see it in the ticks that its motor has left. Sight is judged as it is for starting a wall, so a bent chain of floor counts. Even the exit, or the robot's own square with another heading, can be refused that way.
+- A carry may set the robot on a pending square, or in sight of one. That change then waits as it would if the robot had driven there.
 - Each of the demo's drawings says the verdict, both lengths and the surprises since the last drawing, in which a square counts each time that it surprises. `m` and `f` take no tick. Both maps mark the exit, even while the robot doesn't know its square.
 - The demo gives up on a stuck target at once, and says so the next time that it draws. It gives up on any other once no wall has moved for 200 ticks.
