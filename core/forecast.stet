@@ -1,5 +1,5 @@
 // Tells which pending squares the robot could touch or see before a motor that starts now would
-// stop.
+// stop, and whether it could catch a wall that's already moving.
 part proofs/forecast
 
 import cpu/simd512
@@ -177,4 +177,27 @@ pub simd fn hidden(robot: Robot, floor: Squares, ticks: TravelTicks, wanted: Squ
 
   proof light_is_sight(ahead, future, ticks)
   unreached.without(light.sight(ahead, floor, unreached))
+}
+
+// Says whether the robot could touch or see any moving wall before it stops, if it were in this
+// pose. Motors start at different ticks, so those that stop together get a forecast of their own,
+// over the floor that's open by then.
+pub fn could_catch_a_wall(robot: Robot, walls: Walls) -> Bool {
+  require robot.is_in_range()
+  proved require walls.floor.has(robot.square)
+  claim result == any at: Square { walls.is_moving(at) and walls.could_be_caught(robot, at) }
+  claim never panics
+  claim terminates
+
+  if walls.are_at_rest() { return false }
+
+  var open = copy walls.floor
+  for ticks in 1..walls.full_height + 1 {
+    stopping = walls.stopping_in(ticks)
+    if stopping.is_empty() { continue }
+    if not stopping.without(hidden(robot, open, ticks, stopping)).is_empty() { return true }
+    open = open.union(stopping.intersection(walls.lowering))
+  }
+
+  false
 }

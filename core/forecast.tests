@@ -41,3 +41,32 @@ test "a square that's long been in sight is hidden as soon as the robot drives o
     expect found.in_sight.is_empty() == (x == 8)
   }
 }
+
+test "a moving wall can only be caught in the ticks that it has left" {
+  var walls = Walls.new(Layout.parse(each("......", "#.....")), 3)
+  walls.start(Squares.of(Square { x: 0, y: 0 }))
+  (far_end, beside) = (Square { x: 5, y: 0 }, Square { x: 1, y: 0 })
+  for ticks_left in reverse 0..4 {
+    // Turning around takes two ticks, and a quarter turn or a step back takes one.
+    expect could_catch_a_wall(Robot { square: far_end, heading: :east }, walls) == (ticks_left >= 2)
+    for robot in [
+      Robot { square: far_end, heading: :north },
+      Robot { square: beside, heading: :east },
+    ] {
+      expect could_catch_a_wall(robot, walls) == (ticks_left >= 1)
+    }
+
+    _ = walls.advance()
+  }
+}
+
+test "a lowering wall that stops first can uncover another, and a rising one can't" {
+  robot = Robot { square: Square { x: 0, y: 0 }, heading: :west }
+  is_lowering = each(true, false)
+  var walls = Walls.new(Layout.parse(if is_lowering { "...#..." } else { "......." }), 2)
+  walls.start(Squares.of(Square { x: 3, y: 0 }))
+  _ = walls.advance()
+  expect not could_catch_a_wall(robot, walls)
+  walls.start(Squares.of(Square { x: 6, y: 0 }))
+  expect could_catch_a_wall(robot, walls) == is_lowering
+}

@@ -144,6 +144,24 @@ internal spec fn Walls.ticks_left(self, at: Square) -> Int {
   }
 }
 
+// Returns the moving walls whose motors have just this many ticks left to run.
+internal fn Walls.stopping_in(self, ticks: TravelTicks) -> Squares {
+  require ticks <= @full_height
+  claim every at: Square {
+    result.has(at) == (@is_moving(at) and @ticks_left(at) == ticks)
+  }
+
+  (if_rising, if_lowering) = (u8(@full_height - ticks), u8(ticks))
+  var stopping = Squares {}
+  for y in 0..max_side {
+    row = @heights[y]
+    stopping.rows[y] = (@rising.rows[y] & masks.bitmask_x64(x => row[x] == if_rising))
+      | (@lowering.rows[y] & masks.bitmask_x64(x => row[x] == if_lowering))
+  }
+
+  stopping
+}
+
 // Whether a square is floor now, or will be once the motors have run for this many ticks.
 internal spec fn Walls.is_floor_after(self, ticks: Int, at: Square) -> Bool {
   @floor.has(at) or (@lowering.has(at) and @level(at) <= ticks)

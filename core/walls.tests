@@ -8,7 +8,7 @@ test "a wall moves a step in each tick, and is closed until it's all the way dow
   for tick in 0..ticks {
     expect walls.height(west) == tick and walls.height(east) == ticks - tick
     expect walls.rising.list() == [west] and walls.lowering.list() == [east]
-    expect walls.floor.is_empty()
+    expect walls.floor.is_empty() and walls.stopping_in(ticks - tick) == walls.area
     expect walls.advance() == (tick == ticks - 1)
   }
 
@@ -21,6 +21,7 @@ test "motors that start at different ticks stop at different ticks" {
   walls.start(Layout.parse(".#").floor)
   expect not walls.advance()
   walls.start(Layout.parse("#.").floor)
+  expect walls.stopping_in(1).list() == [west] and walls.stopping_in(2).list() == [east]
   expect not walls.advance()
   expect walls.moving().list() == [east] and walls.height(west) == 2 and walls.height(east) == 1
 }
