@@ -33,6 +33,10 @@ pub type Postponed = controller.Postponed
 pub type Reason = controller.Reason
 pub type Surprises = memory.Surprises
 
+// What a carry returns, or why it's refused.
+pub type Arrival = controller.Arrival
+pub type CarryError = controller.CarryError
+
 // What the robot knows, and how lost it is.
 pub type Memory = memory.Memory
 pub type Belief = memory.Belief

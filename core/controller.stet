@@ -34,7 +34,7 @@ pub type Maze {
   queue: Deque<Squares> = Deque(),
 
   // Squares that every route to the exit is known to cross, which saves searching again at each
-  // tick. Only a wall that opens, or the robot's getting to one of them, can change that.
+  // tick. Only a wall that opens, a carry, or the robot's getting to one of them can change that.
   chokepoints: Squares = Squares {},
 
   // Floor that's known to lead to the exit without crossing a pending square, so that a search can
@@ -43,8 +43,8 @@ pub type Maze {
 
   forecaster: Forecaster = Forecaster.new(),
 
-  // What `is_stuck` last found by searching. The robot can always go back to where it was, so only
-  // a wall that starts, or a cancel, can change that.
+  // What `is_stuck` last found by searching. The robot can always go back to where it was, even
+  // after a carry, so only a wall that starts, or a cancel, can change that.
   known_stuck: Bool? = none,
 } where robot.is_in_range()
   // The robot is always on floor, and the exit never closes.
@@ -57,8 +57,10 @@ pub type Maze {
     if @pending.has(at) { @walls.area.has(at) and not @walls.is_moving(at) }
   }
 
-  // Only a tick moves the robot or a wall, and only a tick or a cancel takes a change off the list.
-  claim every pub method except [tick] { @robot == old @robot and @walls == old @walls }
+  // Only a tick moves a wall, and only a tick or a carry moves the robot. Only a tick or a cancel
+  // takes a change off the list.
+  claim every pub method except [tick] { @walls == old @walls }
+  claim every pub method except [tick, carry] { @robot == old @robot }
   claim every pub method except [tick, cancel, cancel_postponed] { @pending == old @pending }
 
   // The table, its exit and the speed of its motors never change.
@@ -97,9 +99,9 @@ pub type Maze {
   claim @memory.floor.is_within(@walls.area) and @memory.walls.is_within(@walls.area)
   claim not @memory.walls.has(@exit)
 
-  // Only a tick, the plan or forgetting changes a memory, and never to what a wall is moving
-  // toward.
-  claim every pub method except [tick, show_plan, forget] { @memory == old @memory }
+  // Only a tick, a carry, the plan or forgetting changes a memory, and never to what a wall is
+  // moving toward.
+  claim every pub method except [tick, carry, show_plan, forget] { @memory == old @memory }
   claim every pub method {
     every at: Square {
       if @memory.at(at) != (old @memory).at(at) {
@@ -124,6 +126,20 @@ MazeError is Shown {
       :exit_not_on_floor => "the exit has to be floor in every layout"
       :no_route => "the robot has to start with a route to the exit"
       :wrong_size => "a target has to be the same size as the table"
+    }
+  }
+}
+
+// Why a carry is refused. If several apply, it's the first of them.
+pub type CarryError = off_table | not_floor | no_route | could_catch_a_wall
+
+CarryError is Shown {
+  fn text(self) -> Text {
+    match self {
+      :off_table => "the robot can't be set down off the table"
+      :not_floor => "the robot can't be set down on a wall, even one that's moving"
+      :no_route => "the robot would have no route to the exit from there"
+      :could_catch_a_wall => "the robot could see or touch a moving wall from there before it stops"
     }
   }
 }
@@ -167,6 +183,9 @@ pub data Frame {
   // This counts the target that's being built.
   targets_left: Int,
 }
+
+// What the robot finds once it's been set down.
+pub data Arrival { view: View, surprises: Surprises }
 
 // A wall takes travel_ticks to rise or to lower, and the robot takes one to cross a square.
 pub fn Maze.new(layout: Layout, robot: Robot, exit: Square, travel_ticks: Int) -> Maze
@@ -287,6 +306,24 @@ pub fn Maze.forget(edit self) {
   claim identical(self, Maze { ..old self, memory: @memory })
 
   @memory = Memory.of_view(@view())
+}
+
+// Sets the robot down in another pose, without a tick. It sees nothing on the way, and then
+// remembers its new view.
+pub fn Maze.carry(edit self, to: Robot) -> Arrival fails CarryError {
+  if not @walls.area.has(to.square) { fail :off_table }
+  if not @walls.floor.has(to.square) { fail :not_floor }
+  if not route.are_joined(@walls.floor, to.square, @exit) { fail :no_route }
+  if forecast.could_catch_a_wall(to, @walls) { fail :could_catch_a_wall }
+
+  // The chokepoints and the forecasts were only true of a robot that goes a step at a time.
+  @robot = to
+  @chokepoints = Squares {}
+  @forecaster = Forecaster.new()
+
+  view = @view()
+  surprises = @memory.learn(view.floor, view.walls)
+  Arrival { view, surprises }
 }
 
 // Returns the known squares that aren't as the robot remembers them. A moving wall counts as

@@ -9,7 +9,7 @@ pub type Belief = unknown | floor | wall
 pub type Memory { pub readonly floor: Squares, pub readonly walls: Squares }
   claim every at: Square { not (@floor.has(at) and @walls.has(at)) }
 
-// The squares that a tick found different from what was remembered.
+// The squares that a tick or a carry found different from what was remembered.
 pub data Surprises { found_open: Squares, found_closed: Squares }
 
 pub fn Surprises.count(self) -> Int { @found_open.count() + @found_closed.count() }
@@ -38,7 +38,7 @@ internal fn Memory.mistakes(self, floor: Squares) -> Squares {
   @floor.without(floor).union(@walls.intersection(floor))
 }
 
-// Takes in the floor and the walls that a tick has found.
+// Takes in the floor and the walls that a tick or a carry has found.
 internal inline fn Memory.learn(edit self, floor: Squares, walls: Squares) -> Surprises {
   proved require every at: Square { not (floor.has(at) and walls.has(at)) }
   claim every at: Square {

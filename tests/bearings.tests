@@ -1,17 +1,13 @@
 // Checks the ways home and the bearings. tests/rules.tests does so in random games.
-import /maze { Maze, Square, Verdict }
-import ./drawn { drive_unsurprised, layout_of, maze_of, new_door_table, old_door_table, origin }
+import /maze { Square }
+import ./drawn {
+  bearings_of, drive_unsurprised, layout_of, maze_of, new_door_table, old_door_table, origin,
+}
 
 const old_door = Square { x: 3, y: 3 }
 const new_door = Square { x: 5, y: 3 }
 
 fn way_of(places: [(Int, Int)]) -> List<Square> { places.map(((x, y)) => Square { x, y }) }
-
-// The verdict, and then the lengths of the true way and the remembered one.
-fn bearings_of(maze: Maze) -> (Verdict, Int, Int?) {
-  bearings = maze.bearings()
-  (bearings.verdict, bearings.true_steps, bearings.remembered_steps)
-}
 
 test "the true way goes around a wall that has just started, and the remembered way doesn't" {
   var maze = maze_of(".../.#./.#./...", Square { x: 2, y: 3 }, 1, [])

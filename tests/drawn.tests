@@ -1,5 +1,5 @@
-// Makes mazes from one-line drawings, in which a slash separates the rows.
-import /maze { Command, Layout, Maze, Robot, Square }
+// Makes mazes from one-line drawings, in which a slash separates the rows, and reads them back.
+import /maze { Belief, Command, Layout, Maze, Robot, Square, Verdict }
 
 pub const origin = Square { x: 0, y: 0 }
 
@@ -19,4 +19,23 @@ pub fn maze_of(rows: Str, exit: Square, travel_ticks: Int, targets: [Str]) -> Ma
 
 pub fn drive_unsurprised(edit maze: Maze, commands: [Command]) {
   for command in commands { expect maze.tick(command).surprises.count() == 0 }
+}
+
+table symbol(belief: Belief) -> Str {
+  :unknown => "?"
+  :floor   => "."
+  :wall    => "#"
+}
+
+pub fn drawing_of(maze: Maze, belief_at: fn(Square) -> Belief) -> Text {
+  rows = maze.walls.area.list().chunks_by(square => square.y)
+  rows.map(row => row.map(square => symbol(belief_at(square))).join("")).join("/")
+}
+
+pub fn remembered(maze: Maze) -> Text { drawing_of(maze, square => maze.memory.at(square)) }
+
+// The verdict, and then the lengths of the true way and the remembered one.
+pub fn bearings_of(maze: Maze) -> (Verdict, Int, Int?) {
+  bearings = maze.bearings()
+  (bearings.verdict, bearings.true_steps, bearings.remembered_steps)
 }

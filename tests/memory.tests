@@ -3,19 +3,8 @@
 import random
 import /demo/carve
 import /demo/wander
-import /maze { Belief, Command, Frame, Maze, Robot, Square }
-import ./drawn { new_door_table, drive_unsurprised, maze_of, origin, old_door_table }
-
-table symbol(belief: Belief) -> Str {
-  :unknown => "?"
-  :floor   => "."
-  :wall    => "#"
-}
-
-fn remembered(maze: Maze) -> Text {
-  rows = maze.walls.area.list().chunks_by(square => square.y)
-  rows.map(row => row.map(square => symbol(maze.memory.at(square))).join("")).join("/")
-}
+import /maze { Command, Frame, Maze, Robot, Square }
+import ./drawn { new_door_table, drive_unsurprised, maze_of, origin, old_door_table, remembered }
 
 test "the robot remembers what it has seen or been shown, until it forgets" {
   var maze = maze_of("...#./##.#./##.#./##...", Square { x: 4, y: 0 }, 2, [])
