@@ -1,4 +1,4 @@
-// Checks what a carry does, and when it's refused.
+// Checks what a carry does, and when it's refused. tests/rules.tests does so in random games.
 import /maze { CarryError, Command, Heading, Maze, Robot, Square, View }
 import ./drawn {
   bearings_of, drawing_of, drive_unsurprised, layout_of, maze_of, new_door_table, old_door_table,

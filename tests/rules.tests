@@ -1,6 +1,9 @@
 // Plays random games beside a plain model of the table, and checks each rule at every tick.
 import random { Rng }
-import /maze { Bearings, Command, Frame, Layout, Maze, Reason, Robot, Square, Verdict }
+import /maze {
+  Bearings, CarryError, Command, Frame, Layout, Maze, Reason, Robot, Square, Surprises, Verdict,
+  View,
+}
 import ./plain
 import ./samples
 
@@ -88,18 +91,52 @@ fn Table.check_report(self, frame: Frame) {
   expect frame.targets_left == @targets.size + Int(not @is_settled())
 
   floor = @floor()
-  walls = @squares.filter(square => not floor.has(square))
   for square in @squares {
     expect frame.walls.height(square) == @heights.get(square)
     expect frame.walls.floor.has(square) == floor.has(square)
     expect frame.walls.rising.has(square) == (@motors.get(square) == 1)
     expect frame.walls.lowering.has(square) == (@motors.get(square) == -1)
+  }
 
+  @check_view(frame.view)
+}
+
+fn Table.check_view(self, view: View) {
+  floor = @floor()
+  walls = @squares.filter(square => not floor.has(square))
+  for square in @squares {
     is_seen = plain.sees(@robot, square, walls)
-    expect frame.view.floor.has(square) == (is_seen and floor.has(square))
-    expect frame.view.walls.has(square) == (is_seen and not floor.has(square))
+    expect view.floor.has(square) == (is_seen and floor.has(square))
+    expect view.walls.has(square) == (is_seen and not floor.has(square))
     expect not (is_seen and @motors.has(square))
   }
+}
+
+// Runs the motors to their ends, and tries every command at every tick on the way.
+fn Table.could_catch_a_wall(self, robot: Robot) -> Bool {
+  var future = copy self, poses = Set.of([robot])
+  while not future.motors.is_empty() {
+    (moving, floor) = (Set.of(future.motors.keys()), future.floor())
+    for pose in poses.keys() {
+      for command in Command.all {
+        next = plain.attempt(pose, command)
+        if moving.has(next.square) { return true }
+        if floor.has(next.square) { _ = poses.add(next) }
+      }
+    }
+
+    if poses.any(pose => plain.might_see(pose, floor).has_any(moving)) { return true }
+    _ = future.move(:wait)
+  }
+
+  false
+}
+
+fn Table.reason_to_refuse(self, to: Robot) -> CarryError? {
+  if not @squares.has(to.square) { return :off_table }
+  if not @floor().has(to.square) { return :not_floor }
+  if not plain.has_route(@floor(), to.square, @exit) { return :no_route }
+  if @could_catch_a_wall(to) { :could_catch_a_wall } else { none }
 }
 
 // Remembers each square in view, and the one that was bumped into if that's on the table.
@@ -153,12 +190,12 @@ fn Table.check_ways_home(self, maze: Maze) {
   expect maze.bearings() == Bearings { verdict, true_steps: true_way.size - 1, remembered_steps }
 }
 
-fn Table.check_surprises(self, frame: Frame, memory_before: Map<Square, Bool>) {
+fn Table.check_surprises(self, surprises: Surprises, memory_before: Map<Square, Bool>) {
   changed =
     @squares.filter(at => memory_before.has(at) and memory_before.get(at) != @memory.get(at))
-  expect frame.surprises.found_open.list() == changed.filter(at => @memory.get(at) == true)
-  expect frame.surprises.found_closed.list() == changed.filter(at => @memory.get(at) == false)
-  expect frame.surprises.count() == changed.size
+  expect surprises.found_open.list() == changed.filter(at => @memory.get(at) == true)
+  expect surprises.found_closed.list() == changed.filter(at => @memory.get(at) == false)
+  expect surprises.count() == changed.size
 }
 
 type Game { maze: Maze, table: Table, width: Int, height: Int }
@@ -185,9 +222,29 @@ fn Game.tick(edit self, command: Command) {
   @table.check_report(frame)
   memory_before = @table.memory
   @table.look(if frame.has_bumped { driven_at } else { none })
-  @table.check_surprises(frame, memory_before)
+  @table.check_surprises(frame.surprises, memory_before)
   @table.check_memory(@maze)
   @table.check_ways_home(@maze)
+}
+
+// Returns why the carry was refused, if it was.
+fn Game.carry(edit self, to: Robot) -> CarryError? {
+  before = @maze
+  arrival = @maze.carry(to) catch refusal {
+    expect @table.reason_to_refuse(to) == refusal and @maze == before
+    return refusal
+  }
+
+  expect @table.reason_to_refuse(to) is none
+  expect @maze.robot == to and @maze.walls == before.walls and @maze.pending == before.pending
+  memory_before = @table.memory
+  @table.robot = to
+  @table.look()
+  @table.check_view(arrival.view)
+  @table.check_surprises(arrival.surprises, memory_before)
+  @table.check_memory(@maze)
+  @table.check_ways_home(@maze)
+  none
 }
 
 // Does what a caller might do between two ticks.
@@ -266,6 +323,18 @@ test "no way of steering sees or touches a moving wall" (seed: u64) {
   expect_no_steering_catches_a_wall(game.maze, travel_ticks)
 }
 
+test "no way of steering sees or touches a moving wall after a carry" (seed: u64) {
+  var rng = random.new(seed)
+  travel_ticks = rng.between(1, 3)
+  var game = Game.new(edit rng, 9, 9, travel_ticks)
+  game.maze.add_target(samples.scattered(edit rng, 9, 9, 35, [game.table.exit]))
+  for _ in 0..rng.between(1, 4) { _ = game.maze.tick(any_command(edit rng)) }
+  for _ in 0..20 {
+    _ = game.maze.carry(samples.any_robot(edit rng, 9, 9)) catch _ { continue }
+    expect_no_steering_catches_a_wall(game.maze, travel_ticks)
+  }
+}
+
 // A wall that's lowering seldom uncovers another in time to matter, so this plays many more games,
 // with a restless robot on tables where there's room to hide.
 test "every rule holds while the robot roams a cluttered table" {
@@ -297,4 +366,28 @@ test "every rule holds after the plan goes out of date, which gives each verdict
   }
 
   for verdict in Verdict.all { expect verdicts.count(given => given == verdict) >= 10 }
+}
+
+test "every rule holds while the robot is carried about, which gives each answer many times" {
+  set_time_limit(120s)
+  var rng = random.new(1), answers = List<CarryError?>(), carried_while_moving = 0
+  for _ in 0..200 {
+    (width, height) = samples.any_size(edit rng)
+    travel_ticks = rng.between(1, 5)
+    var game = Game.new(edit rng, width, height, travel_ticks)
+    for _ in 0..40 {
+      game.meddle(edit rng)
+      game.meddle_with_memory(edit rng)
+      for _ in 0..rng.below(4) {
+        answer = game.carry(samples.any_robot(edit rng, width + 1, height))
+        answers.push(answer)
+        if answer is none and not game.table.motors.is_empty() { carried_while_moving += 1 }
+      }
+
+      game.tick(any_command(edit rng))
+    }
+  }
+
+  expect carried_while_moving >= 100
+  for why in CarryError.all { expect answers.count(answer => answer == why) >= 100 }
 }

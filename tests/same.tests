@@ -3,7 +3,7 @@ import random { Rng }
 import /bench/rooms
 import /demo/carve
 import /demo/wander
-import /maze { Command, Frame, Layout, Maze, Postponed, Robot, Square, Squares }
+import /maze { CarryError, Command, Frame, Layout, Maze, Postponed, Robot, Square, Squares }
 import ./plain
 import ./reference
 import ./samples
@@ -64,6 +64,32 @@ fn Untuned.tick(edit self, command: Command) -> Postponed {
   postponed
 }
 
+// Makes a forecast for each number of ticks that a motor has left.
+fn Untuned.could_catch_a_wall(self, robot: Robot) -> Bool {
+  for ticks in Set.of(@motors.map(motor => motor.ticks_left)) {
+    var open = copy @floor
+    for motor in @motors {
+      if not motor.is_rising and motor.ticks_left < ticks { open.add(motor.square) }
+    }
+
+    ahead = reference.predict(robot, open, ticks)
+    exposed = ahead.reach.union(ahead.sight)
+    if @motors.any(motor => motor.ticks_left == ticks and exposed.has(motor.square)) { return true }
+  }
+
+  false
+}
+
+// Returns false if the carry is refused.
+fn Untuned.carry(edit self, to: Robot) -> Bool {
+  if not plain.has_route(Set.of(@floor.list()), to.square, @exit) or @could_catch_a_wall(to) {
+    return false
+  }
+
+  @robot = to
+  true
+}
+
 fn Untuned.check_report(self, frame: Frame) {
   expect frame.robot == @robot and frame.targets_left == @targets.size + Int(not @is_settled())
   expect frame.walls.floor == @floor
@@ -90,6 +116,17 @@ fn Pair.tick(edit self, command: Command) {
   frame = @maze.tick(command)
   expect frame.postponed == @untuned.tick(command)
   @untuned.check_report(frame)
+}
+
+fn Pair.carry(edit self, to: Robot) {
+  is_carried = {
+    _ = @maze.carry(to)
+    true
+  } catch CarryError(_) {
+    false
+  }
+
+  expect is_carried == @untuned.carry(to)
 }
 
 // The robot mostly wanders by what it sees, while the caller adds targets and cancels changes.
@@ -144,4 +181,25 @@ test "scattered walls of any size get the untuned controller's frames" (seed: u6
     percent = rng_now.below(70)
     samples.scattered(edit rng_now, width, height, percent, [exit])
   })
+}
+
+test "a robot that's carried about the lab's tables gets the untuned controller's frames" {
+  set_time_limit(120s)
+  (side, travel_ticks) = (each(21, 63, 64), each(4, 12, 32, 255))
+  var rng = random.new(side * travel_ticks)
+  corner = Square { x: 1, y: 1 }
+  layout = lab_layout(edit rng, side)
+  var pair = Pair.new(layout, Robot { square: corner, heading: :east }, corner, travel_ticks)
+  for _ in 0..60 {
+    pair.play(edit rng, 2, (edit rng_now) => lab_layout(edit rng_now, side))
+    pair.carry(samples.any_robot(edit rng, side, side))
+
+    // While walls are moving, the robot can seldom be set down far from where it was.
+    Square { x, y } = pair.maze.robot.square
+    near = samples.any_robot(edit rng, 7, 7)
+    pair.carry(Robot {
+      ..near,
+      square: Square { x: x + near.square.x - 3, y: y + near.square.y - 3 },
+    })
+  }
 }

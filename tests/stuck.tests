@@ -136,6 +136,23 @@ test "the answer is what trying every way of steering finds, and changes no fram
   })
 }
 
+test "a carry never changes the answer" (seed: u64) {
+  set_time_limit(120s)
+  var rng = random.new(seed)
+  robot = Robot { square: Square { x: 1, y: 1 }, heading: :east }
+  layout = carve.random_layout(edit rng, 9, 7)
+  maze = Maze.new(layout, robot, Square { x: 7, y: 5 }, rng.between(1, 12))
+  var twins = Twins { asked: maze, unasked: maze }
+  for _ in 0..15 {
+    twins.play(edit rng, 2, (edit rng_now) => carve.random_layout(edit rng_now, 9, 7))
+    was_stuck = twins.asked.is_stuck()
+    to = samples.any_robot(edit rng, 9, 7)
+    arrival = twins.asked.carry(to) catch _ { continue }
+    expect twins.unasked.carry(to) == arrival and twins.asked.is_stuck() == was_stuck
+    twins.ask()
+  }
+}
+
 // Here most doors are on the last route from somewhere.
 test "the same is true in a series of carved mazes, which gives both answers many times" {
   set_time_limit(120s)
