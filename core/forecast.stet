@@ -193,8 +193,24 @@ pub fn could_catch_a_wall(robot: Robot, walls: Walls) -> Bool {
 
   var open = copy walls.floor
   for ticks in 1..walls.full_height + 1 {
+    invariant every at: Square { open.has(at) == walls.is_floor_after(ticks - 1, at) }
+    invariant every at: Square {
+      if walls.is_moving(at) and walls.ticks_left(at) < ticks {
+        not walls.could_be_caught(robot, at)
+      }
+    }
+
     stopping = walls.stopping_in(ticks)
     if stopping.is_empty() { continue }
+
+    prove every at: Square {
+      if stopping.has(at) {
+        walls.futures_of(robot, at) == Futures { robot, floor: open }
+      }
+    } by {
+      squares.same_squares(walls.futures_of(robot, at).floor, open)
+    }
+
     if not stopping.without(hidden(robot, open, ticks, stopping)).is_empty() { return true }
     open = open.union(stopping.intersection(walls.lowering))
   }
