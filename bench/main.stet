@@ -1,6 +1,6 @@
 // Times ticks on the largest table, for a typical run and for the hardest ones that we know of.
-// It also times the hardest question of whether a maze is stuck, and the longest way home.
-import maze { Command, Layout, Maze, Robot, Square }
+// It also times the hardest question of whether a maze is stuck, the longest way home, and carries.
+import maze { CarryError, Command, Heading, Layout, Maze, Robot, Square }
 import random
 import /demo/carve
 import /demo/wander
@@ -15,6 +15,7 @@ fn main() {
   hold_a_long_corridor()
   ask_about_a_staircase()
   ask_about_a_zigzag()
+  for travel_ticks in [4, 32, 255] { carry_about(travel_ticks) }
 }
 
 // The robot wanders through a series of mazes. It would take a long time to leave each changed wall
@@ -90,6 +91,44 @@ fn ask_about_a_zigzag() {
   end = Clock.monotonic()
   Console.print("a zigzag: {(halfway - start).micros()} us to say {bearings.verdict.name}")
   Console.print("a zigzag: {(end - halfway).micros()} us for its way of {way.size - 1} steps")
+}
+
+// The robot wanders as before, and after each stretch a copy of it is carried to some floor.
+fn carry_about(travel_ticks: Int) {
+  var rng = random.new(1)
+  robot = Robot { square: Square { x: 31, y: 31 }, heading: :east }
+  var table =
+    Maze.new(carve.random_layout(edit rng, 63, 63), robot, Square { x: 61, y: 61 }, travel_ticks)
+  targets = List.filled_by(101, _ => carve.random_layout(edit rng, 63, 63))
+
+  tries = ticks / 10
+  var n = 0, allowed = 0, total = 0s, slowest = 0s
+  for _ in 0..tries {
+    for command in wander.next_commands(edit rng, table.view()) {
+      _ = play(edit table, targets, n, command)
+      n += 1
+    }
+
+    square = rng.choice(table.walls.floor.list()) else panic("the exit is floor")
+    to = Robot { square, heading: Heading.all[rng.below(4)] }
+    var carried = copy table
+    start = Clock.monotonic()
+    allowed += {
+      _ = carried.carry(to)
+      1
+    } catch CarryError(_) {
+      0
+    }
+
+    taken = Clock.monotonic() - start
+    total += taken
+    slowest = max(slowest, taken)
+  }
+
+  mean = (total.float_seconds() * 1e6 / F64(tries)).to_fixed(2)
+  Console.print(
+    "carrying, motors take {travel_ticks}: {mean} us, slowest {slowest.micros()} us, {100 * allowed / tries}% allowed"
+  )
 }
 
 fn time<E>(name: Str, count: Int, tick: fn(Int) -> maze.Frame fails E) {

@@ -1,7 +1,9 @@
 // Roams the largest table for a long time, with the fastest motors and the slowest, and checks the
 // rules using only what a caller can see. It does so at every tick, except for the ways home.
-import maze { Bearings, Frame, Layout, Maze, MazeError, Robot, Square, Squares }
-import random
+import maze {
+  Bearings, CarryError, Frame, Heading, Layout, Maze, MazeError, Robot, Square, Squares,
+}
+import random { Rng }
 import /bench/staircase
 import /bench/zigzag
 import /demo/carve
@@ -10,7 +12,10 @@ import /demo/wander
 const exit = Square { x: 61, y: 61 }
 
 fn main() {
-  for travel_ticks in [1, 8, 255] { roam(travel_ticks) }
+  for travel_ticks in [1, 8, 255] {
+    roam(travel_ticks, is_carried: false)
+    roam(travel_ticks, is_carried: true)
+  }
 
   var hardest = staircase.stuck_maze()
   if not hardest.is_stuck() { panic("the staircase wasn't stuck") }
@@ -23,18 +28,19 @@ fn main() {
   }
 }
 
-fn roam(travel_ticks: Int) {
+fn roam(travel_ticks: Int, is_carried: Bool) {
   var rng = random.new(travel_ticks)
   robot = Robot { square: Square { x: 1, y: 1 }, heading: :east }
   var table = Maze.new(carve.random_layout(edit rng, 64, 64), robot, exit, travel_ticks)
-  var frame = table.tick(:wait), started = 0
+  var frame = table.tick(:wait), started = 0, carries = 0
   for stretch in 0..10_000 {
     if stretch % 500 == 0 { table.cancel_postponed() }
     if stretch % 1000 == 100 { table.show_plan() }
     if stretch % 1000 == 900 { table.forget() }
     if table.targets_left() == 0 { table.add_target(carve.random_layout(edit rng, 64, 64)) }
+    if is_carried and stretch % 5 == 0 and carry_anywhere(edit table, edit rng) { carries += 1 }
 
-    for command in wander.next_commands(edit rng, frame.view) {
+    for command in wander.next_commands(edit rng, table.view()) {
       was_moving = frame.walls.moving()
       wrong = table.misremembered()
       frame = table.tick(command)
@@ -59,6 +65,28 @@ fn roam(travel_ticks: Int) {
   }
 
   if started < 4096 { panic("only {started} walls moved") }
+  if is_carried and carries < 100 { panic("only {carries} carries were allowed") }
+}
+
+// Returns false if the carry is refused.
+fn carry_anywhere(edit table: Maze, edit rng: Rng) -> Bool {
+  square = Square { x: rng.below(64), y: rng.below(64) }
+  wrong = table.misremembered()
+  arrival = table.carry(Robot { square, heading: Heading.all[rng.below(4)] }) catch CarryError(_) {
+    return false
+  }
+
+  seen = arrival.view.floor.union(arrival.view.walls)
+  if not seen.intersection(table.walls.moving()).is_empty() {
+    panic("a carry showed a moving wall")
+  }
+
+  surprises = arrival.surprises.found_open.union(arrival.surprises.found_closed)
+  if surprises != wrong.intersection(seen) {
+    panic("a carry's surprises weren't the mistakes that the robot saw")
+  }
+
+  true
 }
 
 fn check_ways_home(table: Maze) {
