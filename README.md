@@ -51,6 +51,7 @@ two ahead: wall, old door: height 2
 | `Maze.new(layout, robot, exit, travel_ticks)` | Makes a maze whose walls take 1 to 255 ticks to move. The robot needs a route to the exit. |
 | `add_target(layout)` | Adds a layout to the series. It begins when the one before it is done. |
 | `tick(command)` | Takes `:forward`, `:back`, `:turn_left`, `:turn_right` or `:wait`, and returns a Frame. |
+| `carry(to)` | Sets the robot down on another square, or facing another way, without a tick. See below. |
 | `cancel(square)`, `cancel_postponed()` | Gives up on one postponed change, or on all of them. |
 | `is_stuck()` | Says whether only a cancel can move the series on. See below. |
 | `show_plan()`, `forget()` | Has the robot remember every square, or nothing but its present view. |
@@ -133,7 +134,7 @@ turn_left: on_course, true way 5, remembered 5
   found (5, 3) open
 ```
 
-`memory.at(square)` is `:floor`, `:wall` or `:unknown`, and `memory.floor` and `memory.walls` have the same as sets. The robot remembers its first view, each tick's view, and any wall that it bumps, forward or back. The plan has a moving wall as it stood before its motor started. `misremembered()` gives the known squares that it has wrong, with a moving wall counted as closed.
+`memory.at(square)` is `:floor`, `:wall` or `:unknown`, and `memory.floor` and `memory.walls` have the same as sets. The robot remembers its first view, the view after each tick or carry, and any wall that it bumps, forward or back. The plan has a moving wall as it stood before its motor started. `misremembered()` gives the known squares that it has wrong, with a moving wall counted as closed.
 
 `true_way_home()` is a shortest route over the real floor, as its squares from the robot's to the exit. `remembered_way_home()` is the same over remembered floor, or none. In a tie, each step prefers north, then east, south and west. `bearings()` gives their lengths in steps, and the first of these verdicts that applies:
 
@@ -145,8 +146,56 @@ turn_left: on_course, true way 5, remembered 5
 | `:roundabout` | The true way is shorter than the remembered one. |
 | `:on_course` | Otherwise. A shortest remembered route is open, though it may not be the one that wins the tie. |
 
+## Carrying the robot
+Between ticks, `carry` sets the robot down where you say, so a trial can disorient the participant and then put them back at the start:
+
+```stet
+import lab/maze { Layout, Maze, Robot, Square }
+
+fn main() {
+  start = Robot { square: Square { x: 0, y: 0 }, heading: :east }
+  layout = Layout.parse("....##\n###.##\n###...\n###.##\n###...")
+  var table = Maze.new(layout, start, Square { x: 4, y: 4 }, travel_ticks: 2)
+
+  // The participant studies the plan, and then the door at (3, 3) is swapped for one at (5, 3).
+  table.show_plan()
+  table.add_target(Layout.parse("....##\n###.##\n###...\n#####.\n###..."))
+  for _ in 0..4 { _ = table.tick(:wait) }
+
+  // The old door needs one more tick to rise.
+  facing_old_door = Robot { square: Square { x: 3, y: 1 }, heading: :south }
+  _ = table.carry(facing_old_door) catch why { Console.print("refused: {why}") }
+  _ = table.tick(:wait)
+
+  arrival = table.carry(facing_old_door)
+  Console.print("two ahead: {arrival.view.at(2, 0)}, surprises: {arrival.surprises.count()}")
+
+  _ = table.carry(start)
+  now = table.bearings()
+  Console.print("back at the start: {now.verdict}, true way {now.true_steps}")
+}
+```
+```text
+refused: the robot could see or touch a moving wall from there before it stops
+two ahead: wall, surprises: 1
+back at the start: lost, true way 10
+```
+
+A carry takes no tick, and leaves the walls, the pending changes and the later targets as they are. The robot sees nothing on the way. Once it's down it looks and remembers, and `carry` returns an Arrival with that `view` and its `surprises`. The next frame doesn't report those again.
+
+A refused carry changes nothing, and fails with the first CarryError that applies:
+
+| Error | When |
+|-|-|
+| `:off_table` | The square isn't on the table. |
+| `:not_floor` | It's a wall, or its motor is running. |
+| `:no_route` | It has no route to the exit, with moving walls counted as closed. |
+| `:could_catch_a_wall` | From there, the robot could see or touch a moving wall before it stops. |
+
+So while no wall is moving, any floor that has a route will do. `walls.moving()` says whether any is.
+
 ## In a program that mustn't panic
-Stet refuses `Maze.new`, `tick`, `view`, `forget`, `is_stuck`, `true_way_home` and `bearings` in a program that says `must not panic`, though none of them can panic. Instead, write `must only panic explicitly`, and give the calling function `claim never panics except ["deep recursion"]`. The camera recurses at most 64 deep.
+Stet refuses `Maze.new`, `tick`, `carry`, `view`, `forget`, `is_stuck`, `true_way_home` and `bearings` in a program that says `must not panic`, though none of them can panic. Instead, write `must only panic explicitly`, and give the calling function `claim never panics except ["deep recursion"]`. The camera recurses at most 64 deep.
 
 ## Speed
 A lab's batch of 300 trials, with 5,000 ticks in each, takes about 1.1 s on one core with AVX-512, or 1.6 s with AVX2. That's 0.7 or 1.1 µs a tick, and includes listing every moving wall and postponed change in every frame. It also includes remembering, which adds up to 4% with AVX-512 and 7% with AVX2. The whole program fits in about 300 KB. bench/lab.stet is that batch.
@@ -161,10 +210,12 @@ With `bearings()` after every tick, the batch takes about 2.7 s with AVX-512, or
 
 The slowest single answer about the way home that we could find on 64 by 64 takes about 55 µs with AVX-512, or 125 µs with AVX2. That's for the bearings or for either way, and the time goes by the number of steps. The table is in bench/zigzag.stet, with a way of 2,646 steps, and bench/main.stet times it.
 
+A carry on a 63 by 63 maze takes 3 to 20 µs on average, from fast motors to the slowest, and bench/main.stet times it. It makes a forecast for each tick at which a motor will stop, and with all 255 of those it took about 0.3 ms. A caller that never carries pays nothing for it.
+
 A Frame is about 10 KB, so lend it to your functions and copy it only to keep it.
 
 ## What's proved
-These hold for every table, every series of targets and cancels, and every way of steering. The claims are on `Maze` and its methods, in core/controller.stet. core/model/ says what they mean by a route, by a shortest way, by steering, by sight and by being stuck.
+These hold for every table, every series of targets, cancels and carries, and every way of steering. The claims are on `Maze` and its methods, in core/controller.stet. core/model/ says what they mean by a route, by a shortest way, by steering, by sight and by being stuck.
 
 **The way home**
 - The robot always has a route to the exit over `walls.floor`. Every square of that set has height 0 and no running motor.
@@ -184,7 +235,7 @@ These hold for every table, every series of targets and cancels, and every way o
 - `cancel` drops that one change, and `cancel_postponed` drops all that are pending. Neither touches the robot, a wall or a later target, and adding a target drops nothing.
 
 **Being stuck**
-- If the maze says that it's stuck, no wall moves and it stays stuck until you cancel something, however the robot is steered.
+- If the maze says that it's stuck, no wall moves and it stays stuck until you cancel something, however the robot is steered or carried.
 - If a change is pending and it says that it isn't stuck, then a wall is moving, or some series of commands starts one.
 - It's never stuck while a wall is moving or nothing is pending, and adding a target doesn't change the answer.
 - Asking changes nothing in the maze but the answer that it remembers. That the frames are the same either way is only tested.
@@ -192,7 +243,7 @@ These hold for every table, every series of targets and cancels, and every way o
 **Memory**
 - A new maze, or one that has just forgotten, remembers exactly its view. The plan gives every square of the table as it stands, and a moving wall as it stood before its motor started.
 - A tick has the robot remember its view, and a square of the table that it bumped as a wall. All other memories stay, and all that it learns is true and at rest.
-- No other call changes a memory, and none changes it to what a moving wall is about to be.
+- No other call but a carry changes a memory, and none changes it to what a moving wall is about to be.
 - A tick's surprises are exactly the known squares whose memory it changed, each in the right set. `misremembered` gives exactly the known squares that are wrong, with a moving wall counted as closed.
 - Showing the plan and forgetting change nothing in the maze but the memory.
 
@@ -201,10 +252,16 @@ These hold for every table, every series of targets and cancels, and every way o
 - Wherever an equally short route parts from either way, the way takes the step that comes first of north, east, south and west.
 - The bearings have those two lengths, and the first verdict that applies. If it's `:on_course`, the lengths are equal.
 
+**Carrying**
+- A carry is refused exactly for the four reasons above, with the first that applies. As for starting a wall, the robot could see one if a chain could lead to it. Any other carry leaves the robot just as you asked, and one to its present square and heading always succeeds.
+- A refused carry changes nothing.
+- A carry moves no wall, neither starts nor drops a change, and leaves the later targets alone. The maze is stuck afterward just if it was before.
+- It returns the robot's new view, which has no moving wall. The robot remembers that view, and all other memories stay. The surprises are exactly the known squares whose memory it changed, each in the right set.
+
 **The rest**
 - The robot does what each command says, unless that would take it off the floor. The frame's robot, bump, walls and count of targets are the maze's own.
 - `Layout.from_wall_rows` accepts every table of 1 to 64 squares a side, unless a mask has a wall beyond its width. It gives floor just where its masks have no wall.
-- Nothing in the package panics, unless you call `add` or `remove` on a set with a square outside 64 by 64. A tick, `is_stuck`, `bearings`, `Maze.new` and the two ways home always end, and the first three never allocate.
+- Nothing in the package panics, unless you call `add` or `remove` on a set with a square outside 64 by 64. A tick, a carry, `is_stuck`, `bearings`, `Maze.new` and the two ways home always end, and the first four never allocate.
 
 The controller remembers some things in order to skip a search or a forecast. It's proved that they're true after every call, so all of the above includes them.
 
@@ -218,6 +275,6 @@ Random games also tick a maze that's asked whether it's stuck beside one that ne
 
 Examples check which error a bad maze, target or layout gets.
 
-A proof shares the mistakes of its definitions. So tests/rules.tests also checks every rule at every tick against a model that shares nothing with core/model/, and tries every way of steering for motors of up to three ticks. tests/same.tests compares each frame with an untuned controller's, on tables of every size. tests/stuck.tests compares `is_stuck` with what ticking copies of the maze into every pose finds.
+A proof shares the mistakes of its definitions. So tests/rules.tests also checks every rule at every tick against a model that shares nothing with core/model/, and tries every way of steering for motors of up to three ticks. tests/same.tests compares each frame with an untuned controller's, on tables of every size. Both also carry the robot, and check which carries are refused. tests/stuck.tests compares `is_stuck` with what ticking copies of the maze into every pose finds.
 
-The proofs are of the source. test/lab.sh runs the lab's batch through an optimized build, and expects the untuned controller's totals, whether or not it asks after every tick, and a plain search's totals for the bearings. test/largest.stet checks the route, the unseen motion, the surprises and the ways home through long runs on the largest table.
+The proofs are of the source. test/lab.sh runs the lab's batch through an optimized build, and expects the untuned controller's totals, whether or not it asks after every tick, and a plain search's totals for the bearings. test/largest.stet checks the route, the unseen motion, the surprises and the ways home through long runs on the largest table, with carries and without.
