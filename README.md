@@ -217,6 +217,10 @@ A Frame is about 10 KB, so lend it to your functions and copy it only to keep it
 ## What's proved
 These hold for every table, every series of targets, cancels and carries, and every way of steering. The claims are on `Maze` and its methods, in core/controller.stet. core/model/ says what they mean by a route, by a shortest way, by steering, by sight and by being stuck.
 
+Two limits apply wherever these speak of sight:
+- **"Could see" errs on the safe side.** It counts any square at the end of a chain of floor that leads away from the camera, even if the chain bends where a ray of light can't. So a wall that the camera would never show can still be postponed, leave the maze stuck, or get a carry refused.
+- **That the view is exact is only tested.** The proofs would allow a view that misses squares, or shows one around such a bend. The rules on memory and surprises take the view as it's given.
+
 **The way home**
 - The robot always has a route to the exit over `walls.floor`. Every square of that set has height 0 and no running motor.
 - `Maze.new` accepts a maze exactly when it has such a route and its motors take 1 to 255 ticks.
@@ -224,13 +228,13 @@ These hold for every table, every series of targets, cancels and carries, and ev
 **Unseen motion**
 - While a wall is moving, no series of commands could touch it or bring it into view before it stops.
 - A tick's view never has a wall that moved in that tick or is moving after it, and the robot never drives at one.
-- The view has only the robot's own square, and squares at the end of a chain of floor that leads away from the camera. It never takes floor for a wall, or a wall for floor. A chain may bend where a ray can't, so the exact shadows are only tested.
+- The view has only the robot's own square and squares that it could see. It never takes floor for a wall, or a wall for floor.
 - `View.at` gives the view's squares from where the robot stands and faces, and says `:exit` for the exit alone.
 
 **Changes**
 - Targets begin in the order that they were added, each on the first tick when nothing is pending or still moving. A target asks for exactly the squares in which it differs from the table. `add_target` refuses only one of another size or with a wall on the exit.
 - Each change that's asked for starts or stays pending, and nothing else starts. The frame reports exactly those that are pending.
-- A change waits only for a true reason. It's `:in_reach` exactly when the robot could touch it before its motor would stop. If not, it's `:in_sight` exactly when a chain could lead to it by then. It's `:on_last_route` only if there would be no route without its square.
+- A change waits only for a true reason. It's `:in_reach` exactly when the robot could touch it before its motor would stop. If not, it's `:in_sight` exactly when the robot could see it by then. It's `:on_last_route` only if there would be no route without its square, once that tick's other walls have started.
 - A wall that has started moves one step in each tick, the way that was asked, until it has gone all the way.
 - `cancel` drops that one change, and `cancel_postponed` drops all that are pending. Neither touches the robot, a wall or a later target, and adding a target drops nothing.
 
@@ -243,7 +247,7 @@ These hold for every table, every series of targets, cancels and carries, and ev
 **Memory**
 - A new maze, or one that has just forgotten, remembers exactly its view. The plan gives every square of the table as it stands, and a moving wall as it stood before its motor started.
 - A tick has the robot remember its view, and a square of the table that it bumped as a wall. All other memories stay, and all that it learns is true and at rest.
-- No other call but a carry changes a memory, and none changes it to what a moving wall is about to be.
+- Only a tick, a carry, the plan or forgetting changes a memory, and never to what a moving wall is about to be.
 - A tick's surprises are exactly the known squares whose memory it changed, each in the right set. `misremembered` gives exactly the known squares that are wrong, with a moving wall counted as closed.
 - Showing the plan and forgetting change nothing in the maze but the memory.
 
@@ -253,15 +257,16 @@ These hold for every table, every series of targets, cancels and carries, and ev
 - The bearings have those two lengths, and the first verdict that applies. If it's `:on_course`, the lengths are equal.
 
 **Carrying**
-- A carry is refused exactly for the four reasons above, with the first that applies. As for starting a wall, the robot could see one if a chain could lead to it. Any other carry leaves the robot just as you asked, and one to its present square and heading always succeeds.
+- A carry is refused exactly when one of the four CarryErrors applies, and gives the first that does. Any other carry sets the robot down just as you asked. One that keeps both its square and its heading always succeeds.
 - A refused carry changes nothing.
-- A carry moves no wall, neither starts nor drops a change, and leaves the later targets alone. The maze is stuck afterward just if it was before.
+- A carry moves no wall, neither starts nor drops a change, and leaves the later targets alone. It doesn't change whether the maze is stuck.
 - It returns the robot's new view, which has no moving wall. The robot remembers that view, and all other memories stay. The surprises are exactly the known squares whose memory it changed, each in the right set.
 
 **The rest**
 - The robot does what each command says, unless that would take it off the floor. The frame's robot, bump, walls and count of targets are the maze's own.
 - `Layout.from_wall_rows` accepts every table of 1 to 64 squares a side, unless a mask has a wall beyond its width. It gives floor just where its masks have no wall.
-- Nothing in the package panics, unless you call `add` or `remove` on a set with a square outside 64 by 64. A tick, a carry, `is_stuck`, `bearings`, `Maze.new` and the two ways home always end, and the first four never allocate.
+- Nothing in the package panics, unless you call `add` or `remove` on a set with a square outside 64 by 64.
+- A tick, a carry, `is_stuck` and `bearings` always end, and never allocate. `Maze.new` and the two ways home always end too.
 
 The controller remembers some things in order to skip a search or a forecast. It's proved that they're true after every call, so all of the above includes them.
 
