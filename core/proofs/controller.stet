@@ -363,3 +363,37 @@ internal fn moves_a_wall(maze: Maze, commands: [Command]) -> Bool {
 
   false
 }
+
+// Nothing calls these two. They show that a caller can end any series, however the robot is then
+// steered. No wall starts, and each running motor only uses up the ticks that it had left.
+internal fn end_series(edit maze: Maze, commands: [Command]) {
+  spec was = old maze.walls
+  claim every at: Square {
+    maze.walls.ticks_left(at) == max(was.ticks_left(at) - commands.size, 0)
+  }
+
+  claim if commands.size >= was.full_height {
+    every at: Square { not maze.walls.is_moving(at) }
+  }
+
+  maze.cancel_postponed()
+  for done, command in commands {
+    invariant maze.queue.size == 0 and every at: Square { not maze.pending.has(at) }
+    invariant every at: Square {
+      maze.walls.ticks_left(at) == max(was.ticks_left(at) - done, 0)
+    }
+
+    _ = maze.tick(command)
+  }
+}
+
+// So after one motor's time, the robot can be set down on any floor that has a route.
+internal fn end_series_and_carry(edit maze: Maze, commands: [Command], to: Robot) {
+  proved require commands.size >= maze.walls.full_height
+  claim if maze.walls.floor.has(to.square) and has_route(maze.walls.floor, to.square, maze.exit) {
+    succeeds and maze.robot == to
+  }
+
+  end_series(edit maze, commands)
+  _ = maze.carry(to)
+}
