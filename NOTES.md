@@ -1,14 +1,14 @@
 # Notes
 
 ## Open questions about the spec
-- Should a carry be allowed to break rules 1 to 3? Its ticket allows any floor square, but some have no route to the exit, and from some the robot could see or touch a moving wall. The rules win, so those carries are refused.
+None.
 
 ## Rules that must always hold
 1. The robot always has a route to the exit, even if every moving wall counts as closed.
 2. The robot never sees a wall move, however it is steered or carried.
 3. The robot never touches a moving wall, and is never inside a wall.
 4. A postponed change is never forgotten. Every tick reports it until it starts or is canceled, and a wall that starts goes all the way.
-5. Layouts are built in the order given, and a change starts on the first tick that nothing holds it back.
+5. Layouts that aren't dropped are built in the order given, and a change starts on the first tick that nothing holds it back.
 6. The view has what the camera could see, and nothing that is behind a wall.
 7. If the maze says that it's stuck, no wall moves again until the caller cancels something, however the robot is steered or carried.
 8. If a change is pending and the maze says that it isn't stuck, then a wall is moving, or some steering starts one.
@@ -20,6 +20,10 @@
 14. A carry moves no wall, and neither starts nor drops a change.
 15. A carry teaches the robot its new view and nothing else. Its surprises are exactly the known squares whose memory it changed.
 16. A refused carry changes nothing.
+17. A carry that would break rule 1, 2 or 3 is refused. No wall is held back to keep the start open.
+18. Sight is judged by chains of floor, for starting a wall, for being stuck and for a carry.
+19. Dropping the later targets changes nothing else: no wall, no pending change, not the robot or its memory, and not whether the maze is stuck. A dropped target never begins.
+20. Once the later targets are dropped and all postponed changes are canceled, no wall starts until a target is added, and all are at rest within one motor's time. A carry to any floor that has a route then succeeds.
 
 ## Other rules that a user would notice
 - In a tick the robot moves first, then the motors run, and then new ones start. So a wall is listed as moving, and counts as closed, one frame before its height changes.
@@ -32,6 +36,7 @@
 - Reaching the exit ends nothing. The robot can drive on, and the walls keep moving.
 - A table has at most 64 by 64 squares, and a motor takes 1 to 255 ticks. A wall is a whole square, and not a thin panel between two squares.
 - A new target waits its turn. So a robot that stays beside a wall holds up the whole series, until it leaves or the caller cancels.
+- A target that's next in line still counts as a later one, even if nothing is pending or moving, until a tick begins it.
 - A target needn't be possible to finish, and no wall is held back to make it so.
 - A wall may wait as `:in_sight` when only a bent chain of floor leads to it. That's usually just around a corner or behind a pillar, but along a staircase it can be 40 squares beyond the view. For being stuck, what counts is whether the maze would really start the wall.
 - A maze is stuck exactly when a change is pending, no wall is moving, and no series of commands would start any wall unless the caller cancels something. Any of the three reasons for waiting can last for good.
@@ -44,7 +49,7 @@
 - A first sight is no surprise, nor is a wall that changed and changed back unseen. Showing the plan and forgetting cause none.
 - A way home has both of its ends, and turns don't count in its length. At the exit it's one square, of 0 steps.
 - Remembering adds at most a fifth to the time of the lab's batch. With bearings after every tick, the batch takes under half a minute.
-- A carry is refused for a moving wall only if the robot could touch or see it in the ticks that its motor has left. Sight is judged as it is for starting a wall, so a bent chain of floor counts. Even the exit, or the robot's own square with another heading, can be refused that way.
+- A carry is refused for a moving wall only if the robot could touch or see it in the ticks that its motor has left. Even the exit, or the robot's own square with another heading, can be refused that way.
 - A carry may set the robot on a pending square, or in sight of one. That change then waits as it would if the robot had driven there.
 - Each of the demo's drawings says the verdict, both lengths and the surprises since the last drawing, in which a square counts each time that it surprises. `m` and `f` take no tick. Both maps mark the exit, even while the robot doesn't know its square.
 - The demo gives up on a stuck target at once, and says so the next time that it draws. It gives up on any other once no wall has moved for 200 ticks.

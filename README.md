@@ -53,6 +53,7 @@ two ahead: wall, old door: height 2
 | `tick(command)` | Takes `:forward`, `:back`, `:turn_left`, `:turn_right` or `:wait`, and returns a Frame. |
 | `carry(to)` | Sets the robot down on another square, or facing another way, without a tick. See below. |
 | `cancel(square)`, `cancel_postponed()` | Gives up on one postponed change, or on all of them. |
+| `drop_later_targets()` | Drops all the targets that no tick has begun, and returns how many went. It takes no tick, and the current target carries on. |
 | `is_stuck()` | Says whether only a cancel can move the series on. See below. |
 | `show_plan()`, `forget()` | Has the robot remember every square, or nothing but its present view. |
 | `memory`, `misremembered()`, `true_way_home()`, `remembered_way_home()`, `bearings()` | Says what the robot knows, and how lost it is. See below. |

@@ -254,6 +254,19 @@ pub fn Maze.cancel_postponed(edit self) {
   proof canceling_keeps_home(old self, @pending)
 }
 
+// Drops all the targets that no tick has begun, and returns how many there were. The current target
+// keeps its pending changes and its moving walls.
+pub fn Maze.drop_later_targets(edit self) -> Int {
+  claim result == (old @queue).size and @queue.size == 0
+  claim @targets_left() == (old self).targets_left() - result
+  claim identical(self, Maze { ..old self, queue: @queue })
+  claim @needs_a_cancel() == (old self).needs_a_cancel()
+
+  dropped = @queue.size
+  @queue.clear()
+  dropped
+}
+
 pub fn Maze.view(self) -> View {
   claim every at: Square {
     if result.shows(at) { not @walls.is_moving(at) }

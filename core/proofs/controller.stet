@@ -376,6 +376,7 @@ internal fn end_series(edit maze: Maze, commands: [Command]) {
     every at: Square { not maze.walls.is_moving(at) }
   }
 
+  _ = maze.drop_later_targets()
   maze.cancel_postponed()
   for done, command in commands {
     invariant maze.queue.size == 0 and every at: Square { not maze.pending.has(at) }
