@@ -63,6 +63,14 @@ pub type Maze {
   claim every pub method except [tick, carry] { @robot == old @robot }
   claim every pub method except [tick, cancel, cancel_postponed] { @pending == old @pending }
 
+  // Once a series has ended, no wall starts until a target is added, whatever else is called.
+  claim every pub method except [add_target] {
+    if (old self).has_nothing_to_start() {
+      @has_nothing_to_start()
+        and (@walls == old @walls or every at: Square { @walls.has_advanced(old @walls, at) })
+    }
+  }
+
   // The table, its exit and the speed of its motors never change.
   claim every method {
     @exit == old @exit
@@ -453,6 +461,11 @@ pub fn Maze.targets_left(self) -> Int {
   claim result == @queue.size + Int(any at: Square { @pending.has(at) or @walls.is_moving(at) })
 
   @queue.size + Int(not @is_settled())
+}
+
+// No change is pending, and no target is waiting its turn.
+spec fn Maze.has_nothing_to_start(self) -> Bool {
+  @queue.size == 0 and every at: Square { not @pending.has(at) }
 }
 
 // A change is pending, and no wall is moving.

@@ -1,8 +1,8 @@
 // Plays random games beside a plain model of the table, and checks each rule at every tick.
 import random { Rng }
 import /maze {
-  Bearings, CarryError, Command, Frame, Layout, Maze, Reason, Robot, Square, Surprises, Verdict,
-  View,
+  Bearings, CarryError, Command, Frame, Heading, Layout, Maze, Reason, Robot, Square, Surprises,
+  Verdict, View,
 }
 import ./plain
 import ./samples
@@ -266,6 +266,20 @@ fn Game.meddle(edit self, edit rng: Rng) {
   }
 }
 
+// Returns how many targets went.
+fn Game.drop_later_targets(edit self) -> Int {
+  var before = copy @maze
+  dropped = @maze.drop_later_targets()
+  expect dropped == @table.targets.size
+  @table.targets.clear()
+
+  expect @maze.targets_left() == Int(not @table.is_settled())
+  expect @maze.walls == before.walls and @maze.pending == before.pending
+  expect @maze.robot == before.robot and @maze.memory == before.memory
+  expect @maze.is_stuck() == before.is_stuck()
+  dropped
+}
+
 // Now and then, shows the plan or has the robot forget.
 fn Game.meddle_with_memory(edit self, edit rng: Rng) {
   if rng.below(10) == 0 {
@@ -390,4 +404,53 @@ test "every rule holds while the robot is carried about, which gives each answer
 
   expect carried_while_moving >= 100
   for why in CarryError.all { expect answers.count(answer => answer == why) >= 100 }
+}
+
+test "every rule holds while later targets are dropped, with walls moving, stuck or neither" {
+  set_time_limit(120s)
+  var rng = random.new(1), while_moving = 0, while_stuck = 0, while_settled = 0
+  for _ in 0..200 {
+    (width, height) = samples.any_size(edit rng)
+    travel_ticks = rng.between(1, 5)
+    var game = Game.new(edit rng, width, height, travel_ticks)
+    for _ in 0..40 {
+      game.meddle(edit rng)
+      if rng.below(5) == 0 and game.drop_later_targets() > 0 {
+        while_moving += Int(not game.table.motors.is_empty())
+        while_stuck += Int(game.maze.is_stuck())
+        while_settled += Int(game.table.is_settled())
+      }
+
+      if rng.below(4) == 0 { _ = game.carry(samples.any_robot(edit rng, width, height)) }
+      game.tick(any_command(edit rng))
+    }
+  }
+
+  expect while_moving >= 50 and while_stuck >= 50 and while_settled >= 50
+}
+
+test "any series can be ended, and the robot then carried to any floor with a route" (seed: u64) {
+  set_time_limit(120s)
+  var rng = random.new(seed)
+  travel_ticks = rng.between(1, 4)
+  var game = Game.new(edit rng, 8, 8, travel_ticks)
+  for _ in 0..rng.between(1, 12) {
+    game.meddle(edit rng)
+    game.tick(any_command(edit rng))
+  }
+
+  _ = game.drop_later_targets()
+  game.maze.cancel_postponed()
+  game.table.pending.clear()
+  for _ in 0..travel_ticks {
+    _ = game.carry(samples.any_robot(edit rng, 8, 8))
+    game.tick(any_command(edit rng))
+  }
+
+  expect game.maze.targets_left() == 0 and game.maze.walls.moving().is_empty()
+  floor = game.table.floor()
+  for square in floor {
+    refusal = game.carry(Robot { square, heading: Heading.all[rng.below(4)] })
+    expect (refusal is none) == plain.has_route(floor, square, game.table.exit)
+  }
 }
