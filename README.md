@@ -148,7 +148,7 @@ turn_left: on_course, true way 5, remembered 5
 | `:on_course` | Otherwise. A shortest remembered route is open, though it may not be the one that wins the tie. |
 
 ## Carrying the robot
-Between ticks, `carry` sets the robot down where you say, so a trial can disorient the participant and then put them back at the start:
+Between ticks, `carry` sets the robot down where you say, so a trial can disorient the participant and then put them back at the start, unless the walls have sealed it off:
 
 ```stet
 import lab/maze { Layout, Maze, Robot, Square }
@@ -194,6 +194,58 @@ A refused carry changes nothing, and fails with the first CarryError that applie
 | `:could_catch_a_wall` | From there, the robot could see or touch a moving wall before it stops. |
 
 So while no wall is moving, any floor that has a route will do. `walls.moving()` says whether any is.
+
+## Getting back to the start
+**The walls can seal off the start, or stand on it.** The maze only keeps a route from where the robot is, and holds no wall back to keep the start open. In 21 by 21 mazes with motors of 32, the carry back from the exit has had no route in as many as 24 of 25 trials. And while a series runs, its walls may never rest.
+
+So drop the later targets, cancel the postponed changes, and let the motors stop, which takes at most one motor's time. If the start is still cut off, add a target that only opens walls:
+
+```stet
+import lab/maze { Layout, Maze, Robot, Square }
+
+fn main() {
+  start = Robot { square: Square { x: 0, y: 0 }, heading: :east }
+  first = Layout.parse("........")
+  var table = Maze.new(first, start, Square { x: 7, y: 0 }, travel_ticks: 1)
+
+  // The participant drives to the exit, while walls move behind them.
+  for _ in 0..10 {
+    for drawing in [".#......", "..#....."] { table.add_target(Layout.parse(drawing)) }
+  }
+
+  for _ in 0..7 { _ = table.tick(:forward) }
+
+  Console.print("dropped {table.drop_later_targets()} targets")
+  table.cancel_postponed()
+  let_motors_stop(edit table)
+
+  _ = table.carry(start) catch why {
+    Console.print("refused: {why}")
+
+    // Close nothing, and open all that was floor at first, when the start had a route.
+    walls = table.walls.area.without(table.walls.floor).without(first.floor)
+    table.add_target(Layout.from_wall_rows(first.width, walls.rows[..first.height]))
+    _ = table.tick(:wait)
+    let_motors_stop(edit table)
+
+    // This can still be refused, if a wall that's in the way is postponed.
+    table.carry(start)
+  }
+
+  Console.print("back at the start: {table.robot == start}")
+}
+
+fn let_motors_stop(edit table: Maze) {
+  while not table.walls.moving().is_empty() { _ = table.tick(:wait) }
+}
+```
+```text
+dropped 15 targets
+refused: the robot would have no route to the exit from there
+back at the start: true
+```
+
+**That target waits for safety like any other.** A wall doesn't lower while the robot could see or touch it, so you may have to steer or carry the robot away first, and the target can even get stuck. Don't wait for all of it to be built. Try the carry whenever the walls are at rest, and once it succeeds, cancel what's still postponed.
 
 ## In a program that mustn't panic
 Stet refuses `Maze.new`, `tick`, `carry`, `view`, `forget`, `is_stuck`, `true_way_home` and `bearings` in a program that says `must not panic`, though none of them can panic. Instead, write `must only panic explicitly`, and give the calling function `claim never panics except ["deep recursion"]`. The camera recurses at most 64 deep.

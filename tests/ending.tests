@@ -1,5 +1,5 @@
 // Checks how a caller ends a series, and puts the robot back at the start.
-import /maze { CarryError, Maze, Robot, Square }
+import /maze { CarryError, Command, Maze, Robot, Square }
 import ./drawn { drive_unsurprised, layout_of, maze_of, origin }
 
 const start = Robot { square: origin, heading: :east }
@@ -105,4 +105,36 @@ test "a start that's cut off stays so after a drop, until a target opens the way
   _ = maze.tick(:wait)
   _ = maze.carry(start)
   expect maze.robot == start
+}
+
+test "a target that only opens the way back waits until the robot looks away" {
+  door = Square { x: 1, y: 0 }
+  var maze = maze_of("......", east_end, 1, [".#...."])
+  _ = maze.carry(Robot { square: east_end, heading: :east })
+  drive_unsurprised(edit maze, [:wait, :wait, :turn_left])
+  expect maze.tick(:turn_left).surprises.found_closed.list() == [door]
+
+  maze.add_target(layout_of("......"))
+  expect maze.tick(:wait).postponed.reason(door) == :in_sight and not maze.is_stuck()
+  expect maze.carry(start) fails CarryError.no_route
+
+  drive_unsurprised(edit maze, [:turn_left, :turn_left, :wait])
+  _ = maze.carry(start)
+  expect maze.robot == start
+}
+
+test "a target that only opens the way back can get stuck" {
+  // The door closes while the robot hides down the passage, and then the passage closes too.
+  (open, closed) = ("/#######.".repeat(5), "/#######./########" + "/#######.".repeat(3))
+  exit = Square { x: 2, y: 0 }
+  var maze = maze_of("........{open}", exit, 3, [".#......{open}", ".#......{closed}"])
+  for square in [Square { x: 7, y: 5 }, exit] {
+    _ = maze.carry(Robot { square, heading: :south })
+    drive_unsurprised(edit maze, List.filled(4, Command.wait))
+  }
+
+  expect maze.targets_left() == 0
+  maze.add_target(layout_of("........{closed}"))
+  expect maze.tick(:wait).postponed.all().list() == [Square { x: 1, y: 0 }] and maze.is_stuck()
+  expect maze.carry(start) fails CarryError.no_route
 }
