@@ -69,7 +69,7 @@ two ahead: wall, old door: height 2
 
 A set of squares has `has`, `list` and `count`, and its `rows` are 64 bit masks.
 
-Slower motors give the robot longer to come and look, so more changes wait. In a small or open maze, very slow walls may never get to move.
+Slower motors give the robot longer to come and look, so more changes wait. In a small or open maze, even fast walls may never get to move. **On a table that's all floor, motors of just 2 ticks never raise a wall,** whether it's 5 by 5 or 64 by 64, since the robot could turn to look in time. So make your first maze the starting layout, and don't ask for it as a target.
 
 **A target may never finish,** even with fast motors and a route through every layout. Its first walls can shut the robot in with the exit, where the rest are never hidden, and then all later targets wait too. So ask between ticks whether the maze is stuck, and cancel if it is:
 

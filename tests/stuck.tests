@@ -48,6 +48,25 @@ test "it's stuck if the robot can always turn around in time" {
   expect fast.tick(:forward).walls.rising.list() == [origin]
 }
 
+test "a far wall on an empty table is stuck with motors of 2, but not of 1" {
+  (corner, travel_ticks) = (Square { x: 4, y: 4 }, each(1, 2))
+  above = "...../".repeat(4)
+  var maze = maze_of("{above}.....", origin, travel_ticks, ["{above}....#"])
+  expect maze.tick(:wait).postponed.reason(corner) == :in_sight
+  expect maze.is_stuck() == (travel_ticks == 2)
+}
+
+// A maze is only stuck if none of its pending changes can start, so this asks for them all at once.
+test "no wall can rise on an empty table with motors of 2 or more" {
+  (side, travel_ticks) = (each(5, 64), each(2, 3, 255))
+  var walls = List.filled(side, u64.max_value() >> (64 - side))
+  walls[0] ^= 1
+  empty = Layout.from_wall_rows(side, List.filled(side, u64(0)))
+  var maze = Maze.new(empty, Robot { square: origin, heading: :east }, origin, travel_ticks)
+  maze.add_target(Layout.from_wall_rows(side, walls))
+  expect maze.tick(:wait).postponed.all().count() == side * side - 1 and maze.is_stuck()
+}
+
 test "a door on the last route isn't stuck if the robot can hide beyond it" {
   var maze = maze_of(".../##./##./##./##.", Square { x: 2, y: 4 }, 1, [".../##./###/##./##."])
   expect maze.tick(:wait).postponed.reason(Square { x: 2, y: 2 }) == :on_last_route
