@@ -251,6 +251,8 @@ back at the start: true
 Stet refuses `Maze.new`, `tick`, `carry`, `view`, `forget`, `is_stuck`, `true_way_home` and `bearings` in a program that says `must not panic`, though none of them can panic. Instead, write `must only panic explicitly`, and give the calling function `claim never panics except ["deep recursion"]`. The camera recurses at most 64 deep.
 
 ## Speed
+**These times are for a native build.** Built as a script (`stet build --js`), the package gives the same results but is about 100 times slower, so the batch below takes about three minutes under node. That's still only 0.1 to 0.2 ms a tick.
+
 A lab's batch of 300 trials, with 5,000 ticks in each, takes about 1.1 s on one core with AVX-512, or 1.6 s with AVX2. That's 0.7 or 1.1 µs a tick, and includes listing every moving wall and postponed change in every frame. It also includes remembering, which adds up to 4% with AVX-512 and 7% with AVX2. The whole program fits in about 300 KB. bench/lab.stet is that batch.
 
 On a 63 by 63 maze a tick alone takes 0.5 to 0.9 µs, however slow the motors are, and in an open hall with the slowest motors it takes 1.5 µs. The hardest tick that we know of takes about 130 µs, to find that 2,000 walls are all on the last route. bench/main.stet measures these.
