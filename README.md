@@ -270,7 +270,7 @@ A carry on a 63 by 63 maze takes 3 to 20 µs on average, from fast motors to the
 A Frame is about 10 KB, so lend it to your functions and copy it only to keep it.
 
 ## What's proved
-These hold for every table, every series of targets, cancels and carries, and every way of steering. The claims are on `Maze` and its methods, in core/controller.stet. core/model/ says what they mean by a route, by a shortest way, by steering, by sight and by being stuck.
+These hold for every table, every series of targets, cancels, drops and carries, and every way of steering. The claims are on `Maze` and its methods, in core/controller.stet. core/model/ says what they mean by a route, by a shortest way, by steering, by sight and by being stuck.
 
 Two limits apply wherever these speak of sight:
 - **"Could see" errs on the safe side.** It counts any square at the end of a chain of floor that leads away from the camera, even if the chain bends where a ray of light can't. So a wall that the camera would never show can still be postponed, leave the maze stuck, or get a carry refused.
@@ -287,7 +287,7 @@ Two limits apply wherever these speak of sight:
 - `View.at` gives the view's squares from where the robot stands and faces, and says `:exit` for the exit alone.
 
 **Changes**
-- Targets begin in the order that they were added, each on the first tick when nothing is pending or still moving. A target asks for exactly the squares in which it differs from the table. `add_target` refuses only one of another size or with a wall on the exit.
+- Targets that aren't dropped begin in the order that they were added, each on the first tick when nothing is pending or still moving. A target asks for exactly the squares in which it differs from the table. `add_target` refuses only one of another size or with a wall on the exit.
 - Each change that's asked for starts or stays pending, and nothing else starts. The frame reports exactly those that are pending.
 - A change waits only for a true reason. It's `:in_reach` exactly when the robot could touch it before its motor would stop. If not, it's `:in_sight` exactly when the robot could see it by then. It's `:on_last_route` only if there would be no route without its square, once that tick's other walls have started.
 - A wall that has started moves one step in each tick, the way that was asked, until it has gone all the way.
@@ -317,6 +317,10 @@ Two limits apply wherever these speak of sight:
 - A carry moves no wall, neither starts nor drops a change, and leaves the later targets alone. It doesn't change whether the maze is stuck.
 - It returns the robot's new view, which has no moving wall. The robot remembers that view, and all other memories stay. The surprises are exactly the known squares whose memory it changed, each in the right set.
 
+**Ending a series**
+- `drop_later_targets` drops every target that no tick has begun, so that none of them ever does, and returns how many. It changes nothing else in the maze, nor whether it's stuck.
+- Once you've also canceled all postponed changes, no wall starts until you add a target, and all are at rest within one motor's time. A carry to any floor that has a route then succeeds.
+
 **The rest**
 - The robot does what each command says, unless that would take it off the floor. The frame's robot, bump, walls and count of targets are the maze's own.
 - `Layout.from_wall_rows` accepts every table of 1 to 64 squares a side, unless a mask has a wall beyond its width. It gives floor just where its masks have no wall.
@@ -333,8 +337,8 @@ These are compared with plain versions, in random games and on random tables:
 
 Random games also tick a maze that's asked whether it's stuck beside one that never is, and expect the same frames. Others tick one that's shown the plan, forgets and is asked for bearings beside one that's left alone, and expect only the surprises to differ.
 
-Examples check which error a bad maze, target or layout gets.
+Examples check which error a bad maze, target or layout gets, and that no wall rises on an empty table with motors of 2. test/readme.sh runs the programs on this page, and expects what's shown.
 
-A proof shares the mistakes of its definitions. So tests/rules.tests also checks every rule at every tick against a model that shares nothing with core/model/, and tries every way of steering for motors of up to three ticks. tests/same.tests compares each frame with an untuned controller's, on tables of every size. Both also carry the robot, and check which carries are refused. tests/stuck.tests compares `is_stuck` with what ticking copies of the maze into every pose finds.
+A proof shares the mistakes of its definitions. So tests/rules.tests also checks every rule at every tick against a model that shares nothing with core/model/, and tries every way of steering for motors of up to three ticks. tests/same.tests compares each frame with an untuned controller's, on tables of every size. Both also carry the robot, and check which carries are refused, and the first drops targets too. tests/stuck.tests compares `is_stuck` with what ticking copies of the maze into every pose finds.
 
-The proofs are of the source. test/lab.sh runs the lab's batch through an optimized build, and expects the untuned controller's totals, whether or not it asks after every tick, and a plain search's totals for the bearings. test/largest.stet checks the route, the unseen motion, the surprises and the ways home through long runs on the largest table, with carries and without.
+The proofs are of the source. test/lab.sh runs the lab's batch through an optimized build, and expects the untuned controller's totals, whether or not it asks after every tick, and a plain search's totals for the bearings. test/largest.stet checks the route, the unseen motion, the surprises and the ways home through long runs on the largest table, with carries and without, and ends a series of 100,000 targets there.

@@ -15,6 +15,7 @@ fn main() {
   for travel_ticks in [1, 8, 255] {
     roam(travel_ticks, is_carried: false)
     roam(travel_ticks, is_carried: true)
+    end_a_long_series(travel_ticks)
   }
 
   var hardest = staircase.stuck_maze()
@@ -66,6 +67,21 @@ fn roam(travel_ticks: Int, is_carried: Bool) {
 
   if started < 4096 { panic("only {started} walls moved") }
   if is_carried and carries < 100 { panic("only {carries} carries were allowed") }
+}
+
+fn end_a_long_series(travel_ticks: Int) {
+  var rng = random.new(travel_ticks)
+  robot = Robot { square: Square { x: 1, y: 1 }, heading: :east }
+  layouts = List.filled_by(3, _ => carve.random_layout(edit rng, 64, 64))
+  var table = Maze.new(layouts[0], robot, exit, travel_ticks)
+  for i in 1..=100_000 { table.add_target(layouts[i % 3]) }
+  if table.tick(:wait).walls.moving().is_empty() { panic("the series didn't begin") }
+
+  if table.drop_later_targets() != 99_999 { panic("the wrong number of targets went") }
+  table.cancel_postponed()
+  for _ in 0..travel_ticks { _ = table.tick(:wait) }
+  if table.targets_left() != 0 { panic("the series didn't end") }
+  for square in table.true_way_home() { _ = table.carry(Robot { square, heading: :north }) }
 }
 
 // Returns false if the carry is refused.
