@@ -379,6 +379,7 @@ internal fn end_series(edit maze: Maze, commands: [Command]) {
   _ = maze.drop_later_targets()
   maze.cancel_postponed()
   for done, command in commands {
+    // This is why no motor starts again.
     invariant maze.has_nothing_to_start()
     invariant every at: Square {
       maze.walls.ticks_left(at) == max(was.ticks_left(at) - done, 0)
