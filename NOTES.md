@@ -5,25 +5,15 @@ None.
 
 ## Rules that must always hold
 1. The robot always has a route to the exit, even if every moving wall counts as closed.
-2. The robot never sees a wall move, however it is steered or carried.
-3. The robot never touches a moving wall, and is never inside a wall.
-4. A postponed change is never forgotten. Every tick reports it until it starts or is canceled, and a wall that starts goes all the way.
-5. Layouts that aren't dropped are built in the order given, and a change starts on the first tick that nothing holds it back.
-6. The view has what the camera could see, and nothing that is behind a wall.
-7. If the maze says that it's stuck, no wall moves again until the caller cancels something, however the robot is steered or carried.
-8. If a change is pending and the maze says that it isn't stuck, then a wall is moving, or some steering starts one.
-9. Every frame is the same whether the caller asks or not. The maze never cancels by itself.
-10. A memory changes only when the robot sees or bumps that square, is shown the plan, or forgets. It never gives away a move that hasn't finished.
-11. A tick's surprises are exactly the known squares whose memory that tick changed.
-12. The true way home runs only over floor that's at rest, and no route is shorter.
-13. What the robot remembers has no effect on what it sees, on when a wall starts, or on whether the maze is stuck. Asking about it changes nothing that a caller can see.
-14. A carry moves no wall, and neither starts nor drops a change.
-15. A carry teaches the robot its new view and nothing else. Its surprises are exactly the known squares whose memory it changed.
-16. A refused carry changes nothing.
-17. A carry that would break rule 1, 2 or 3 is refused. No wall is held back to keep the start open.
-18. Sight is judged by chains of floor, for starting a wall, for being stuck and for a carry.
-19. Dropping the later targets changes nothing else: no wall, no pending change, not the robot or its memory, and not whether the maze is stuck. A dropped target never begins.
-20. Once the later targets are dropped and all postponed changes are canceled, no wall starts until a target is added, and all are at rest within one motor's time. A carry to any floor that has a route then succeeds.
+2. However it's steered or carried, the robot never sees a wall move, never touches a moving wall and is never inside a wall. A carry that would break this rule or the first is refused.
+3. The view has what the camera could see, and nothing that is behind a wall. But for starting a wall, for being stuck and for a carry, sight is judged by chains of floor.
+4. Targets are built in the order given, and one that's dropped never begins. A change starts on the first tick that nothing holds it back, and no wall is held back to keep the start open or to let a target finish.
+5. A postponed change is never forgotten. Every tick reports it until it starts or the caller cancels it, and a wall that starts goes all the way.
+6. If the maze says that it's stuck, no wall moves until the caller cancels something, however the robot is steered or carried. If a change is pending and it says that it isn't, then a wall is moving, or some steering starts one.
+7. Once the later targets are dropped and all postponed changes are canceled, no wall starts until a target is added, and all are at rest within one motor's time. A carry to any floor that has a route then succeeds.
+8. A memory changes only when the robot sees or bumps that square, is shown the plan, or forgets. It never gives away a move that hasn't finished, and no decision about a wall depends on it.
+9. The surprises of a tick or a carry are exactly the known squares whose memory it changed.
+10. The true way home runs only over floor that's at rest, and no route is shorter.
 
 ## Other rules that a user would notice
 - In a tick the robot moves first, then the motors run, and then new ones start. So a wall is listed as moving, and counts as closed, one frame before its height changes.
@@ -37,7 +27,6 @@ None.
 - A table has at most 64 by 64 squares, and a motor takes 1 to 255 ticks. A wall is a whole square, and not a thin panel between two squares.
 - A new target waits its turn. So a robot that stays beside a wall holds up the whole series, until it leaves or the caller cancels.
 - A target that's next in line still counts as a later one, even if nothing is pending or moving, until a tick begins it.
-- A target needn't be possible to finish, and no wall is held back to make it so.
 - A wall may wait as `:in_sight` when only a bent chain of floor leads to it. That's usually just around a corner or behind a pillar, but along a staircase it can be 40 squares beyond the view. For being stuck, what counts is whether the maze would really start the wall.
 - A maze is stuck exactly when a change is pending, no wall is moving, and no series of commands would start any wall unless the caller cancels something. Any of the three reasons for waiting can last for good.
 - So a maze isn't stuck before a tick has begun its target, or while a wall is moving, even if it will be once that wall stops.
