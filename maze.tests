@@ -11,6 +11,12 @@ fn drive(edit maze: Maze, commands: [Command]) {
   for command in commands { _ = maze.tick(command) }
 }
 
+// Returns the words in which a call is refused, if it is.
+fn refusal_of(call: fn() fails MazeError | LayoutError) -> Text? {
+  call() catch why { return "{why}" }
+  none
+}
+
 test "a maze that can't keep its promises is refused" {
   exit = Square { x: 2, y: 0 }
   expect maze_of("...", exit, each(-1, 0, 256)) fails MazeError.travel_ticks_out_of_range
@@ -151,4 +157,58 @@ test "a wall waits if another that's lowering would uncover it before it stopped
   drive(edit maze, [:forward, :turn_left])
   frame = maze.tick(:forward)
   expect frame.walls.lowering.has(curtain) and frame.postponed.reason(corner) == :in_sight
+}
+
+test "a refusal says why in words, and gives the first reason that applies" {
+  exit = Square { x: 2, y: 0 }
+  for (rows, travel_ticks, words) in [
+    ("#.#", 0, "a wall has to take from 1 to 255 ticks to move"),
+    ("#.#", 1, "the robot has to start on floor"),
+    (".##", 1, "the exit has to be floor in every layout"),
+    (".#.", 1, "the robot has to start with a route to the exit"),
+  ] {
+    expect refusal_of(() => _ = maze_of(rows, exit, travel_ticks)) == words
+  }
+
+  var maze = maze_of("...", exit, 1)
+  for (rows, words) in [
+    ("..##", "a target has to be the same size as the table"),
+    ("..\n.", "row 1 doesn't match the layout's width"),
+    ("..\nx", "column 0 of row 1 is neither # nor a period"),
+  ] {
+    expect refusal_of(() => maze.add_target(Layout.parse(rows))) == words
+  }
+}
+
+test "a target that changes nothing still takes a tick" {
+  var maze = maze_of("...", Square { x: 2, y: 0 }, 1)
+  for _ in 0..3 { maze.add_target(Layout.parse("...")) }
+  expect maze.targets_left() == 3
+  for left in [2, 1, 0] {
+    expect maze.tick(:wait).targets_left == left
+    expect maze.pending.is_empty() and maze.walls.moving().is_empty()
+  }
+}
+
+test "a change can't be canceled before a tick has begun its target" {
+  var maze = maze_of("......", Square { x: 5, y: 0 }, 1)
+  maze.add_target(Layout.parse("#....."))
+  expect not maze.cancel(origin)
+  maze.cancel_postponed()
+  expect maze.targets_left() == 1
+  expect maze.tick(:wait).postponed.reason(origin) == :in_reach
+}
+
+test "the robot can drive on past the exit, and the walls keep moving" {
+  var maze = maze_of("......", Square { x: 2, y: 0 }, 1)
+  maze.add_target(Layout.parse("#....."))
+  drive(edit maze, [:forward])
+  at_exit = maze.tick(:forward)
+  expect at_exit.is_at_exit and at_exit.walls.rising.has(origin)
+  expect at_exit.walls.height(origin) == 0
+
+  beyond = maze.tick(:forward)
+  expect beyond.robot.square == Square { x: 3, y: 0 } and not beyond.is_at_exit
+  expect beyond.walls.height(origin) == 1 and beyond.walls.moving().is_empty()
+  expect beyond.targets_left == 0
 }

@@ -1,32 +1,47 @@
 import system { FakeEnv, FakeLog, FakeStdin, FakeStdout }
 import /tests/steering
 
-test "it draws the table after each line of keys, until it's told to quit" {
-  var stdout = FakeStdout.new()
-  code = with Env = FakeEnv.new(),
-      Stdin = FakeStdin.new("ww\ndw\nq\nw\n"),
+type Run { code: u8, printed: Text, logged: Text }
+
+fn run(args: List<Text>, keys: Str) -> Run {
+  var stdout = FakeStdout.new(), log = FakeLog.new()
+  code = with Env = FakeEnv { arguments: args },
+      Stdin = FakeStdin.new(keys),
       Console = edit stdout,
-      Log = FakeLog.new() {
+      Log = edit log {
     main()
   }
 
-  printed = stdout.out.utf8_lossy()
-  expect code == 0 and printed.count("The table") == 3 and printed.count("Bump!") == 1
-  expect printed.contains("Tick 4:")
+  Run { code, printed: stdout.out.utf8_lossy(), logged: log.lines.join("\n") }
 }
 
 // Runs the demo on some lines of keys, and returns its drawings, of which the first is before any.
 fn drawings_after(keys: Str) -> List<Text> {
-  var stdout = FakeStdout.new()
-  code = with Env = FakeEnv.new(),
-      Stdin = FakeStdin.new(keys),
-      Console = edit stdout,
-      Log = FakeLog.new() {
-    main()
-  }
-
+  Run { code, printed, .. } = run([], keys)
   expect code == 0
-  stdout.out.utf8_lossy().split_text("The table").map(drawing => Text(drawing.trim())).split_off(1)
+  printed.split_text("The table").map(drawing => Text(drawing.trim())).split_off(1)
+}
+
+test "it draws the table after each line of keys, until it's told to quit" {
+  drawings = drawings_after("ww\ndw\nq\nw\n")
+  expect drawings.size == 3 and drawings.sum(drawing => drawing.count("Bump!")) == 1
+  expect drawings[2].contains("Tick 4:")
+}
+
+test "it quits in the middle of a line, with no more drawings" {
+  expect drawings_after("wq\n").size == 1
+}
+
+test "an unknown key prints the help again, and takes no tick" {
+  expect run([], "x\n").printed.count(help) == 2
+  [_, again] = drawings_after("x\n") else panic("each line is drawn")
+  expect again.contains("Tick 0:")
+}
+
+test "it refuses any arguments but one whole number" {
+  expect run(["abc"], "")
+    == Run { code: 2, printed: "", logged: "the seed has to be a whole number" }
+  expect run(["1", "2"], "") == Run { code: 2, printed: "", logged: "usage: demo [SEED]" }
 }
 
 test "m shows the plan and f forgets it, and neither takes a tick" {

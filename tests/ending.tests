@@ -70,6 +70,17 @@ test "a drop leaves a change pending, and a stuck maze stuck" {
   expect maze.targets_left() == 0 and not maze.is_stuck()
 }
 
+test "a drop after a cancel takes the target that was next in line" {
+  var maze = maze_of("......", east_end, 2, ["#.....", ".#...."])
+  _ = maze.tick(:wait)
+  maze.cancel_postponed()
+  expect maze.targets_left() == 1
+  expect maze.drop_later_targets() == 1 and maze.targets_left() == 0
+
+  expect maze.tick(:wait).walls.moving().is_empty()
+  expect maze.pending.is_empty() and not maze.is_stuck()
+}
+
 test "a target that's added after a drop follows the current one" {
   second = Square { x: 1, y: 0 }
   var maze = maze_of("......", east_end, 1, [])
