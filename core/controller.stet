@@ -4,19 +4,22 @@ part proofs/controller
 import cpu/simd512
 import ./bearings { Bearings, take_bearings }
 import ./camera { View }
+import ./errors { CarryError, MazeError }
 import ./forecast { Forecaster }
+import ./frame { Arrival, Frame }
 import ./hiding
 import ./layout { Layout }
-import ./memory { Memory, Surprises }
+import ./memory { Memory }
 import ./model/chains { chains_from, could_see, is_exposed }
 import ./model/futures
 import ./model/routes { flooded, has_route }
 import ./model/shortest { is_best_way, is_fewest }
 import ./model/standstills { Standstill }
+import ./postponed { Postponed }
 import ./robot { Command, Robot }
 import ./route
 import ./squares { Square, Squares }
-import ./walls { TravelTicks, Walls, max_travel_ticks }
+import ./walls { TravelTicks, Walls }
 import ./ways
 
 pub type Maze {
@@ -118,82 +121,6 @@ pub type Maze {
       }
     }
   }
-
-pub type MazeError =
-  | travel_ticks_out_of_range
-  | robot_not_on_floor
-  | exit_not_on_floor
-  | no_route
-  | wrong_size
-
-MazeError is Shown {
-  fn text(self) -> Text {
-    match self {
-      :travel_ticks_out_of_range => "a wall has to take from 1 to {max_travel_ticks} ticks to move"
-      :robot_not_on_floor => "the robot has to start on floor"
-      :exit_not_on_floor => "the exit has to be floor in every layout"
-      :no_route => "the robot has to start with a route to the exit"
-      :wrong_size => "a target has to be the same size as the table"
-    }
-  }
-}
-
-// Why a carry is refused. If several apply, it's the first of them.
-pub type CarryError = off_table | not_floor | no_route | could_catch_a_wall
-
-CarryError is Shown {
-  fn text(self) -> Text {
-    match self {
-      :off_table => "the robot can't be set down off the table"
-      :not_floor => "the robot can't be set down on a wall, even one that's moving"
-      :no_route => "the robot would have no route to the exit from there"
-      :could_catch_a_wall => "the robot could see or touch a moving wall from there before it stops"
-    }
-  }
-}
-
-// Why a change is postponed. If several apply, it's the first of them.
-pub type Reason = in_reach | in_sight | on_last_route
-
-// The pending squares, each in the set for its reason.
-pub data Postponed {
-  in_reach: Squares = Squares {},
-  in_sight: Squares = Squares {},
-  on_last_route: Squares = Squares {},
-}
-
-pub fn Postponed.all(self) -> Squares {
-  claim every at: Square { result.has(at) == (@reason(at) is not none) }
-
-  @in_reach.union(@in_sight).union(@on_last_route)
-}
-
-pub fn Postponed.reason(self, square: Square) -> Reason? {
-  claim (result is some(:in_reach)) == @in_reach.has(square)
-  claim (result is some(:in_sight)) == (@in_sight.has(square) and not @in_reach.has(square))
-  claim if result is some(:on_last_route) { @on_last_route.has(square) }
-
-  if @in_reach.has(square) { return :in_reach }
-  if @in_sight.has(square) { return :in_sight }
-  if @on_last_route.has(square) { :on_last_route } else { none }
-}
-
-// How things stand at the end of a tick.
-pub data Frame {
-  robot: Robot,
-  has_bumped: Bool,
-  is_at_exit: Bool,
-  view: View,
-  walls: Walls,
-  postponed: Postponed,
-  surprises: Surprises,
-
-  // This counts the target that's being built.
-  targets_left: Int,
-}
-
-// What the robot finds once it's been set down.
-pub data Arrival { view: View, surprises: Surprises }
 
 // A wall takes travel_ticks to rise or to lower, and the robot takes one to cross a square.
 pub fn Maze.new(layout: Layout, robot: Robot, exit: Square, travel_ticks: Int) -> Maze

@@ -3,11 +3,11 @@
 part proofs/forecast
 
 import cpu/simd512
-import ./controller { Postponed }
 import ./light
 import ./model/chains { could_see, is_exposed }
 import ./model/futures { Futures }
 import ./poses { Extent, Poses }
+import ./postponed { Postponed }
 import ./robot { Heading, Robot }
 import ./squares { Square, Squares }
 import ./walls { TravelTicks, Walls }
