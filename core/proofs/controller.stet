@@ -1,4 +1,4 @@
-// Why each part of a tick keeps the claims on a Maze.
+// Why each call keeps the claims on a Maze.
 part of controller
 
 // All of `home` leads to the exit over this floor.
@@ -338,64 +338,4 @@ proof fn standstill_ends_when_freed(was: Maze, now: Maze, postponed: Postponed) 
       }
     }
   }
-}
-
-// Nothing calls this. It shows that the claims about single ticks add up over a whole series of
-// commands, so that a Standstill is a true account of what the maze would do.
-internal fn moves_a_wall(maze: Maze, commands: [Command]) -> Bool {
-  spec still = maze.standstill()
-  spec last_pose = standstills.steered(maze.robot, commands, still.floor)
-  claim if maze.needs_a_cancel() { not result }
-  claim if maze.is_at_standstill() and commands.size > 0 and still.ends_in(last_pose) { result }
-
-  var now = copy maze
-  for done, command in commands {
-    invariant if maze.needs_a_cancel() { now.needs_a_cancel() }
-    invariant if maze.is_at_standstill() {
-      now.is_at_standstill()
-        and now.standstill() == still
-        and now.robot == standstills.steered(maze.robot, commands[..done], still.floor)
-        and (done == 0 or not still.ends_in(now.robot))
-    }
-
-    if not now.tick(command).walls.moving().is_empty() { return true }
-  }
-
-  false
-}
-
-// Nothing calls these two. They show that a caller can end any series, however the robot is then
-// steered. No wall starts, and each running motor only uses up the ticks that it had left.
-internal fn end_series(edit maze: Maze, commands: [Command]) {
-  spec was = old maze.walls
-  claim every at: Square {
-    maze.walls.ticks_left(at) == max(was.ticks_left(at) - commands.size, 0)
-  }
-
-  claim if commands.size >= was.full_height {
-    every at: Square { not maze.walls.is_moving(at) }
-  }
-
-  _ = maze.drop_later_targets()
-  maze.cancel_postponed()
-  for done, command in commands {
-    // This is why no motor starts again.
-    invariant maze.has_nothing_to_start()
-    invariant every at: Square {
-      maze.walls.ticks_left(at) == max(was.ticks_left(at) - done, 0)
-    }
-
-    _ = maze.tick(command)
-  }
-}
-
-// So after one motor's time, the robot can be set down on any floor that has a route.
-internal fn end_series_and_carry(edit maze: Maze, commands: [Command], to: Robot) {
-  proved require commands.size >= maze.walls.full_height
-  claim if maze.walls.floor.has(to.square) and has_route(maze.walls.floor, to.square, maze.exit) {
-    succeeds and maze.robot == to
-  }
-
-  end_series(edit maze, commands)
-  _ = maze.carry(to)
 }

@@ -1,0 +1,81 @@
+// Sets the robot down somewhere else, between two ticks.
+part of controller
+
+// Sets the robot down in another pose, without a tick. It sees nothing on the way, and then
+// remembers its new view.
+pub fn Maze.carry(edit self, to: Robot) -> Arrival fails CarryError {
+  spec was = old self
+
+  // It's refused just where a rule would break, for the first reason that applies.
+  claim if not was.walls.area.has(to.square) {
+    fails :off_table
+  } else if not was.walls.floor.has(to.square) {
+    fails :not_floor
+  } else if not has_route(was.walls.floor, to.square, was.exit) {
+    fails :no_route
+  } else if not are_out_of_the_way(was.walls, to) {
+    fails :could_catch_a_wall
+  } else {
+    succeeds and @robot == to
+  }
+
+  claim if fails { identical(self, was) }
+
+  // The robot can always be set down just as it was.
+  claim if to == was.robot { succeeds }
+
+  // No wall moves, no change starts or is dropped, and a maze is as stuck as it was.
+  claim @walls == was.walls and @pending == was.pending and @queue == was.queue
+  claim @needs_a_cancel() == was.needs_a_cancel()
+
+  // The robot remembers its new view, which has no moving wall. All other memories stay.
+  claim if succeeds { result.view == @view() }
+  claim if succeeds {
+    every at: Square {
+      if result.view.shows(at) { not @walls.is_moving(at) }
+    }
+  }
+
+  claim if succeeds {
+    every at: Square {
+      @memory.at(at)
+        == if result.view.floor.has(at) {
+          :floor
+        } else if result.view.walls.has(at) {
+          :wall
+        } else {
+          was.memory.at(at)
+        }
+    }
+  }
+
+  // The surprises are exactly the known squares whose memory has changed.
+  claim if succeeds {
+    every at: Square {
+      result.surprises.found_open.has(at)
+          == (was.memory.at(at) == :wall and @memory.at(at) == :floor)
+        and result.surprises.found_closed.has(at)
+          == (was.memory.at(at) == :floor and @memory.at(at) == :wall)
+    }
+  }
+
+  claim never allocates
+  claim never panics except ["deep recursion"]
+  claim terminates
+
+  if not @walls.area.has(to.square) { fail :off_table }
+  if not @walls.floor.has(to.square) { fail :not_floor }
+  if not route.are_joined(@walls.floor, to.square, @exit) { fail :no_route }
+  if forecast.could_catch_a_wall(to, @walls) { fail :could_catch_a_wall }
+
+  // The chokepoints and the forecasts were only true of a robot that goes a step at a time.
+  @robot = to
+  @chokepoints = Squares {}
+  @forecaster = Forecaster.new()
+  proof standstills.any_pose_will_do(was.standstill(), was.robot)
+  proof standstills.any_pose_will_do(was.standstill(), to)
+
+  view = @view()
+  surprises = @memory.learn(view.floor, view.walls)
+  Arrival { view, surprises }
+}

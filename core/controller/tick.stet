@@ -1,0 +1,238 @@
+// Runs the maze for one tick, and decides which walls may start to move.
+part of controller
+
+// The robot obeys the command, the motors run, and then every pending change starts if it can.
+// Last, the robot remembers what it sees, and any wall that it bumped into.
+pub simd fn Maze.tick(edit self, command: Command) -> Frame {
+  spec was = old self
+  spec driven_at = futures.attempt(was.robot, command).square
+  spec ahead = was.walls.futures(futures.obeyed(was.robot, command, was.walls.floor))
+
+  // The robot never sees a wall move, and never drives at one that's moving.
+  claim every at: Square {
+    if result.view.shows(at) { not was.walls.is_moving(at) and not @walls.is_moving(at) }
+  }
+
+  claim not was.walls.is_moving(driven_at) and not @walls.is_moving(driven_at)
+
+  // The series moves on by one target, in order, just when the last one is done.
+  claim @queue.items() == was.queue.items()[Int(was.is_target_due())..]
+
+  // Each change that's asked for either starts or stays pending, and nothing else does. Every wall
+  // that was moving goes one more step, and only stops once it has gone all the way.
+  claim every at: Square {
+    if was.asks_for(at) and not @pending.has(at) {
+      @walls.rising.has(at) == was.walls.is_floor_after(1, at)
+        and @walls.lowering.has(at) != was.walls.is_floor_after(1, at)
+        and @walls.ticks_left(at) == @walls.full_height
+    } else {
+      @pending.has(at) == was.asks_for(at) and @walls.has_advanced(was.walls, at)
+    }
+  }
+
+  // No postponed change is forgotten. It has started, or else it's still pending and is reported.
+  claim every at: Square {
+    if was.pending.has(at) { @pending.has(at) or @walls.is_moving(at) }
+  }
+
+  claim every at: Square {
+    (result.postponed.reason(at) is not none) == @pending.has(at)
+  }
+
+  // The series doesn't move on while a change is pending.
+  claim every at: Square {
+    if was.pending.has(at) { @queue == was.queue }
+  }
+
+  // A change is only said to be in reach or in sight if it is, and it always waits if it is.
+  claim every at: Square {
+    result.postponed.in_reach.has(at)
+      == (was.asks_for(at) and ahead.touches(@walls.full_height, at))
+  }
+
+  claim every at: Square {
+    (result.postponed.reason(at) is some(:in_reach | :in_sight))
+      == (was.asks_for(at) and is_exposed(ahead, @walls.full_height, at))
+  }
+
+  // A wall only waits for the route's sake if there would be none without its square.
+  claim every at: Square {
+    if result.postponed.on_last_route.has(at) {
+      routes.is_chokepoint(@walls.floor, @robot.square, @exit, at)
+    }
+  }
+
+  // A standstill ends just when the robot's pose frees a change. Until then it stays as it was.
+  claim if was.is_at_standstill() {
+    if was.standstill().ends_in(@robot) {
+      any at: Square { @walls.is_moving(at) }
+    } else {
+      @is_at_standstill() and @standstill() == was.standstill()
+    }
+  }
+
+  // The robot remembers what it sees, and a square that it bumps into. All other memories stay.
+  claim every at: Square {
+    @memory.at(at)
+      == if result.view.floor.has(at) {
+        :floor
+      } else if result.view.walls.has(at)
+          or (result.has_bumped and at == driven_at and @walls.area.has(at)) {
+            :wall
+          } else {
+            was.memory.at(at)
+          }
+  }
+
+  // All that it learns is true, and is of a square that was at rest all through the tick.
+  claim every at: Square {
+    if @memory.at(at) != was.memory.at(at) {
+      not was.walls.is_moving(at)
+        and not @walls.is_moving(at)
+        and @memory.at(at) == if @walls.floor.has(at) { :floor } else { :wall }
+    }
+  }
+
+  // The surprises are exactly the known squares whose memory has changed.
+  claim every at: Square {
+    result.surprises.found_open.has(at) == (was.memory.at(at) == :wall and @memory.at(at) == :floor)
+      and result.surprises.found_closed.has(at)
+        == (was.memory.at(at) == :floor and @memory.at(at) == :wall)
+  }
+
+  claim @robot == futures.obeyed(was.robot, command, was.walls.floor)
+  claim result.has_bumped == (@robot != futures.attempt(was.robot, command))
+  claim result.robot == @robot and result.walls == @walls and result.view == @view()
+  claim result.targets_left == @targets_left() and result.is_at_exit == (@robot.square == @exit)
+  claim never allocates
+  claim never panics except ["deep recursion"]
+  claim terminates
+
+  simd512.enable()
+  has_bumped = not @robot.obey(command, @walls.floor)
+  @forecaster.count_tick()
+  @chokepoints.remove(@robot.square)
+  if @walls.advance() { @chokepoints = Squares {} }
+  proof moving_keeps_routes(was, @robot, @walls.floor, @chokepoints)
+  proof moving_keeps_forecast(was, command, @walls, @forecaster)
+  proof walls_stay_hidden(was.walls, @walls, was.robot, command)
+
+  proof if was.is_at_standstill() { squares.same_squares(@walls.floor, was.walls.floor) }
+
+  if @is_settled() and @queue.pop_front() is some(target) {
+    @pending = target.without(@walls.floor).union(@walls.floor.without(target))
+    @home = Squares.of(@exit)
+    @forecaster = Forecaster.new()
+    proof exit_is_home(@walls.floor.without(@pending), @exit)
+  }
+
+  spec before = self
+  postponed = @start_safe_changes()
+  proof if was.is_at_standstill() {
+    standstill_ends_when_freed(before, self, postponed)
+    standstills.any_pose_will_do(was.standstill(), was.robot)
+    standstills.any_pose_will_do(@standstill(), @robot)
+  }
+
+  proof no_wall_is_touched(was.walls, was.robot, command)
+  proof no_wall_is_touched(@walls, @robot, command)
+  proof no_wall_is_seen(was.walls, was.robot, command, @walls.floor)
+  view = @view()
+  var walls_found = copy view.walls
+  if has_bumped {
+    // The rim isn't a square of the table, so it teaches nothing.
+    obstacle = @robot.destination(command)
+    if @walls.area.has(obstacle) { walls_found.add(obstacle) }
+  }
+
+  surprises = @memory.learn(view.floor, walls_found)
+  Frame {
+    robot: @robot,
+    has_bumped,
+    is_at_exit: @robot.square == @exit,
+    postponed,
+    surprises,
+    view,
+    walls: @walls,
+    targets_left: @targets_left(),
+  }
+}
+
+// Whether the next tick begins a target: nothing is pending, and the last motors are stopping.
+spec fn Maze.is_target_due(self) -> Bool {
+  @queue.size > 0 and every at: Square { not @pending.has(at) and @walls.ticks_left(at) <= 1 }
+}
+
+// Whether the next tick has a change to make at a square.
+spec fn Maze.asks_for(self, at: Square) -> Bool {
+  if @is_target_due() {
+    @queue[0].has(at) != @walls.is_floor_after(1, at)
+  } else {
+    @pending.has(at)
+  }
+}
+
+// Starts all the pending changes that are safe together, and returns the others.
+simd fn Maze.start_safe_changes(edit self) -> Postponed {
+  spec ahead = (old @walls).futures(old @robot)
+  spec ticks = old @walls.full_height
+  claim @robot == old @robot and @queue == old @queue
+  claim every at: Square {
+    result.in_reach.has(at) == ((old @pending).has(at) and ahead.touches(ticks, at))
+  }
+
+  claim every at: Square {
+    (result.in_reach.has(at) or result.in_sight.has(at))
+      == ((old @pending).has(at) and is_exposed(ahead, ticks, at))
+  }
+
+  claim every at: Square {
+    if result.on_last_route.has(at) { routes.is_chokepoint(@walls.floor, @robot.square, @exit, at) }
+  }
+
+  claim every at: Square { (result.reason(at) is not none) == @pending.has(at) }
+  claim every at: Square {
+    if (old @pending).has(at) and not @pending.has(at) {
+      @walls.has_started(old @walls, at)
+    } else {
+      @pending.has(at) == (old @pending).has(at) and @walls.is_unchanged(old @walls, at)
+    }
+  }
+
+  simd512.enable()
+  if @pending.is_empty() { return Postponed {} }
+
+  var postponed = @forecaster.predict(@robot, @walls, @pending)
+  hidden = @pending.without(postponed.in_reach).without(postponed.in_sight)
+  if hidden.is_empty() { return postponed }
+
+  // The robot's own steps can't cut it off, since it can always go back the way it came.
+  in_doubt = hidden.intersection(@walls.floor).without(@chokepoints)
+  proof futures.robot_touches_its_square(ahead, ticks)
+  if not in_doubt.is_empty() and not @home.has(@robot.square) {
+    route.grow(edit @home, @walls.floor.without(@pending))
+    proof growing_keeps_home(old self, @home)
+    kept = route.fewest_to_keep(@walls.floor, in_doubt, @robot.square, @home)
+    @chokepoints = @chokepoints.union(kept)
+    proof keeping_leaves_a_route(old self, @home, in_doubt, kept)
+  } else {
+    proof closing_needs_no_search(old self, in_doubt)
+  }
+
+  spec left = @walls.floor.without(in_doubt.without(@chokepoints))
+  postponed.on_last_route = hidden.intersection(@chokepoints)
+  started = hidden.without(@chokepoints)
+  if not started.is_empty() {
+    @walls.start(started)
+    proof starting_hides_no_less(old @walls, @walls, @robot, started)
+    @pending = @pending.without(started)
+    @known_stuck = none
+  }
+
+  proof squares.same_squares(@walls.floor, left)
+  proof squares.same_squares(
+    @walls.floor.without(@pending),
+    (old @walls.floor).without(old @pending),
+  )
+  postponed
+}
