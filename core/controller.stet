@@ -10,6 +10,7 @@ part proofs/controller
 
 import cpu/simd512
 import ./bearings { Bearings, take_bearings }
+import ./cache { Cache }
 import ./camera { View }
 import ./errors { CarryError, MazeError }
 import ./forecast { Forecaster }
@@ -43,19 +44,7 @@ pub type Maze {
   // The floors of the targets after the current one.
   queue: Deque<Squares> = Deque(),
 
-  // Squares that every route to the exit is known to cross, which saves searching again at each
-  // tick. Only a wall that opens, a carry, or the robot's getting to one of them can change that.
-  chokepoints: Squares = Squares {},
-
-  // Floor that's known to lead to the exit without crossing a pending square, so that a search can
-  // stop there. It can only grow until the next target begins.
-  home: Squares,
-
-  forecaster: Forecaster = Forecaster.new(),
-
-  // What `is_stuck` last found by searching. The robot can always go back to where it was, even
-  // after a carry, so only a wall that starts, or a cancel, can change that.
-  known_stuck: Bool? = none,
+  cache: Cache,
 } where robot.is_in_range()
   // The robot is always on floor, and the exit never closes.
   claim @walls.floor.has(@robot.square)
@@ -96,15 +85,15 @@ pub type Maze {
     if @walls.is_moving(at) { not @walls.could_be_caught(@robot, at) }
   }
 
-  // What's remembered about routes is true.
-  claim leads_to_exit(@home, @walls.floor.without(@pending), @exit)
-  claim are_chokepoints(@chokepoints, @walls.floor, @robot.square, @exit)
+  // What's cached about routes is true.
+  claim leads_to_exit(@cache.home, @walls.floor.without(@pending), @exit)
+  claim are_chokepoints(@cache.chokepoints, @walls.floor, @robot.square, @exit)
 
-  // And so is what's remembered about reach and sight.
-  claim @forecaster.is_true_of(@walls.futures(@robot), @walls.full_height, @pending)
+  // And so is what's cached about reach and sight.
+  claim @cache.forecaster.is_true_of(@walls.futures(@robot), @walls.full_height, @pending)
 
   // And about being stuck.
-  claim if @known_stuck is some(answer) {
+  claim if @cache.known_stuck is some(answer) {
     @is_at_standstill() and answer != @standstill().can_end()
   }
 
@@ -153,5 +142,5 @@ pub fn Maze.new(layout: Layout, robot: Robot, exit: Square, travel_ticks: Int) -
   proof exit_is_home(layout.floor.without(Squares {}), exit)
   walls = Walls.new(layout, full_height)
   memory = Memory.of_view(camera.look(robot, walls.floor, walls.area, exit))
-  Maze { walls, robot, exit, memory, home: Squares.of(exit) }
+  Maze { walls, robot, exit, memory, cache: Cache.new(exit) }
 }

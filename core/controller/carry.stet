@@ -68,10 +68,8 @@ pub fn Maze.carry(edit self, to: Robot) -> Arrival fails CarryError {
   if not route.are_joined(@walls.floor, to.square, @exit) { fail :no_route }
   if forecast.could_catch_a_wall(to, @walls) { fail :could_catch_a_wall }
 
-  // The chokepoints and the forecasts were only true of a robot that goes a step at a time.
   @robot = to
-  @chokepoints = Squares {}
-  @forecaster = Forecaster.new()
+  @cache.after_carry()
   proof standstills.any_pose_will_do(was.standstill(), was.robot)
   proof standstills.any_pose_will_do(was.standstill(), to)
 

@@ -26,7 +26,7 @@ pub fn Maze.cancel(edit self, square: Square) -> Bool {
 
   if not @pending.has(square) { return false }
   @pending.remove(square)
-  @known_stuck = none
+  @cache.after_start_or_cancel()
   proof canceling_keeps_home(old self, @pending)
   true
 }
@@ -37,7 +37,7 @@ pub fn Maze.cancel_postponed(edit self) {
   claim @queue == old @queue
 
   @pending = Squares {}
-  @known_stuck = none
+  @cache.after_start_or_cancel()
   proof canceling_keeps_home(old self, @pending)
 }
 

@@ -5,17 +5,21 @@ part of controller
 // Then only a cancel moves the series on. It edits the maze only to remember the answer.
 pub fn Maze.is_stuck(edit self) -> Bool {
   claim result == (old self).needs_a_cancel()
-  claim identical(self, Maze { ..old self, known_stuck: @known_stuck })
+  claim identical(self, Maze {
+    ..old self,
+    cache: Cache { ..old @cache, known_stuck: @cache.known_stuck },
+  })
+
   claim never allocates
   claim never panics
   claim terminates
 
   proof standstills.any_pose_will_do(@standstill(), @robot)
-  if @known_stuck is some(answer) { return answer }
+  if @cache.known_stuck is some(answer) { return answer }
   if not @walls.are_at_rest() or @pending.is_empty() { return false }
 
   answer = not hiding.can_start_any(@walls.floor, @walls.full_height, @exit, @pending)
-  @known_stuck = answer
+  @cache.known_stuck = answer
   answer
 }
 

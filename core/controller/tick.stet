@@ -110,19 +110,17 @@ pub simd fn Maze.tick(edit self, command: Command) -> Frame {
 
   simd512.enable()
   has_bumped = not @robot.obey(command, @walls.floor)
-  @forecaster.count_tick()
-  @chokepoints.remove(@robot.square)
-  if @walls.advance() { @chokepoints = Squares {} }
-  proof moving_keeps_routes(was, @robot, @walls.floor, @chokepoints)
-  proof moving_keeps_forecast(was, command, @walls, @forecaster)
+  @cache.after_command(@robot)
+  if @walls.advance() { @cache.after_wall_opens() }
+  proof moving_keeps_routes(was, @robot, @walls.floor, @cache.chokepoints)
+  proof moving_keeps_forecast(was, command, @walls, @cache.forecaster)
   proof walls_stay_hidden(was.walls, @walls, was.robot, command)
 
   proof if was.is_at_standstill() { squares.same_squares(@walls.floor, was.walls.floor) }
 
   if @is_settled() and @queue.pop_front() is some(target) {
     @pending = target.without(@walls.floor).union(@walls.floor.without(target))
-    @home = Squares.of(@exit)
-    @forecaster = Forecaster.new()
+    @cache.after_target_begins(@exit)
     proof exit_is_home(@walls.floor.without(@pending), @exit)
   }
 
@@ -202,31 +200,31 @@ simd fn Maze.start_safe_changes(edit self) -> Postponed {
   simd512.enable()
   if @pending.is_empty() { return Postponed {} }
 
-  var postponed = @forecaster.predict(@robot, @walls, @pending)
+  var postponed = @cache.forecaster.predict(@robot, @walls, @pending)
   hidden = @pending.without(postponed.in_reach).without(postponed.in_sight)
   if hidden.is_empty() { return postponed }
 
   // The robot's own steps can't cut it off, since it can always go back the way it came.
-  in_doubt = hidden.intersection(@walls.floor).without(@chokepoints)
+  in_doubt = hidden.intersection(@walls.floor).without(@cache.chokepoints)
   proof futures.robot_touches_its_square(ahead, ticks)
-  if not in_doubt.is_empty() and not @home.has(@robot.square) {
-    route.grow(edit @home, @walls.floor.without(@pending))
-    proof growing_keeps_home(old self, @home)
-    kept = route.fewest_to_keep(@walls.floor, in_doubt, @robot.square, @home)
-    @chokepoints = @chokepoints.union(kept)
-    proof keeping_leaves_a_route(old self, @home, in_doubt, kept)
+  if not in_doubt.is_empty() and not @cache.home.has(@robot.square) {
+    route.grow(edit @cache.home, @walls.floor.without(@pending))
+    proof growing_keeps_home(old self, @cache.home)
+    kept = route.fewest_to_keep(@walls.floor, in_doubt, @robot.square, @cache.home)
+    @cache.chokepoints = @cache.chokepoints.union(kept)
+    proof keeping_leaves_a_route(old self, @cache.home, in_doubt, kept)
   } else {
     proof closing_needs_no_search(old self, in_doubt)
   }
 
-  spec left = @walls.floor.without(in_doubt.without(@chokepoints))
-  postponed.on_last_route = hidden.intersection(@chokepoints)
-  started = hidden.without(@chokepoints)
+  spec left = @walls.floor.without(in_doubt.without(@cache.chokepoints))
+  postponed.on_last_route = hidden.intersection(@cache.chokepoints)
+  started = hidden.without(@cache.chokepoints)
   if not started.is_empty() {
     @walls.start(started)
     proof starting_hides_no_less(old @walls, @walls, @robot, started)
     @pending = @pending.without(started)
-    @known_stuck = none
+    @cache.after_start_or_cancel()
   }
 
   proof squares.same_squares(@walls.floor, left)

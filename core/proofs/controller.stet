@@ -77,10 +77,10 @@ proof fn kept_squares_are_chokepoints(
 
 proof fn canceling_keeps_home(was: Maze, pending: Squares) {
   require pending.is_within(was.pending)
-  claim leads_to_exit(was.home, was.walls.floor.without(pending), was.exit)
+  claim leads_to_exit(was.cache.home, was.walls.floor.without(pending), was.exit)
 
   home_outlasts(
-    was.home,
+    was.cache.home,
     was.walls.floor.without(was.pending),
     was.walls.floor.without(pending),
     was.exit,
@@ -93,22 +93,24 @@ proof fn moving_keeps_routes(was: Maze, robot: Robot, floor: Squares, chokepoint
 
   require to == from or (was.walls.floor.has(to) and to.is_beside(from))
   require was.walls.floor.is_within(floor),
-    chokepoints.is_within(was.chokepoints),
+    chokepoints.is_within(was.cache.chokepoints),
     not chokepoints.has(to)
   require floor.is_within(was.walls.floor) or every at: Square { not chokepoints.has(at) }
 
   claim has_route(floor, to, was.exit) and are_chokepoints(chokepoints, floor, to, was.exit)
-  claim leads_to_exit(was.home, floor.without(was.pending), was.exit)
+  claim leads_to_exit(was.cache.home, floor.without(was.pending), was.exit)
 
   routes.flood_grows(Squares.of(was.exit), was.walls.floor, floor)
   home_outlasts(
-    was.home,
+    was.cache.home,
     was.walls.floor.without(was.pending),
     floor.without(was.pending),
     was.exit,
   )
   if floor.is_within(was.walls.floor) {
-    chokepoints_outlast(was.chokepoints, was.walls.floor, from, was.exit, chokepoints, floor, to)
+    chokepoints_outlast(
+      was.cache.chokepoints, was.walls.floor, from, was.exit, chokepoints, floor, to,
+    )
   }
 }
 
@@ -116,7 +118,7 @@ proof fn moving_keeps_routes(was: Maze, robot: Robot, floor: Squares, chokepoint
 proof fn moving_keeps_forecast(was: Maze, command: Command, walls: Walls, forecaster: Forecaster) {
   spec robot = futures.obeyed(was.robot, command, was.walls.floor)
 
-  require forecaster.is_a_tick_after(was.forecaster),
+  require forecaster.is_a_tick_after(was.cache.forecaster),
     every at: Square { walls.has_advanced(was.walls, at) }
 
   claim walls.futures(robot) == was.walls.futures(robot)
@@ -126,7 +128,7 @@ proof fn moving_keeps_forecast(was: Maze, command: Command, walls: Walls, foreca
   squares.same_squares(before.floor, after.floor)
   futures.command_is_undone(was.robot, command, was.walls.floor, after.floor)
   forecast.memory_outlasts_a_command(
-    was.forecaster, forecaster, before, after, was.walls.full_height, was.pending,
+    was.cache.forecaster, forecaster, before, after, was.walls.full_height, was.pending,
   )
 }
 
@@ -134,13 +136,13 @@ proof fn moving_keeps_forecast(was: Maze, command: Command, walls: Walls, foreca
 proof fn growing_keeps_home(was: Maze, home: Squares) {
   spec (staying, exit) = (was.walls.floor.without(was.pending), Squares.of(was.exit))
 
-  require every at: Square { home.has(at) == flooded(was.home, staying).has(at) }
+  require every at: Square { home.has(at) == flooded(was.cache.home, staying).has(at) }
 
   claim leads_to_exit(home, staying, was.exit) and home.is_within(staying)
   claim flooded(home, was.walls.floor).has(was.robot.square)
 
-  routes.flood_is_closed(was.home, staying)
-  routes.flood_carries_on(was.home, staying, exit, staying)
+  routes.flood_is_closed(was.cache.home, staying)
+  routes.flood_carries_on(was.cache.home, staying, exit, staying)
   routes.flood_is_closed(home, was.walls.floor)
   routes.flood_carries_on(exit, was.walls.floor, home, was.walls.floor)
 }
@@ -155,7 +157,7 @@ proof fn keeping_leaves_a_route(was: Maze, home: Squares, in_doubt: Squares, kep
   spec (floor, robot) = (was.walls.floor, was.robot.square)
   spec left = floor.without(in_doubt).union(kept)
 
-  require in_doubt.is_within(was.pending.intersection(floor).without(was.chokepoints)),
+  require in_doubt.is_within(was.pending.intersection(floor).without(was.cache.chokepoints)),
     not in_doubt.has(robot)
   require leads_to_exit(home, floor.without(was.pending), was.exit)
   require kept.is_within(in_doubt), flooded(home, left).has(robot)
@@ -163,30 +165,34 @@ proof fn keeping_leaves_a_route(was: Maze, home: Squares, in_doubt: Squares, kep
     if kept.has(door) { not flooded(home, left.without(Squares.of(door))).has(robot) }
   }
 
-  claim was.can_close(in_doubt, was.chokepoints.union(kept))
+  claim was.can_close(in_doubt, was.cache.chokepoints.union(kept))
 
-  squares.same_squares(left, floor.without(in_doubt.without(was.chokepoints.union(kept))))
+  squares.same_squares(left, floor.without(in_doubt.without(was.cache.chokepoints.union(kept))))
   kept_squares_are_chokepoints(kept, left, robot, was.exit, home)
   routes.flood_grows(Squares.of(was.exit), floor.without(was.pending), left)
   routes.flood_carries_on(home, left, Squares.of(was.exit), left)
-  chokepoints_outlast(was.chokepoints, floor, robot, was.exit, was.chokepoints, left, robot)
+  chokepoints_outlast(
+    was.cache.chokepoints, floor, robot, was.exit, was.cache.chokepoints, left, robot,
+  )
 }
 
 proof fn closing_needs_no_search(was: Maze, in_doubt: Squares) {
   spec (floor, robot) = (was.walls.floor, was.robot.square)
 
   require in_doubt.is_within(was.pending)
-  require was.home.has(robot) or every at: Square { not in_doubt.has(at) }
+  require was.cache.home.has(robot) or every at: Square { not in_doubt.has(at) }
 
-  claim was.can_close(in_doubt, was.chokepoints)
+  claim was.can_close(in_doubt, was.cache.chokepoints)
 
-  spec left = floor.without(in_doubt.without(was.chokepoints))
+  spec left = floor.without(in_doubt.without(was.cache.chokepoints))
   routes.flood_grows(
     Squares.of(was.exit),
-    if was.home.has(robot) { floor.without(was.pending) } else { floor },
+    if was.cache.home.has(robot) { floor.without(was.pending) } else { floor },
     left,
   )
-  chokepoints_outlast(was.chokepoints, floor, robot, was.exit, was.chokepoints, left, robot)
+  chokepoints_outlast(
+    was.cache.chokepoints, floor, robot, was.exit, was.cache.chokepoints, left, robot,
+  )
 }
 
 spec fn are_out_of_the_way(walls: Walls, robot: Robot) -> Bool {
