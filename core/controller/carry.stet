@@ -36,29 +36,8 @@ pub fn Maze.carry(edit self, to: Robot) -> Arrival fails CarryError {
     }
   }
 
-  claim if succeeds {
-    every at: Square {
-      @memory.at(at)
-        == if result.view.floor.has(at) {
-          :floor
-        } else if result.view.walls.has(at) {
-          :wall
-        } else {
-          was.memory.at(at)
-        }
-    }
-  }
-
-  // The surprises are exactly the known squares whose memory has changed.
-  claim if succeeds {
-    every at: Square {
-      result.surprises.found_open.has(at)
-          == (was.memory.at(at) == :wall and @memory.at(at) == :floor)
-        and result.surprises.found_closed.has(at)
-          == (was.memory.at(at) == :floor and @memory.at(at) == :wall)
-    }
-  }
-
+  claim if succeeds { @memory.has_learned(was.memory, result.view, bumped: none) }
+  claim if succeeds { result.surprises.are_changes(was.memory, @memory) }
   claim never allocates
   claim never panics except ["deep recursion"]
   claim terminates
@@ -74,6 +53,6 @@ pub fn Maze.carry(edit self, to: Robot) -> Arrival fails CarryError {
   proof standstills.any_pose_will_do(was.standstill(), to)
 
   view = @view()
-  surprises = @memory.learn(view.floor, view.walls)
+  surprises = @memory.learn(view, bumped: none)
   Arrival { view, surprises }
 }

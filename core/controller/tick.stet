@@ -71,18 +71,14 @@ pub simd fn Maze.tick(edit self, command: Command) -> Frame {
     }
   }
 
-  // The robot remembers what it sees, and a square that it bumps into. All other memories stay.
-  claim every at: Square {
-    @memory.at(at)
-      == if result.view.floor.has(at) {
-        :floor
-      } else if result.view.walls.has(at)
-          or (result.has_bumped and at == driven_at and @walls.area.has(at)) {
-            :wall
-          } else {
-            was.memory.at(at)
-          }
-  }
+  // The robot remembers what it sees, and a square of the table that it bumps into.
+  claim @memory.has_learned(
+    was.memory,
+    result.view,
+    bumped: if result.has_bumped and @walls.area.has(driven_at) { driven_at } else { none },
+  )
+
+  claim result.surprises.are_changes(was.memory, @memory)
 
   // All that it learns is true, and is of a square that was at rest all through the tick.
   claim every at: Square {
@@ -91,13 +87,6 @@ pub simd fn Maze.tick(edit self, command: Command) -> Frame {
         and not @walls.is_moving(at)
         and @memory.at(at) == if @walls.floor.has(at) { :floor } else { :wall }
     }
-  }
-
-  // The surprises are exactly the known squares whose memory has changed.
-  claim every at: Square {
-    result.surprises.found_open.has(at) == (was.memory.at(at) == :wall and @memory.at(at) == :floor)
-      and result.surprises.found_closed.has(at)
-        == (was.memory.at(at) == :floor and @memory.at(at) == :wall)
   }
 
   claim @robot == futures.obeyed(was.robot, command, was.walls.floor)
@@ -136,14 +125,7 @@ pub simd fn Maze.tick(edit self, command: Command) -> Frame {
   proof no_wall_is_touched(@walls, @robot, command)
   proof no_wall_is_seen(was.walls, was.robot, command, @walls.floor)
   view = @view()
-  var walls_found = copy view.walls
-  if has_bumped {
-    // The rim isn't a square of the table, so it teaches nothing.
-    obstacle = @robot.destination(command)
-    if @walls.area.has(obstacle) { walls_found.add(obstacle) }
-  }
-
-  surprises = @memory.learn(view.floor, walls_found)
+  surprises = @memory.learn(view, bumped: if has_bumped { @obstacle(command) } else { none })
   Frame {
     robot: @robot,
     has_bumped,
@@ -154,6 +136,13 @@ pub simd fn Maze.tick(edit self, command: Command) -> Frame {
     walls: @walls,
     targets_left: @targets_left(),
   }
+}
+
+// Returns the square that a command bumped into. The rim isn't a square of the table, so it teaches
+// nothing.
+inline fn Maze.obstacle(self, command: Command) -> Square? {
+  square = @robot.destination(command)
+  if @walls.area.has(square) { square } else { none }
 }
 
 // Whether the next tick begins a target: nothing is pending, and the last motors are stopping.
