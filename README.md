@@ -270,7 +270,7 @@ A carry on a 63 by 63 maze takes 3 to 20 µs on average, from fast motors to the
 A Frame is about 10 KB, so lend it to your functions and copy it only to keep it.
 
 ## What's proved
-These hold for every table, every series of targets, cancels, drops and carries, and every way of steering. The claims are on `Maze`, in core/controller.stet, and on its methods, in core/controller/. Those about several calls together are in core/controller/promises.stet. core/model/ says what they mean by a route, by a shortest way, by steering, by sight and by being stuck.
+These hold for every table, every series of targets, cancels, drops and carries, and every way of steering. The claims are on `Maze`, in core/controller.stet, and on its methods, in core/controller/. The promises that follow from those are in core/controller/promises.stet. core/model/ says what they mean by a route, by a shortest way, by steering, by sight and by being stuck.
 
 Two limits apply wherever these speak of sight:
 - **"Could see" errs on the safe side.** It counts any square at the end of a chain of floor that leads away from the camera, even if the chain bends where a ray of light can't. So a wall that the camera would never show can still be postponed, leave the maze stuck, or get a carry refused.

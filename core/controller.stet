@@ -5,7 +5,7 @@ part controller/tick       // Moving the robot and the walls.
 part controller/stuck      // Asking whether the series can go on.
 part controller/knowledge  // The robot's view, memory and bearings.
 part controller/carry      // Setting the robot down somewhere else.
-part controller/promises   // What's proved of several calls together.
+part controller/promises   // What the claims on all those add up to.
 part proofs/controller
 
 import cpu/simd512
@@ -81,9 +81,7 @@ pub type Maze {
   claim has_route(@walls.floor, @robot.square, @exit)
 
   // However the robot is steered, it can't touch or see a moving wall before that wall stops.
-  claim every at: Square {
-    if @walls.is_moving(at) { not @walls.could_be_caught(@robot, at) }
-  }
+  claim @walls.are_out_of_the_way(@robot)
 
   // What's cached about routes is true.
   claim leads_to_exit(@cache.home, @walls.floor.without(@pending), @exit)

@@ -185,7 +185,7 @@ pub simd fn hidden(robot: Robot, floor: Squares, ticks: TravelTicks, wanted: Squ
 pub fn could_catch_a_wall(robot: Robot, walls: Walls) -> Bool {
   require robot.is_in_range()
   proved require walls.floor.has(robot.square)
-  claim result == any at: Square { walls.is_moving(at) and walls.could_be_caught(robot, at) }
+  claim result == not walls.are_out_of_the_way(robot)
   claim never panics
   claim terminates
 

@@ -174,6 +174,13 @@ internal spec fn Walls.futures(self, robot: Robot) -> Futures {
   Futures { robot, floor: @floor.union(@lowering) }
 }
 
+// However the robot is steered, it can't touch or see any moving wall before that wall stops.
+internal spec fn Walls.are_out_of_the_way(self, robot: Robot) -> Bool {
+  every at: Square {
+    if @is_moving(at) { not @could_be_caught(robot, at) }
+  }
+}
+
 // Whether the robot could touch or see a moving wall before it stops. It can use any floor that's
 // open by then, but it moves before the motors do in each tick.
 internal spec fn Walls.could_be_caught(self, robot: Robot, at: Square) -> Bool {

@@ -13,7 +13,7 @@ pub fn Maze.carry(edit self, to: Robot) -> Arrival fails CarryError {
     fails :not_floor
   } else if not has_route(was.walls.floor, to.square, was.exit) {
     fails :no_route
-  } else if not are_out_of_the_way(was.walls, to) {
+  } else if not was.walls.are_out_of_the_way(to) {
     fails :could_catch_a_wall
   } else {
     succeeds and @robot == to

@@ -1,6 +1,16 @@
-// Promises to callers that take several calls to state. Nothing calls these functions. Each makes
-// the real calls, so that its claims are proved of them.
+// Promises to callers that follow from the claims on single calls. No program calls these
+// functions. Each makes the real calls, so that its claims are proved of them.
 part of controller
+
+// No postponed change is forgotten, and the series doesn't move on while one is pending. The claims
+// on `tick` only imply this if `asks_for` and `is_target_due` are right, so it checks those too.
+internal fn tick_past_a_change(edit maze: Maze, command: Command, change: Square) {
+  proved require maze.pending.has(change)
+  claim maze.pending.has(change) or maze.walls.is_moving(change)
+  claim maze.queue == old maze.queue
+
+  _ = maze.tick(command)
+}
 
 // The claims about single ticks add up over a whole series of commands, so that a Standstill is a
 // true account of what the maze would do.

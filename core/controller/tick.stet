@@ -30,18 +30,9 @@ pub simd fn Maze.tick(edit self, command: Command) -> Frame {
     }
   }
 
-  // No postponed change is forgotten. It has started, or else it's still pending and is reported.
-  claim every at: Square {
-    if was.pending.has(at) { @pending.has(at) or @walls.is_moving(at) }
-  }
-
+  // The frame reports just those that are pending.
   claim every at: Square {
     (result.postponed.reason(at) is not none) == @pending.has(at)
-  }
-
-  // The series doesn't move on while a change is pending.
-  claim every at: Square {
-    if was.pending.has(at) { @queue == was.queue }
   }
 
   // A change is only said to be in reach or in sight if it is, and it always waits if it is.

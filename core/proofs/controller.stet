@@ -195,20 +195,14 @@ proof fn closing_needs_no_search(was: Maze, in_doubt: Squares) {
   )
 }
 
-spec fn are_out_of_the_way(walls: Walls, robot: Robot) -> Bool {
-  every at: Square {
-    if walls.is_moving(at) { not walls.could_be_caught(robot, at) }
-  }
-}
-
 // The robot's command was one of those that the forecast allowed for.
 proof fn walls_stay_hidden(was: Walls, now: Walls, robot: Robot, command: Command) {
   spec next = futures.obeyed(robot, command, was.floor)
 
-  require are_out_of_the_way(was, robot), was.floor.has(robot.square)
+  require was.are_out_of_the_way(robot), was.floor.has(robot.square)
   require now.full_height == was.full_height, every at: Square { now.has_advanced(was, at) }
 
-  claim are_out_of_the_way(now, next)
+  claim now.are_out_of_the_way(next)
 
   prove every at: Square {
     if now.is_moving(at) { not now.could_be_caught(next, at) }
@@ -221,7 +215,7 @@ proof fn walls_stay_hidden(was: Walls, now: Walls, robot: Robot, command: Comman
 
 // A wall that starts now can't be down in time to uncover another.
 proof fn starting_hides_no_less(was: Walls, now: Walls, robot: Robot, started: Squares) {
-  require are_out_of_the_way(was, robot), now.full_height == was.full_height
+  require was.are_out_of_the_way(robot), now.full_height == was.full_height
   require every at: Square {
     if started.has(at) {
       was.area.has(at)
@@ -233,7 +227,7 @@ proof fn starting_hides_no_less(was: Walls, now: Walls, robot: Robot, started: S
     }
   }
 
-  claim are_out_of_the_way(now, robot)
+  claim now.are_out_of_the_way(robot)
 
   prove every at: Square {
     if now.is_moving(at) { not now.could_be_caught(robot, at) }
@@ -248,7 +242,7 @@ proof fn starting_hides_no_less(was: Walls, now: Walls, robot: Robot, started: S
 proof fn no_wall_is_touched(walls: Walls, robot: Robot, command: Command) {
   spec at = futures.attempt(robot, command).square
 
-  require are_out_of_the_way(walls, robot)
+  require walls.are_out_of_the_way(robot)
 
   claim not walls.is_moving(at)
 
@@ -262,7 +256,7 @@ proof fn no_wall_is_touched(walls: Walls, robot: Robot, command: Command) {
 proof fn no_wall_is_seen(walls: Walls, robot: Robot, command: Command, floor: Squares) {
   spec next = futures.obeyed(robot, command, walls.floor)
 
-  require are_out_of_the_way(walls, robot), walls.floor.has(robot.square)
+  require walls.are_out_of_the_way(robot), walls.floor.has(robot.square)
   require every at: Square {
     if floor.has(at) { walls.is_floor_after(1, at) }
   }
