@@ -14,6 +14,7 @@ pub fn Maze.view(self) -> View {
 
   claim result.floor.is_within(@walls.floor)
     and result.walls.is_within(@walls.area.without(@walls.floor))
+  claim every at: Square { not (result.floor.has(at) and result.walls.has(at)) }
 
   // It's from where the robot is, and marks the exit whenever it has that square.
   claim result.is_from(@robot)

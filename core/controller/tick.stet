@@ -89,32 +89,14 @@ pub simd fn Maze.tick(edit self, command: Command) -> Frame {
   claim terminates
 
   simd512.enable()
-  has_bumped = not @robot.obey(command, @walls.floor)
-  @cache.after_command(@robot)
-  if @walls.advance() { @cache.after_wall_opens() }
-  proof moving_keeps_routes(was, @robot, @walls.floor, @cache.chokepoints)
-  proof moving_keeps_forecast(was, command, @walls, @cache.forecaster)
-  proof walls_stay_hidden(was.walls, @walls, was.robot, command)
-
-  proof if was.is_at_standstill() { squares.same_squares(@walls.floor, was.walls.floor) }
-
-  if @is_settled() and @queue.pop_front() is some(target) {
-    @pending = target.without(@walls.floor).union(@walls.floor.without(target))
-    @cache.after_target_begins(@exit)
-    proof exit_is_home(@walls.floor.without(@pending), @exit)
-  }
-
+  has_bumped = @move(command)
+  @begin_target_if_due()
   spec before = self
   postponed = @start_safe_changes()
-  proof if was.is_at_standstill() {
-    standstill_ends_when_freed(before, self, postponed)
-    standstills.any_pose_will_do(was.standstill(), was.robot)
-    standstills.any_pose_will_do(@standstill(), @robot)
-  }
+  proof if was.is_at_standstill() { standstill_ends_when_freed(before, self, postponed) }
+  proof stuck_maze_stays_stuck(was, self)
+  proof tick_catches_no_wall(was, self, command)
 
-  proof no_wall_is_touched(was.walls, was.robot, command)
-  proof no_wall_is_touched(@walls, @robot, command)
-  proof no_wall_is_seen(was.walls, was.robot, command, @walls.floor)
   view = @view()
   surprises = @memory.learn(view, bumped: if has_bumped { @obstacle(command) } else { none })
   Frame {
@@ -129,24 +111,31 @@ pub simd fn Maze.tick(edit self, command: Command) -> Frame {
   }
 }
 
-// Returns the square that a command bumped into. The rim isn't a square of the table, so it teaches
-// nothing.
-inline fn Maze.obstacle(self, command: Command) -> Square? {
-  square = @robot.destination(command)
-  if @walls.area.has(square) { square } else { none }
+// Moves the robot, and then runs the motors. Returns true if the robot bumped into something.
+inline fn Maze.move(edit self, command: Command) -> Bool {
+  spec was = old self
+  claim @robot == futures.obeyed(was.robot, command, was.walls.floor)
+  claim every at: Square { @walls.has_advanced(was.walls, at) }
+  claim @walls.futures(@robot) == was.walls.futures(@robot)
+  claim if was.is_at_standstill() { @standstill() == was.standstill() }
+
+  has_bumped = not @robot.obey(command, @walls.floor)
+  @cache.after_command(@robot)
+  if @walls.advance() { @cache.after_wall_opens() }
+
+  proof moving_keeps_routes(was, @robot, @walls.floor, @cache.chokepoints)
+  proof moving_keeps_forecast(was, command, @walls, @cache.forecaster)
+  proof walls_stay_hidden(was.walls, @walls, was.robot, command)
+  proof if was.is_at_standstill() { squares.same_squares(@walls.floor, was.walls.floor) }
+  has_bumped
 }
 
-// Whether the next tick begins a target: nothing is pending, and the last motors are stopping.
-spec fn Maze.is_target_due(self) -> Bool {
-  @queue.size > 0 and every at: Square { not @pending.has(at) and @walls.ticks_left(at) <= 1 }
-}
-
-// Whether the next tick has a change to make at a square.
-spec fn Maze.asks_for(self, at: Square) -> Bool {
-  if @is_target_due() {
-    @queue[0].has(at) != @walls.is_floor_after(1, at)
-  } else {
-    @pending.has(at)
+// Once the last target is done, asks for each square in which the next one differs from the table.
+inline fn Maze.begin_target_if_due(edit self) {
+  if @is_settled() and @queue.pop_front() is some(target) {
+    @pending = target.without(@walls.floor).union(@walls.floor.without(target))
+    @cache.after_target_begins(@exit)
+    proof exit_is_home(@walls.floor.without(@pending), @exit)
   }
 }
 
@@ -213,4 +202,25 @@ simd fn Maze.start_safe_changes(edit self) -> Postponed {
     (old @walls.floor).without(old @pending),
   )
   postponed
+}
+
+// Returns the square that a command bumped into. The rim isn't a square of the table, so it teaches
+// nothing.
+inline fn Maze.obstacle(self, command: Command) -> Square? {
+  square = @robot.destination(command)
+  if @walls.area.has(square) { square } else { none }
+}
+
+// Whether the next tick begins a target: nothing is pending, and the last motors are stopping.
+spec fn Maze.is_target_due(self) -> Bool {
+  @queue.size > 0 and every at: Square { not @pending.has(at) and @walls.ticks_left(at) <= 1 }
+}
+
+// Whether the next tick has a change to make at a square.
+spec fn Maze.asks_for(self, at: Square) -> Bool {
+  if @is_target_due() {
+    @queue[0].has(at) != @walls.is_floor_after(1, at)
+  } else {
+    @pending.has(at)
+  }
 }

@@ -238,6 +238,25 @@ proof fn starting_hides_no_less(was: Walls, now: Walls, robot: Robot, started: S
   }
 }
 
+// The robot neither drives at nor sees a wall that's moving at either end of a tick.
+proof fn tick_catches_no_wall(was: Maze, now: Maze, command: Command) {
+  spec driven_at = futures.attempt(was.robot, command).square
+
+  require now.robot == futures.obeyed(was.robot, command, was.walls.floor)
+  require every at: Square {
+    if now.walls.floor.has(at) { was.walls.is_floor_after(1, at) }
+  }
+
+  claim not was.walls.is_moving(driven_at) and not now.walls.is_moving(driven_at)
+  claim every at: Square {
+    if now.view().shows(at) { not was.walls.is_moving(at) and not now.walls.is_moving(at) }
+  }
+
+  no_wall_is_touched(was.walls, was.robot, command)
+  no_wall_is_touched(now.walls, now.robot, command)
+  no_wall_is_seen(was.walls, was.robot, command, now.walls.floor)
+}
+
 // No command drives at a moving wall.
 proof fn no_wall_is_touched(walls: Walls, robot: Robot, command: Command) {
   spec at = futures.attempt(robot, command).square
@@ -338,4 +357,19 @@ proof fn standstill_ends_when_freed(was: Maze, now: Maze, postponed: Postponed) 
       }
     }
   }
+}
+
+// A stuck maze has no pose that would end its standstill, so it doesn't matter where the robot
+// goes.
+proof fn stuck_maze_stays_stuck(was: Maze, now: Maze) {
+  require if was.is_at_standstill() and not was.standstill().ends_in(now.robot) {
+    now.is_at_standstill() and now.standstill() == was.standstill()
+  }
+
+  require if was.is_at_standstill() { has_route(was.walls.floor, now.robot.square, was.exit) }
+
+  claim if was.needs_a_cancel() { now.needs_a_cancel() }
+
+  standstills.any_pose_will_do(was.standstill(), was.robot)
+  standstills.any_pose_will_do(now.standstill(), now.robot)
 }
