@@ -6,16 +6,32 @@ import cpu/simd512
 import ./light
 import ./model/chains { could_see, is_exposed }
 import ./model/futures { Futures }
-import ./poses { Extent, Poses }
+import ./poses { Guess, Poses }
 import ./postponed { Postponed }
 import ./robot { Heading, Robot }
 import ./squares { Square, Squares }
 import ./walls { TravelTicks, Walls }
 
+// These three constants are rules of thumb. A forecast is proved exact, so they only change how
+// long it takes. Judge other values by bench/lab.stet.
+
+// A search that only just got to its goal still lets the next one look for this many ticks to
+// spare, or else the limit could never grow from 0. Ticks go in pairs, so it's two checks of a
+// goal.
+const spare_ticks_to_try = 4
+
+// A shorter forecast is a bet, which is wasted if it leaves a square hidden. Squares that have long
+// been exposed are likely to stay so, so it leaves out one tick for each this many in the streak.
+const streak_per_spare_tick = 16
+
+// A lost bet divides the streak by this, so that the next is smaller, or waits for the streak to
+// grow.
+const streak_backoff = 4
+
 // What earlier forecasts have shown. It holds until a square is added to the pending ones.
 pub type Forecaster {
-  // A guess at how far the next search will have to go.
-  extent: Extent = Extent {},
+  // The next search will probably go about as far as the last one.
+  guess: Guess = Guess {},
 
   // For this many ticks, counting this one, every pending square is sure to be in reach. Each
   // command can be undone by one more, so it uses up at most one of the ticks that a search had to
@@ -97,14 +113,12 @@ pub simd fn Forecaster.predict(
   if @ticks_in_reach > 0 { return Postponed { in_reach: pending } }
 
   open = walls.floor.union(walls.lowering)
-  ahead = poses.explore(robot, open, walls.full_height, pending, @extent)
-  @extent = ahead.extent
+  ahead = poses.explore(robot, open, walls.full_height, pending, @guess)
+  @guess = Guess { rows: ahead.extent.rows }
   if pending.without(ahead.reach).is_empty() {
     @ticks_in_reach = ahead.extent.spare_ticks + 1
     proof time_only_adds(future, ticks - ahead.extent.spare_ticks, ticks)
-
-    // Checking the goal slows a search, so the next one only does so near where this one stopped.
-    @extent.spare_ticks = u8(min(2 * Int(ahead.extent.spare_ticks) + 4, 255))
+    @guess.most_spare_ticks = most_to_spare_after(ahead.extent.spare_ticks)
     return Postponed { in_reach: pending }
   }
 
@@ -120,6 +134,12 @@ pub simd fn Forecaster.predict(
   proof light_is_sight(ahead, future, ticks)
   if not pending.without(in_reach).without(in_sight).is_empty() { @streak = 0 }
   Postponed { in_reach, in_sight }
+}
+
+// Checking the goal slows a search, so the next one only does so near where this one stopped.
+// Doubling lets the limit catch up quickly with a robot that's nearing the goal.
+inline fn most_to_spare_after(spare_ticks: u8) -> u8 {
+  u8(min(2 * Int(spare_ticks) + spare_ticks_to_try, 255))
 }
 
 // In an open room the same squares stay in sight for a long time. If a shorter forecast still
@@ -140,15 +160,18 @@ simd fn Forecaster.is_exposed_with_ticks_to_spare(
   claim terminates
 
   simd512.enable()
-  spare = min(@streak / 16, ticks - 2)
+  spare = min(@streak / streak_per_spare_tick, ticks - 2)
+
+  // It takes a search and a sweep of the light to find out, so skipping one sweep would gain
+  // nothing.
   if spare < 2 { return false }
 
-  sooner = poses.explore(robot, open, ticks - spare, pending, @extent)
+  sooner = poses.explore(robot, open, ticks - spare, pending, @guess)
   proof light_is_sight(sooner, future, ticks - spare - sooner.extent.spare_ticks)
   proof time_only_adds(future, ticks - spare - sooner.extent.spare_ticks, ticks - spare)
   unreached = pending.without(sooner.reach)
   if not unreached.without(light.sight(sooner, open, unreached)).is_empty() {
-    @streak /= 4
+    @streak /= streak_backoff
     return false
   }
 
@@ -170,7 +193,7 @@ pub simd fn hidden(robot: Robot, floor: Squares, ticks: TravelTicks, wanted: Squ
   claim terminates
 
   simd512.enable()
-  ahead = poses.explore(robot, floor, ticks, wanted, Extent.around(robot, floor, ticks))
+  ahead = poses.explore(robot, floor, ticks, wanted, Guess.around(robot, floor, ticks))
   unreached = wanted.without(ahead.reach)
   proof time_only_adds(future, ticks - ahead.extent.spare_ticks, ticks)
   if unreached.is_empty() { return unreached }

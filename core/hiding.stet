@@ -120,7 +120,7 @@ simd fn find_hidden(
       unchecked[turn].remove(square)
       prove is_all_that_is_left(unchecked, floor, ticks, places, wanted)
       if spare > 0 {
-        near = poses.explore(pose, floor, spare, wanted, poses.Extent.around(pose, floor, spare))
+        near = poses.explore(pose, floor, spare, wanted, poses.Guess.around(pose, floor, spare))
         proof spare_ticks_cover(ahead, ticks, spare, spare - near.extent.spare_ticks, wanted)
         for side in 0..4 { unchecked[side] = unchecked[side].without(near.facing[side]) }
       }

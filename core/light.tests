@@ -13,7 +13,7 @@ type Forecast { reach: Squares, sight: Squares }
 
 // The robot also sees the square that it stands on.
 fn predict(robot: Robot, floor: Squares, ticks: TravelTicks) -> Forecast {
-  ahead = poses.explore(robot, floor, ticks, Squares {}, poses.Extent {})
+  ahead = poses.explore(robot, floor, ticks, Squares {}, poses.Guess {})
   var seen = sight(ahead, floor, Squares { rows: [u64.max_value(); 64] })
   for standing in ahead.facing { seen = seen.union(standing) }
   Forecast { reach: ahead.reach, sight: seen }

@@ -52,7 +52,7 @@ pub spec fn Poses.chains(self, floor: Squares, heading: Heading) -> Chains {
   Chains { cameras: @facing[Int(heading)], floor, heading }
 }
 
-// How far a search went. One search's extent is a good guess at the next one's.
+// How far a search went.
 pub data Extent {
   // A mask of the rows that the robot could stand in, with maybe one more at each end and no gaps.
   rows: u64 = 0,
@@ -61,22 +61,30 @@ pub data Extent {
   spare_ticks: u8 = 0,
 }
 
+// How far a search is expected to go. A bad guess only costs time.
+pub data Guess {
+  // A mask of the rows to try first.
+  rows: u64 = 0,
+
+  // The search may leave out this many ticks at most, so it only checks its goal in those.
+  most_spare_ticks: u8 = 0,
+}
+
 // A guess for when there's no earlier search nearby, which has every row that may be needed.
-pub inline fn Extent.around(robot: Robot, floor: Squares, ticks: TravelTicks) -> Extent {
+pub inline fn Guess.around(robot: Robot, floor: Squares, ticks: TravelTicks) -> Guess {
   require robot.is_in_range()
 
   y = robot.square.y
-  Extent { rows: floor.used_rows() & squares.span(max(y - ticks, 0), min(y + ticks, max_side - 1)) }
+  Guess { rows: floor.used_rows() & squares.span(max(y - ticks, 0), min(y + ticks, max_side - 1)) }
 }
 
-// The floor has to include the robot's square, and all that may be open at any of those ticks. The
-// guess says which rows to try first, and how early the search may stop.
+// The floor has to include the robot's square, and all that may be open at any of those ticks.
 pub inline fn explore(
   robot: Robot,
   floor: Squares,
   ticks: TravelTicks,
   goal: Squares,
-  guess: Extent,
+  guess: Guess,
 ) -> Poses {
   require robot.is_in_range()
 
@@ -92,9 +100,13 @@ pub inline fn explore(
   (first, end) = (rows.trailing_zeros(), rows.bit_width())
   var poses = Poses {}
   middle = (first + end) / 2
-  spare = guess.spare_ticks
-  is_done = (end - first <= 14 and poses.search<8>(robot, floor, ticks, middle, goal, spare))
-    or (end - first <= 30 and poses.search<16>(robot, floor, ticks, middle, goal, spare))
+  spare = guess.most_spare_ticks
+
+  // A search of fewer rows is quicker, but is wasted if the robot could leave them. The robot may
+  // have moved since the guess was made, so a band has to hold one more row at each end.
+  rows_needed = end - first + 2
+  is_done = (rows_needed <= 2 * 8 and poses.search<8>(robot, floor, ticks, middle, goal, spare))
+    or (rows_needed <= 2 * 16 and poses.search<16>(robot, floor, ticks, middle, goal, spare))
   if not is_done {
     _ = poses.search<32>(robot, floor, ticks, max_side / 2, goal, spare)
   }

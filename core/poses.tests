@@ -5,7 +5,7 @@ import ./layout { Layout }
 import ./robot { Heading }
 
 fn expect_plain_poses(layout: Layout, robot: Robot, ticks: TravelTicks, likely_rows: u64) {
-  found = explore(robot, layout.floor, ticks, Squares {}, Extent { rows: likely_rows })
+  found = explore(robot, layout.floor, ticks, Squares {}, Guess { rows: likely_rows })
   (futures, touched) = plain.futures(robot, Set.of(layout.floor.list()), ticks)
   area = layout.area()
   expect found.reach.intersection(area).list() == area.list().filter(at => touched.has(at))
@@ -41,7 +41,7 @@ test "a search only stops early if the goal is in reach with that many ticks to 
   var goal = Squares {}
   for _ in 0..rng.between(1, 3) { goal.add(samples.any_square(edit rng, width, height)) }
 
-  guess = Extent { spare_ticks: u8(rng.below(256)) }
+  guess = Guess { most_spare_ticks: u8(rng.below(256)) }
   found = explore(robot, floor, ticks, goal, guess)
   spare = found.extent.spare_ticks
   (_, touched) = plain.futures(robot, Set.of(floor.list()), ticks - spare)
@@ -54,6 +54,6 @@ test "a search only stops early if the goal is in reach with that many ticks to 
 test "a goal that's close by leaves most of the ticks to spare" {
   robot = Robot { square: Square { x: 0, y: 0 }, heading: :east }
   goal = Squares.of(Square { x: 3, y: 0 })
-  found = explore(robot, Layout.parse("...#").floor, 21, goal, Extent { spare_ticks: 255 })
+  found = explore(robot, Layout.parse("...#").floor, 21, goal, Guess { most_spare_ticks: 255 })
   expect found.extent.spare_ticks == 18
 }
