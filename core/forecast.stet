@@ -47,15 +47,15 @@ pub type Forecaster {
 
 // What the two counts promise, if a motor runs for this many ticks: that the robot could get to
 // each pending square, or see it, with all but one of them to spare.
-pub spec fn Forecaster.is_true_of(self, ahead: Futures, ticks: Int, pending: Squares) -> Bool {
+pub spec fn Forecaster.is_true_of(self, future: Futures, ticks: Int, pending: Squares) -> Bool {
   every at: Square {
-    if pending.has(at) { @is_true_at(ahead, ticks, at) }
+    if pending.has(at) { @is_true_at(future, ticks, at) }
   }
 }
 
-spec fn Forecaster.is_true_at(self, ahead: Futures, ticks: Int, at: Square) -> Bool {
-  (@ticks_in_reach == 0 or ahead.touches(ticks + 1 - @ticks_in_reach, at))
-    and (@ticks_exposed == 0 or is_exposed(ahead, ticks + 1 - @ticks_exposed, at))
+spec fn Forecaster.is_true_at(self, future: Futures, ticks: Int, at: Square) -> Bool {
+  (@ticks_in_reach == 0 or future.touches(ticks + 1 - @ticks_in_reach, at))
+    and (@ticks_exposed == 0 or is_exposed(future, ticks + 1 - @ticks_exposed, at))
 }
 
 pub spec fn Forecaster.promises_nothing(self) -> Bool {
@@ -113,16 +113,16 @@ pub simd fn Forecaster.predict(
   if @ticks_in_reach > 0 { return Postponed { in_reach: pending } }
 
   open = walls.floor.union(walls.lowering)
-  ahead = poses.explore(robot, open, walls.full_height, pending, @guess)
-  @guess = Guess { rows: ahead.extent.rows }
-  if pending.without(ahead.reach).is_empty() {
-    @ticks_in_reach = ahead.extent.spare_ticks + 1
-    proof time_only_adds(future, ticks - ahead.extent.spare_ticks, ticks)
-    @guess.most_spare_ticks = most_to_spare_after(ahead.extent.spare_ticks)
+  found = poses.explore(robot, open, walls.full_height, pending, @guess)
+  @guess = Guess { rows: found.extent.rows }
+  if pending.without(found.reach).is_empty() {
+    @ticks_in_reach = found.extent.spare_ticks + 1
+    proof time_only_adds(future, ticks - found.extent.spare_ticks, ticks)
+    @guess.most_spare_ticks = most_to_spare_after(found.extent.spare_ticks)
     return Postponed { in_reach: pending }
   }
 
-  in_reach = pending.intersection(ahead.reach)
+  in_reach = pending.intersection(found.reach)
   @streak = @streak.saturating_add(1)
   if @ticks_exposed > 0
       or @is_exposed_with_ticks_to_spare(robot, open, walls.full_height, pending) {
@@ -130,8 +130,8 @@ pub simd fn Forecaster.predict(
     return Postponed { in_reach, in_sight: pending.without(in_reach) }
   }
 
-  in_sight = light.sight(ahead, open, pending.without(in_reach))
-  proof light_is_sight(ahead, future, ticks)
+  in_sight = light.sight(found, open, pending.without(in_reach))
+  proof light_is_sight(found, future, ticks)
   if not pending.without(in_reach).without(in_sight).is_empty() { @streak = 0 }
   Postponed { in_reach, in_sight }
 }
@@ -193,13 +193,13 @@ pub simd fn hidden(robot: Robot, floor: Squares, ticks: TravelTicks, wanted: Squ
   claim terminates
 
   simd512.enable()
-  ahead = poses.explore(robot, floor, ticks, wanted, Guess.around(robot, floor, ticks))
-  unreached = wanted.without(ahead.reach)
-  proof time_only_adds(future, ticks - ahead.extent.spare_ticks, ticks)
+  found = poses.explore(robot, floor, ticks, wanted, Guess.around(robot, floor, ticks))
+  unreached = wanted.without(found.reach)
+  proof time_only_adds(future, ticks - found.extent.spare_ticks, ticks)
   if unreached.is_empty() { return unreached }
 
-  proof light_is_sight(ahead, future, ticks)
-  unreached.without(light.sight(ahead, floor, unreached))
+  proof light_is_sight(found, future, ticks)
+  unreached.without(light.sight(found, floor, unreached))
 }
 
 // Says whether the robot could touch or see any moving wall before it stops, if it were in this

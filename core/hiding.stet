@@ -114,14 +114,14 @@ simd fn find_hidden(
         spare /= 2
       }
 
-      spec (ahead, before) = (Futures { robot: pose, floor }, unchecked[turn])
+      spec (future, before) = (Futures { robot: pose, floor }, unchecked[turn])
       prove Int(heading) == turn
-      proof spare_ticks_cover(ahead, ticks, spare, 0, wanted)
+      proof spare_ticks_cover(future, ticks, spare, 0, wanted)
       unchecked[turn].remove(square)
       prove is_all_that_is_left(unchecked, floor, ticks, places, wanted)
       if spare > 0 {
         near = poses.explore(pose, floor, spare, wanted, poses.Guess.around(pose, floor, spare))
-        proof spare_ticks_cover(ahead, ticks, spare, spare - near.extent.spare_ticks, wanted)
+        proof spare_ticks_cover(future, ticks, spare, spare - near.extent.spare_ticks, wanted)
         for side in 0..4 { unchecked[side] = unchecked[side].without(near.facing[side]) }
       }
 

@@ -15,8 +15,8 @@ fn hidden_anywhere(floor: Squares, ticks: Size, places: Squares, area: Squares) 
   var hidden = Squares {}
   for square in places.list() {
     for heading in Heading.all {
-      ahead = reference.predict(Robot { square, heading }, floor, ticks)
-      hidden = hidden.union(area.without(ahead.reach).without(ahead.sight))
+      forecast = reference.predict(Robot { square, heading }, floor, ticks)
+      hidden = hidden.union(area.without(forecast.reach).without(forecast.sight))
     }
   }
 

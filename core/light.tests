@@ -13,10 +13,10 @@ type Forecast { reach: Squares, sight: Squares }
 
 // The robot also sees the square that it stands on.
 fn predict(robot: Robot, floor: Squares, ticks: TravelTicks) -> Forecast {
-  ahead = poses.explore(robot, floor, ticks, Squares {}, poses.Guess {})
-  var seen = sight(ahead, floor, Squares { rows: [u64.max_value(); 64] })
-  for standing in ahead.facing { seen = seen.union(standing) }
-  Forecast { reach: ahead.reach, sight: seen }
+  found = poses.explore(robot, floor, ticks, Squares {}, poses.Guess {})
+  var seen = sight(found, floor, Squares { rows: [u64.max_value(); 64] })
+  for standing in found.facing { seen = seen.union(standing) }
+  Forecast { reach: found.reach, sight: seen }
 }
 
 test "turning takes a tick" {
@@ -42,18 +42,18 @@ test "what's straight behind the robot is hidden until it could turn around" {
 
 test "a wall hides everything beyond it, however long the robot has" {
   floor = Layout.parse("..#..\n..#..\n..#..").floor
-  ahead = predict(at_origin, floor, 255)
-  expect ahead.reach.union(ahead.sight).list().all(square => square.x <= 2)
+  forecast = predict(at_origin, floor, 255)
+  expect forecast.reach.union(forecast.sight).list().all(square => square.x <= 2)
 }
 
 fn expect_covers_every_future(layout: Layout, robot: Robot, ticks: TravelTicks) {
   area = layout.area()
-  ahead = predict(robot, layout.floor, ticks)
+  forecast = predict(robot, layout.floor, ticks)
   (futures, touched) = plain.futures(robot, Set.of(layout.floor.list()), ticks)
-  expect ahead.reach.intersection(area).list() == area.list().filter(at => touched.has(at))
+  expect forecast.reach.intersection(area).list() == area.list().filter(at => touched.has(at))
   for pose in futures {
     view = camera.look(pose, layout.floor, area, robot.square)
-    expect view.floor.union(view.walls).without(ahead.sight).is_empty()
+    expect view.floor.union(view.walls).without(forecast.sight).is_empty()
   }
 }
 

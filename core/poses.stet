@@ -24,14 +24,14 @@ pub data Poses {
   extent: Extent = Extent {},
 }
 
-pub spec fn Poses.are_exactly(self, ahead: Futures, ticks: Int) -> Bool {
+pub spec fn Poses.are_exactly(self, future: Futures, ticks: Int) -> Bool {
   (every heading: Heading {
     every at: Square {
-      @facing[Int(heading)].has(at) == ahead.has_pose(ticks, Robot { square: at, heading })
+      @facing[Int(heading)].has(at) == future.has_pose(ticks, Robot { square: at, heading })
     }
   })
     and (every at: Square {
-      @reach.has(at) == (at.is_in_range() and ahead.touches(ticks, at))
+      @reach.has(at) == (at.is_in_range() and future.touches(ticks, at))
     })
     and @are_in_extent()
 }
@@ -90,9 +90,9 @@ pub inline fn explore(
 
   // It finds exactly what the robot could do in the ticks that it searched, and only leaves ticks
   // out if the whole goal is in reach without them.
-  spec ahead = Futures { robot, floor }
+  spec future = Futures { robot, floor }
   claim result.extent.spare_ticks < ticks
-  claim result.are_exactly(ahead, ticks - result.extent.spare_ticks)
+  claim result.are_exactly(future, ticks - result.extent.spare_ticks)
   claim result.extent.spare_ticks == 0 or goal.is_within(result.reach)
   claim if floor.has(robot.square) { result.are_on(floor) }
 
@@ -115,10 +115,10 @@ pub inline fn explore(
   poses.allow_for_turning_around(robot, ticks - poses.extent.spare_ticks)
   prove every heading: Heading {
     every at: Square {
-      poses.facing[Int(heading)].has(at) == ahead.has_pose(searched, Robot { square: at, heading })
+      poses.facing[Int(heading)].has(at) == future.has_pose(searched, Robot { square: at, heading })
     }
   } by {
-    either_heading_will_do(ahead, searched, at, heading)
+    either_heading_will_do(future, searched, at, heading)
   }
 
   prove every side in 0..4 {
@@ -126,7 +126,7 @@ pub inline fn explore(
       if poses.facing[side].has(at) { at == robot.square or floor.has(at) }
     }
   } by {
-    futures.pose_is_on_floor(ahead, searched, Robot { square: at, heading: Heading.all[side] })
+    futures.pose_is_on_floor(future, searched, Robot { square: at, heading: Heading.all[side] })
   }
 
   poses
@@ -169,7 +169,7 @@ simd fn Poses.search<n>(
 
   spec rows_in = Band { top, size: 2 * n, shift: (x + y + Int(not is_on_black)) % 2 }
   spec start = Stage {
-    ahead: Futures { robot, floor: rows_in.part_of(floor) },
+    future: Futures { robot, floor: rows_in.part_of(floor) },
     band: rows_in,
     ticks: 0,
   }

@@ -116,9 +116,9 @@ test "a drawing marks what's misremembered, and counts the surprises since the o
 fn Session.roam_until_nearly_stuck(edit self) -> Command {
   loop {
     for command in wander.next_commands(edit @rng, @frame.view) {
-      var ahead = copy @table
-      _ = ahead.tick(command)
-      if steering.is_stuck(ahead) { return command }
+      var next = copy @table
+      _ = next.tick(command)
+      if steering.is_stuck(next) { return command }
       @tick(command)
     }
   }

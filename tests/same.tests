@@ -46,12 +46,12 @@ fn Untuned.tick(edit self, command: Command) -> Postponed {
     @pending = target.without(@floor).union(@floor.without(target))
   }
 
-  ahead = reference.predict(@robot, @floor.union(@moving(false)), @travel_ticks)
-  hidden = @pending.without(ahead.reach).without(ahead.sight)
+  forecast = reference.predict(@robot, @floor.union(@moving(false)), @travel_ticks)
+  hidden = @pending.without(forecast.reach).without(forecast.sight)
   kept = reference.fewest_to_keep(@floor, hidden.intersection(@floor), @robot.square, @exit)
   postponed = Postponed {
-    in_reach: @pending.intersection(ahead.reach),
-    in_sight: @pending.intersection(ahead.sight).without(ahead.reach),
+    in_reach: @pending.intersection(forecast.reach),
+    in_sight: @pending.intersection(forecast.sight).without(forecast.reach),
     on_last_route: kept,
   }
 
@@ -72,8 +72,8 @@ fn Untuned.could_catch_a_wall(self, robot: Robot) -> Bool {
       if not motor.is_rising and motor.ticks_left < ticks { open.add(motor.square) }
     }
 
-    ahead = reference.predict(robot, open, ticks)
-    exposed = ahead.reach.union(ahead.sight)
+    forecast = reference.predict(robot, open, ticks)
+    exposed = forecast.reach.union(forecast.sight)
     if @motors.any(motor => motor.ticks_left == ticks and exposed.has(motor.square)) { return true }
   }
 

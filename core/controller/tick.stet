@@ -6,7 +6,7 @@ part of controller
 pub simd fn Maze.tick(edit self, command: Command) -> Frame {
   spec was = old self
   spec driven_at = futures.attempt(was.robot, command).square
-  spec ahead = was.walls.futures(futures.obeyed(was.robot, command, was.walls.floor))
+  spec future = was.walls.futures(futures.obeyed(was.robot, command, was.walls.floor))
 
   // The robot never sees a wall move, and never drives at one that's moving.
   claim every at: Square {
@@ -38,12 +38,12 @@ pub simd fn Maze.tick(edit self, command: Command) -> Frame {
   // A change is only said to be in reach or in sight if it is, and it always waits if it is.
   claim every at: Square {
     result.postponed.in_reach.has(at)
-      == (was.asks_for(at) and ahead.touches(@walls.full_height, at))
+      == (was.asks_for(at) and future.touches(@walls.full_height, at))
   }
 
   claim every at: Square {
     (result.postponed.reason(at) is some(:in_reach | :in_sight))
-      == (was.asks_for(at) and is_exposed(ahead, @walls.full_height, at))
+      == (was.asks_for(at) and is_exposed(future, @walls.full_height, at))
   }
 
   // A wall only waits for the route's sake if there would be none without its square.
@@ -141,16 +141,16 @@ inline fn Maze.begin_target_if_due(edit self) {
 
 // Starts all the pending changes that are safe together, and returns the others.
 simd fn Maze.start_safe_changes(edit self) -> Postponed {
-  spec ahead = (old @walls).futures(old @robot)
+  spec future = (old @walls).futures(old @robot)
   spec ticks = old @walls.full_height
   claim @robot == old @robot and @queue == old @queue
   claim every at: Square {
-    result.in_reach.has(at) == ((old @pending).has(at) and ahead.touches(ticks, at))
+    result.in_reach.has(at) == ((old @pending).has(at) and future.touches(ticks, at))
   }
 
   claim every at: Square {
     (result.in_reach.has(at) or result.in_sight.has(at))
-      == ((old @pending).has(at) and is_exposed(ahead, ticks, at))
+      == ((old @pending).has(at) and is_exposed(future, ticks, at))
   }
 
   claim every at: Square {
@@ -175,7 +175,7 @@ simd fn Maze.start_safe_changes(edit self) -> Postponed {
 
   // The robot's own steps can't cut it off, since it can always go back the way it came.
   in_doubt = hidden.intersection(@walls.floor).without(@cache.chokepoints)
-  proof futures.robot_touches_its_square(ahead, ticks)
+  proof futures.robot_touches_its_square(future, ticks)
   if not in_doubt.is_empty() and not @cache.home.has(@robot.square) {
     route.grow(edit @cache.home, @walls.floor.without(@pending))
     proof growing_keeps_home(old self, @cache.home)

@@ -63,19 +63,19 @@ pub spec fn Chains.lights(self, at: Square) -> Bool {
 }
 
 // The chains from every pose with this heading that the robot could have after some ticks.
-pub spec fn chains_after(ahead: Futures, ticks: Int, heading: Heading) -> Chains {
-  cameras = squares_where(square => ahead.has_pose(ticks, Robot { square, heading }))
-  Chains { cameras, floor: ahead.floor, heading }
+pub spec fn chains_after(future: Futures, ticks: Int, heading: Heading) -> Chains {
+  cameras = squares_where(square => future.has_pose(ticks, Robot { square, heading }))
+  Chains { cameras, floor: future.floor, heading }
 }
 
-pub spec fn could_see(ahead: Futures, ticks: Int, at: Square) -> Bool {
+pub spec fn could_see(future: Futures, ticks: Int, at: Square) -> Bool {
   opaque
-  any heading: Heading { chains_after(ahead, ticks, heading).lights(at) }
+  any heading: Heading { chains_after(future, ticks, heading).lights(at) }
 }
 
 // The robot could touch or see this square within some ticks.
-pub spec fn is_exposed(ahead: Futures, ticks: Int, at: Square) -> Bool {
-  ahead.touches(ticks, at) or could_see(ahead, ticks, at)
+pub spec fn is_exposed(future: Futures, ticks: Int, at: Square) -> Bool {
+  future.touches(ticks, at) or could_see(future, ticks, at)
 }
 
 // What the robot could touch or see from a later pose, it could from an earlier one in more time.

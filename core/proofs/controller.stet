@@ -287,14 +287,14 @@ proof fn no_wall_is_seen(walls: Walls, robot: Robot, command: Command, floor: Sq
   prove every at: Square {
     if walls.is_moving(at) { not chains_from(next, walls.floor).lights(at) }
   } by {
-    spec (ahead, ticks) = (walls.futures_of(robot, at), walls.ticks_left(at))
-    futures.waiting_keeps_pose(ahead, 1, ticks, next)
+    spec (future, ticks) = (walls.futures_of(robot, at), walls.ticks_left(at))
+    futures.waiting_keeps_pose(future, 1, ticks, next)
     chains.chains_carry_over(
       chains_from(next, walls.floor),
-      chains.chains_after(ahead, ticks, next.heading),
+      chains.chains_after(future, ticks, next.heading),
       at,
     )
-    unfold could_see(ahead, ticks, at)
+    unfold could_see(future, ticks, at)
   }
 
   prove every at: Square {

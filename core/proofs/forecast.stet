@@ -1,31 +1,31 @@
 // Joins the claims of the pose search and the light into what a forecast promises.
 part of forecast
 
-proof fn light_is_sight(found: Poses, ahead: Futures, ticks: Int) {
-  require found.are_exactly(ahead, ticks), ahead.robot.square.is_in_range()
+proof fn light_is_sight(found: Poses, future: Futures, ticks: Int) {
+  require found.are_exactly(future, ticks), future.robot.square.is_in_range()
   claim every at: Square {
-    could_see(ahead, ticks, at)
-      == any heading: Heading { found.chains(ahead.floor, heading).lights(at) }
+    could_see(future, ticks, at)
+      == any heading: Heading { found.chains(future.floor, heading).lights(at) }
   }
 
   prove every heading: Heading {
-    found.chains(ahead.floor, heading) == chains.chains_after(ahead, ticks, heading)
+    found.chains(future.floor, heading) == chains.chains_after(future, ticks, heading)
   } by {
     squares.same_squares(
-      found.chains(ahead.floor, heading).cameras,
-      chains.chains_after(ahead, ticks, heading).cameras,
+      found.chains(future.floor, heading).cameras,
+      chains.chains_after(future, ticks, heading).cameras,
     )
   }
 }
 
-proof fn time_only_adds(ahead: Futures, ticks: Int, more: Int) {
+proof fn time_only_adds(future: Futures, ticks: Int, more: Int) {
   claim every at: Square {
     if ticks <= more {
-      (not ahead.touches(ticks, at) or ahead.touches(more, at))
-        and (not could_see(ahead, ticks, at) or could_see(ahead, more, at))
+      (not future.touches(ticks, at) or future.touches(more, at))
+        and (not could_see(future, ticks, at) or could_see(future, more, at))
     }
   } by {
-    chains.exposure_carries_back(ahead, ticks, ahead, 0, more, at)
+    chains.exposure_carries_back(future, ticks, future, 0, more, at)
   }
 }
 

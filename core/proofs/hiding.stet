@@ -9,10 +9,10 @@ spec fn can_hide(floor: Squares, ticks: Int, places: Squares, at: Square) -> Boo
   }
 }
 
-spec fn exposes_all(ahead: Futures, ticks: Int, wanted: Squares) -> Bool {
+spec fn exposes_all(future: Futures, ticks: Int, wanted: Squares) -> Bool {
   opaque
   every at: Square {
-    if wanted.has(at) { is_exposed(ahead, ticks, at) }
+    if wanted.has(at) { is_exposed(future, ticks, at) }
   }
 }
 
@@ -32,54 +32,54 @@ spec fn is_all_that_is_left(
 }
 
 // Going back takes as many commands as coming did.
-proof fn way_back(ahead: Futures, far: Int, pose: Robot) {
-  require ahead.floor.has(ahead.robot.square)
-  claim if ahead.has_pose(far, pose) {
-    Futures { robot: pose, floor: ahead.floor }.has_pose(far, ahead.robot)
+proof fn way_back(future: Futures, far: Int, pose: Robot) {
+  require future.floor.has(future.robot.square)
+  claim if future.has_pose(far, pose) {
+    Futures { robot: pose, floor: future.floor }.has_pose(far, future.robot)
   }
 
   decreases far
 
-  spec back = Futures { robot: pose, floor: ahead.floor }
+  spec back = Futures { robot: pose, floor: future.floor }
   if far > 0 {
     prove every before: Robot {
       every command: Command {
-        if ahead.has_pose(far - 1, before)
-            and futures.obeyed(before, command, ahead.floor) == pose {
-          back.has_pose(far, ahead.robot)
+        if future.has_pose(far - 1, before)
+            and futures.obeyed(before, command, future.floor) == pose {
+          back.has_pose(far, future.robot)
         }
       }
     } by {
-      way_back(ahead, far - 1, before)
-      futures.pose_is_on_floor(ahead, far - 1, before)
+      way_back(future, far - 1, before)
+      futures.pose_is_on_floor(future, far - 1, before)
 
       // It undoes the last command, and goes back from there.
-      futures.command_is_undone(before, command, ahead.floor, ahead.floor)
+      futures.command_is_undone(before, command, future.floor, future.floor)
       futures.poses_carry_back(
-        Futures { robot: before, floor: ahead.floor },
+        Futures { robot: before, floor: future.floor },
         far - 1,
         back,
         1,
-        ahead.robot,
+        future.robot,
       )
     }
   }
 }
 
-proof fn spare_ticks_cover(ahead: Futures, ticks: Int, spare: Int, far: Int, wanted: Squares) {
-  require ahead.floor.has(ahead.robot.square), 0 <= far <= spare
-  require exposes_all(ahead, ticks - spare, wanted)
+proof fn spare_ticks_cover(future: Futures, ticks: Int, spare: Int, far: Int, wanted: Squares) {
+  require future.floor.has(future.robot.square), 0 <= far <= spare
+  require exposes_all(future, ticks - spare, wanted)
   claim every pose: Robot {
-    if pose == ahead.robot or ahead.has_pose(far, pose) {
-      exposes_all(Futures { robot: pose, floor: ahead.floor }, ticks, wanted)
+    if pose == future.robot or future.has_pose(far, pose) {
+      exposes_all(Futures { robot: pose, floor: future.floor }, ticks, wanted)
     }
   } by {
-    spec back = Futures { robot: pose, floor: ahead.floor }
-    way_back(ahead, far, pose)
+    spec back = Futures { robot: pose, floor: future.floor }
+    way_back(future, far, pose)
     prove every at: Square {
       if wanted.has(at) { is_exposed(back, ticks, at) }
     } by {
-      chains.exposure_carries_back(ahead, ticks - spare, back, far, ticks, at)
+      chains.exposure_carries_back(future, ticks - spare, back, far, ticks, at)
     }
   }
 }

@@ -115,14 +115,14 @@ spec fn is_in_step(robot: Robot, ticks: Int, across: Bool, at: Square) -> Bool {
     == 0
 }
 
-proof fn poses_alternate(ahead: Futures, ticks: Int, across: Bool, at: Square) {
-  require ticks >= 0, ahead.robot.square.is_in_range()
-  claim is_in_step(ahead.robot, ticks, across, at)
-    or ahead.stands(ticks, across, at) == ahead.stands(ticks - 1, across, at)
-  claim if ticks > 0 and is_in_step(ahead.robot, ticks, across, at) {
-    ahead.stands(ticks, across, at)
-      == (ahead.stands(ticks - 1, not across, at)
-        or (ahead.floor.has(at) and ahead.is_lined_up(ticks - 1, across, at)))
+proof fn poses_alternate(future: Futures, ticks: Int, across: Bool, at: Square) {
+  require ticks >= 0, future.robot.square.is_in_range()
+  claim is_in_step(future.robot, ticks, across, at)
+    or future.stands(ticks, across, at) == future.stands(ticks - 1, across, at)
+  claim if ticks > 0 and is_in_step(future.robot, ticks, across, at) {
+    future.stands(ticks, across, at)
+      == (future.stands(ticks - 1, not across, at)
+        or (future.floor.has(at) and future.is_lined_up(ticks - 1, across, at)))
   }
 
   decreases ticks
@@ -132,22 +132,22 @@ proof fn poses_alternate(ahead: Futures, ticks: Int, across: Bool, at: Square) {
       next_to(at, if across { :east } else { :north }),
       next_to(at, if across { :west } else { :south }),
     )
-    futures.stands_after_a_tick(ahead, ticks - 1, across, at)
-    poses_alternate(ahead, ticks - 1, across, at)
-    poses_alternate(ahead, ticks - 1, not across, at)
-    poses_alternate(ahead, ticks - 1, across, one)
-    poses_alternate(ahead, ticks - 1, across, other)
+    futures.stands_after_a_tick(future, ticks - 1, across, at)
+    poses_alternate(future, ticks - 1, across, at)
+    poses_alternate(future, ticks - 1, not across, at)
+    poses_alternate(future, ticks - 1, across, one)
+    poses_alternate(future, ticks - 1, across, other)
   }
 }
 
-proof fn stands_at_first(ahead: Futures, across: Bool, at: Square) {
-  claim not ahead.stands(-1, across, at)
-  claim ahead.stands(0, across, at)
-    == (at == ahead.robot.square and across == is_across(ahead.robot.heading))
+proof fn stands_at_first(future: Futures, across: Bool, at: Square) {
+  claim not future.stands(-1, across, at)
+  claim future.stands(0, across, at)
+    == (at == future.robot.square and across == is_across(future.robot.heading))
 }
 
 // How far a search has got, on floor that's cut down to its band.
-spec data Stage { ahead: Futures, band: Band, ticks: Int }
+spec data Stage { future: Futures, band: Band, ticks: Int }
 
 spec fn Stage.later(self, ticks: Int) -> Stage { Stage { ..self, ticks: @ticks + ticks } }
 
@@ -155,21 +155,21 @@ spec fn Stage.is_set_up<n>(self, floor: Folded<n>) -> Bool {
   @ticks >= 0
     and @band.size == 2 * n
     and 0 <= @band.top <= max_side - 2 * n
-    and @band.has(@ahead.robot.square)
-    and every at: Square { floor.has(@band, at) == @ahead.floor.has(at) }
+    and @band.has(@future.robot.square)
+    and every at: Square { floor.has(@band, at) == @future.floor.has(at) }
 }
 
 // The newest poses that face across are on black.
 spec fn Stage.is_across_on_black(self) -> Bool {
   (
-    @band.top + @band.shift + @ahead.robot.square.x + @ahead.robot.square.y + @ticks
-      + Int(not is_across(@ahead.robot.heading))
+    @band.top + @band.shift + @future.robot.square.x + @future.robot.square.y + @ticks
+      + Int(not is_across(@future.robot.heading))
   ) % 2 == 0
 }
 
 spec fn Stage.is_held_in<n>(self, across: Folded<n>, down: Folded<n>) -> Bool {
-  (every at: Square { across.has(@band, at) == @ahead.stands(@ticks, true, at) })
-    and every at: Square { down.has(@band, at) == @ahead.stands(@ticks, false, at) }
+  (every at: Square { across.has(@band, at) == @future.stands(@ticks, true, at) })
+    and every at: Square { down.has(@band, at) == @future.stands(@ticks, false, at) }
 }
 
 proof fn step_is_a_tick<n>(
@@ -198,17 +198,17 @@ proof fn step_is_a_tick<n>(
   claim now.later(1).is_held_in(next_across, next_down)
 
   prove every at: Square {
-    next_across.has(now.band, at) == now.ahead.stands(now.ticks + 1, true, at)
+    next_across.has(now.band, at) == now.future.stands(now.ticks + 1, true, at)
   } by {
-    poses_alternate(now.ahead, now.ticks + 1, true, at)
-    prove is_in_step(now.ahead.robot, now.ticks + 1, true, at)
+    poses_alternate(now.future, now.ticks + 1, true, at)
+    prove is_in_step(now.future.robot, now.ticks + 1, true, at)
       == (now.band.is_black(at) != now.is_across_on_black())
   }
 
   prove every at: Square {
-    next_down.has(now.band, at) == now.ahead.stands(now.ticks + 1, false, at)
+    next_down.has(now.band, at) == now.future.stands(now.ticks + 1, false, at)
   } by {
-    poses_alternate(now.ahead, now.ticks + 1, false, at)
+    poses_alternate(now.future, now.ticks + 1, false, at)
   }
 }
 
@@ -219,7 +219,7 @@ proof fn robot_is_held<n>(
   start_across: [u64; n],
   start_down: [u64; n],
 ) {
-  spec (robot, band) = (start.ahead.robot, start.band)
+  spec (robot, band) = (start.future.robot, start.band)
   spec word = min(robot.square.y - band.top, 2 * n - 1 - (robot.square.y - band.top))
 
   require start.ticks == 0,
@@ -244,19 +244,19 @@ proof fn robot_is_held<n>(
 
   claim start.is_held_in(across, down)
 
-  prove every at: Square { across.has(band, at) == start.ahead.stands(0, true, at) }
+  prove every at: Square { across.has(band, at) == start.future.stands(0, true, at) }
 
-  prove every at: Square { down.has(band, at) == start.ahead.stands(0, false, at) } by {
-    stands_at_first(start.ahead, false, at)
+  prove every at: Square { down.has(band, at) == start.future.stands(0, false, at) } by {
+    stands_at_first(start.future, false, at)
   }
 }
 
 // The robot could be on this square, or could drive at it next.
 spec fn Stage.is_at_or_beside(self, at: Square) -> Bool {
-  @ahead.stands(@ticks, true, at)
-    or @ahead.stands(@ticks, false, at)
-    or @ahead.is_lined_up(@ticks, true, at)
-    or @ahead.is_lined_up(@ticks, false, at)
+  @future.stands(@ticks, true, at)
+    or @future.stands(@ticks, false, at)
+    or @future.is_lined_up(@ticks, true, at)
+    or @future.is_lined_up(@ticks, false, at)
 }
 
 // Each square of the goal has a pose on it, or one of the other color that could drive at it.
@@ -314,14 +314,14 @@ spec fn Poses.are_in_rows(self, top: Int, size: Int) -> Bool {
 }
 
 // These are right, except that each heading also has the squares of its opposite.
-spec fn Poses.have_axes_of(self, ahead: Futures, ticks: Int) -> Bool {
+spec fn Poses.have_axes_of(self, future: Futures, ticks: Int) -> Bool {
   (every side in 0..4 {
     every at: Square {
-      @facing[side].has(at) == ahead.stands(ticks, side % 2 == 1, at)
+      @facing[side].has(at) == future.stands(ticks, side % 2 == 1, at)
     }
   })
     and (every at: Square {
-      @reach.has(at) == (at.is_in_range() and ahead.touches(ticks, at))
+      @reach.has(at) == (at.is_in_range() and future.touches(ticks, at))
     })
     and @are_in_extent()
 }
@@ -347,32 +347,32 @@ spec fn Poses.has_last_row<m>(
 
 // If the robot never gets to the edge of a band, the floor outside it makes no difference.
 proof fn band_is_enough(last: Stage, floor: Squares, ticks: Int, pose: Robot) {
-  spec whole = Futures { robot: last.ahead.robot, floor }
+  spec whole = Futures { robot: last.future.robot, floor }
 
   require 0 <= ticks <= last.ticks + 1,
-    last.ahead.floor == last.band.part_of(floor),
+    last.future.floor == last.band.part_of(floor),
     whole.robot.square.is_in_range()
   require every at: Square {
     if at.is_in_range() and last.is_at_or_beside(at) { last.band.has(at) }
   }
 
-  claim whole.has_pose(ticks, pose) == last.ahead.has_pose(ticks, pose)
+  claim whole.has_pose(ticks, pose) == last.future.has_pose(ticks, pose)
 
   decreases ticks
 
   if ticks > 0 {
     futures.one_tick_back(whole, ticks - 1, pose)
-    futures.one_tick_back(last.ahead, ticks - 1, pose)
+    futures.one_tick_back(last.future, ticks - 1, pose)
     prove every command: Command {
       whole.has_pose(ticks - 1, futures.attempt(pose, command))
-        == last.ahead.has_pose(ticks - 1, futures.attempt(pose, command))
+        == last.future.has_pose(ticks - 1, futures.attempt(pose, command))
     } by {
       band_is_enough(last, floor, ticks - 1, futures.attempt(pose, command))
     }
 
     band_is_enough(last, floor, ticks - 1, pose)
-    futures.waiting_keeps_pose(last.ahead, ticks - 1, last.ticks, futures.attempt(pose, :forward))
-    futures.waiting_keeps_pose(last.ahead, ticks - 1, last.ticks, futures.attempt(pose, :back))
+    futures.waiting_keeps_pose(last.future, ticks - 1, last.ticks, futures.attempt(pose, :forward))
+    futures.waiting_keeps_pose(last.future, ticks - 1, last.ticks, futures.attempt(pose, :back))
   }
 }
 
@@ -383,16 +383,16 @@ proof fn last_step_is_a_tick<m>(
   down: [u64; m],
   poses: Poses,
 ) {
-  spec (whole, top) = (Futures { robot: last.ahead.robot, floor }, last.band.top)
+  spec (whole, top) = (Futures { robot: last.future.robot, floor }, last.band.top)
 
   require last.ticks >= 0, last.band.size == m, 0 <= top <= max_side - m
-  require last.ahead.floor == last.band.part_of(floor), whole.robot.square.is_in_range()
+  require last.future.floor == last.band.part_of(floor), whole.robot.square.is_in_range()
   require every at: Square {
-    is_in_rows(across, at.x, at.y - top) == last.ahead.stands(last.ticks, true, at)
+    is_in_rows(across, at.x, at.y - top) == last.future.stands(last.ticks, true, at)
   }
 
   require every at: Square {
-    is_in_rows(down, at.x, at.y - top) == last.ahead.stands(last.ticks, false, at)
+    is_in_rows(down, at.x, at.y - top) == last.future.stands(last.ticks, false, at)
   }
 
   require poses.are_in_rows(top, m),
@@ -417,7 +417,7 @@ proof fn last_step_is_a_tick<m>(
   }
 
   prove every pose: Robot {
-    whole.has_pose(last.ticks, pose) == last.ahead.has_pose(last.ticks, pose)
+    whole.has_pose(last.ticks, pose) == last.future.has_pose(last.ticks, pose)
   } by {
     band_is_enough(last, floor, last.ticks, pose)
   }
@@ -464,8 +464,8 @@ spec fn is_too_far_to_turn(robot: Robot, ticks: Int, at: Square, heading: Headin
 }
 
 // Each square and each quarter turn takes a tick.
-proof fn poses_take_time(ahead: Futures, ticks: Int, pose: Robot) {
-  spec robot = ahead.robot
+proof fn poses_take_time(future: Futures, ticks: Int, pose: Robot) {
+  spec robot = future.robot
   spec turns = if is_across(pose.heading) != is_across(robot.heading) {
     1
   } else if pose.heading == robot.heading and is_in_line(robot, pose.square) {
@@ -476,101 +476,104 @@ proof fn poses_take_time(ahead: Futures, ticks: Int, pose: Robot) {
 
   require robot.square.is_in_range()
 
-  claim if ahead.has_pose(ticks, pose) { distance(robot.square, pose.square) + turns <= ticks }
+  claim if future.has_pose(ticks, pose) { distance(robot.square, pose.square) + turns <= ticks }
 
   decreases ticks
 
   if ticks > 0 {
-    futures.one_tick_back(ahead, ticks - 1, pose)
-    poses_take_time(ahead, ticks - 1, pose)
-    poses_take_time(ahead, ticks - 1, futures.attempt(pose, :turn_left))
-    poses_take_time(ahead, ticks - 1, futures.attempt(pose, :turn_right))
-    poses_take_time(ahead, ticks - 1, futures.attempt(pose, :forward))
-    poses_take_time(ahead, ticks - 1, futures.attempt(pose, :back))
+    futures.one_tick_back(future, ticks - 1, pose)
+    poses_take_time(future, ticks - 1, pose)
+    poses_take_time(future, ticks - 1, futures.attempt(pose, :turn_left))
+    poses_take_time(future, ticks - 1, futures.attempt(pose, :turn_right))
+    poses_take_time(future, ticks - 1, futures.attempt(pose, :forward))
+    poses_take_time(future, ticks - 1, futures.attempt(pose, :back))
   }
 }
 
 // A pose that took no turns has only floor between it and the start, so the robot could stop short.
-proof fn straight_run(ahead: Futures, ticks: Int, at: Square) {
-  spec (robot, far) = (ahead.robot, distance(ahead.robot.square, at))
+proof fn straight_run(future: Futures, ticks: Int, at: Square) {
+  spec (robot, far) = (future.robot, distance(future.robot.square, at))
   spec pose = Robot { square: at, heading: robot.heading }
 
   require robot.square.is_in_range()
 
-  claim if ahead.has_pose(ticks, pose) and ticks <= far + 1 { ahead.has_pose(far, pose) }
+  claim if future.has_pose(ticks, pose) and ticks <= far + 1 { future.has_pose(far, pose) }
 
   decreases ticks
 
-  poses_take_time(ahead, ticks, pose)
+  poses_take_time(future, ticks, pose)
   if ticks == far + 1 and is_in_line(robot, at) {
-    poses_alternate(ahead, ticks, is_across(robot.heading), at)
-    poses_take_time(ahead, far, Robot { square: at, heading: futures.opposite(robot.heading) })
+    poses_alternate(future, ticks, is_across(robot.heading), at)
+    poses_take_time(future, far, Robot { square: at, heading: futures.opposite(robot.heading) })
   }
 }
 
-proof fn either_heading_will_do(ahead: Futures, ticks: Int, at: Square, heading: Heading) {
-  spec (robot, pose) = (ahead.robot, Robot { square: at, heading })
+proof fn either_heading_will_do(future: Futures, ticks: Int, at: Square, heading: Heading) {
+  spec (robot, pose) = (future.robot, Robot { square: at, heading })
 
   require robot.square.is_in_range(), ticks >= 0
 
-  claim ahead.has_pose(ticks, pose)
-    == (ahead.stands(ticks, is_across(heading), at)
+  claim future.has_pose(ticks, pose)
+    == (future.stands(ticks, is_across(heading), at)
       and not is_too_far_to_turn(robot, ticks, at, heading))
 
   decreases ticks
 
   spec turned = Robot { square: at, heading: futures.opposite(heading) }
-  poses_take_time(ahead, ticks, pose)
+  poses_take_time(future, ticks, pose)
   if ticks > 0
-      and ahead.has_pose(ticks, turned)
+      and future.has_pose(ticks, turned)
       and not is_too_far_to_turn(robot, ticks, at, heading) {
-    futures.one_tick_back(ahead, ticks - 1, pose)
-    futures.one_tick_back(ahead, ticks - 1, turned)
-    either_heading_will_do(ahead, ticks - 1, at, heading)
-    either_heading_will_do(ahead, ticks - 1, next_to(at, heading), heading)
-    either_heading_will_do(ahead, ticks - 1, next_to(at, turned.heading), heading)
-    poses_take_time(ahead, ticks, turned)
+    futures.one_tick_back(future, ticks - 1, pose)
+    futures.one_tick_back(future, ticks - 1, turned)
+    either_heading_will_do(future, ticks - 1, at, heading)
+    either_heading_will_do(future, ticks - 1, next_to(at, heading), heading)
+    either_heading_will_do(future, ticks - 1, next_to(at, turned.heading), heading)
+    poses_take_time(future, ticks, turned)
     if heading == futures.opposite(robot.heading) and is_in_line(robot, at) {
-      if ahead.has_pose(ticks - 2, turned) {
-        futures.command_gives_pose(ahead, ticks - 2, turned, :turn_right)
+      if future.has_pose(ticks - 2, turned) {
+        futures.command_gives_pose(future, ticks - 2, turned, :turn_right)
       } else {
-        came_straight(ahead, ticks, at)
+        came_straight(future, ticks, at)
       }
     }
   }
 }
 
 // Near the end of a straight run, the robot has just passed every square that it could go back to.
-proof fn came_straight(ahead: Futures, ticks: Int, at: Square) {
-  spec robot = ahead.robot
+proof fn came_straight(future: Futures, ticks: Int, at: Square) {
+  spec robot = future.robot
   spec (pose, far) = (Robot { square: at, heading: robot.heading }, distance(robot.square, at))
 
   require robot.square.is_in_range(), ticks >= 1, is_in_line(robot, at), far <= ticks - 2
 
-  claim if far == ticks - 2 and ahead.has_pose(ticks - 1, pose) { ahead.has_pose(ticks - 2, pose) }
+  claim if far == ticks - 2 and future.has_pose(ticks - 1, pose) {
+    future.has_pose(ticks - 2, pose)
+  }
+
   claim every other: Square {
     if other.is_beside(at)
         and is_in_line(robot, other)
         and distance(robot.square, other) >= ticks - 2
-        and ahead.has_pose(ticks - 1, Robot { square: other, heading: robot.heading })
-        and ahead.floor.has(at) {
-      ahead.has_pose(ticks - 2, pose)
+        and future.has_pose(ticks - 1, Robot { square: other, heading: robot.heading })
+        and future.floor.has(at) {
+      future.has_pose(ticks - 2, pose)
     }
   } by {
     spec (there, apart) =
       (Robot { square: other, heading: robot.heading }, distance(robot.square, other))
-    straight_run(ahead, ticks - 1, other)
+    straight_run(future, ticks - 1, other)
     if apart >= far {
       prove every command: Command {
-        if ahead.has_pose(apart - 1, futures.attempt(there, command)) {
+        if future.has_pose(apart - 1, futures.attempt(there, command)) {
           futures.attempt(there, command) == pose
         }
       } by {
-        poses_take_time(ahead, apart - 1, futures.attempt(there, command))
+        poses_take_time(future, apart - 1, futures.attempt(there, command))
       }
 
-      poses_take_time(ahead, apart - 1, there)
-      futures.waiting_keeps_pose(ahead, apart - 1, ticks - 2, pose)
+      poses_take_time(future, apart - 1, there)
+      futures.waiting_keeps_pose(future, apart - 1, ticks - 2, pose)
     }
   }
 }
