@@ -228,31 +228,6 @@ internal inline fn Squares.mirrored(self) -> Squares {
   swapped
 }
 
-// Swaps x and y, by swapping the two off-diagonal quarters of ever smaller blocks.
-pub simd fn Squares.transposed(self) -> Squares {
-  var rows = @rows
-  swap_quarters(edit rows, 32, 0x0000_0000_ffff_ffff)
-  swap_quarters(edit rows, 16, 0x0000_ffff_0000_ffff)
-  swap_quarters(edit rows, 8, 0x00ff_00ff_00ff_00ff)
-  swap_quarters(edit rows, 4, 0x0f0f_0f0f_0f0f_0f0f)
-  swap_quarters(edit rows, 2, 0x3333_3333_3333_3333)
-  swap_quarters(edit rows, 1, 0x5555_5555_5555_5555)
-  Squares { rows }
-}
-
-inline fn swap_quarters(edit rows: [u64; max_side], half: Int, west_halves: u64) {
-  require 1 <= half <= 32
-
-  for block in 0..max_side / (2 * half) {
-    for offset in 0..half {
-      y = 2 * half * block + offset
-      difference = ((rows[y] >> half) ^ rows[y + half]) & west_halves
-      rows[y] ^= difference <<% half
-      rows[y + half] ^= difference
-    }
-  }
-}
-
 pub fn has_bit(row: u64, x: Coordinate) -> Bool { (row >> x) & 1 == 1 }
 
 // Returns the squares that are just east or west of those in a row.

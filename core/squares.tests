@@ -16,16 +16,6 @@ test "no set has a square that's off the table" {
   expect not everything.has(Square { x: 0, y: outside })
 }
 
-test "transposing swaps x and y" {
-  for x in 0..64 {
-    for y in 0..64 {
-      var set = Squares {}
-      set.add(Square { x, y })
-      expect set.transposed().list() == [Square { x: y, y: x }]
-    }
-  }
-}
-
 test "a mirror swaps east and west" {
   var set = Squares {}
   (x, y) = (each(0..64), each(0, 63))
