@@ -1,4 +1,4 @@
-// Draws a frame as text, with two characters for each square.
+// Draws the maze as text, with two characters for each square.
 import maze { Bearings, Belief, Frame, Heading, Maze, Sight, Square, Verdict }
 
 const camera_depth = 5
@@ -9,14 +9,13 @@ pub const legend = """
   """
 
 // Draws the real table, and beside it the map that the robot believes in.
-pub fn maps(table: Maze, frame: Frame, width: Int, height: Int) -> Text {
-  (exit, wrong) = (table.exit, table.misremembered())
+pub fn maps(table: Maze, width: Int, height: Int) -> Text {
+  wrong = table.misremembered()
   var out = "The table".pad_end(2 * width + 3) + "What the robot remembers\n"
   for y in 0..height {
     row = List.filled_by(width, x => Square { x, y })
-    real = row.map(at => marker(frame, exit, at) else real_square(frame, at))
-    remembered =
-      row.map(at => marker(frame, exit, at) else belief(table.memory.at(at), wrong.has(at)))
+    real = row.map(at => marker(table, at) else real_square(table, at))
+    remembered = row.map(at => marker(table, at) else belief(table.memory.at(at), wrong.has(at)))
     out.add("{real.join("")}   {remembered.join("").trim_end()}\n")
   }
 
@@ -42,19 +41,19 @@ pub fn bearings(taken: Bearings) -> Text {
 
 fn steps(count: Int) -> Text { count.with_noun("step", "steps") }
 
-fn marker(frame: Frame, exit: Square, square: Square) -> Str? {
-  if square == frame.robot.square { return arrow(frame.robot.heading) }
-  if square == exit { sight(:exit) } else { none }
+fn marker(table: Maze, square: Square) -> Str? {
+  if square == table.robot.square { return arrow(table.robot.heading) }
+  if square == table.exit { sight(:exit) } else { none }
 }
 
-fn real_square(frame: Frame, square: Square) -> Str {
-  walls = frame.walls
+fn real_square(table: Maze, square: Square) -> Str {
+  walls = table.walls
   if walls.rising.has(square) or walls.lowering.has(square) {
     height = walls.height(square) else panic("a moving wall is on the table")
     return bar(3 * height / walls.full_height)
   }
 
-  is_waiting = frame.postponed.reason(square) is not none
+  is_waiting = table.pending.has(square)
   if walls.floor.has(square) {
     return if is_waiting { "++" } else { "  " }
   }

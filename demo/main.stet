@@ -3,7 +3,7 @@
 // It reads lines of keys from standard input, and draws the table after each line. An argument
 // chooses another series of mazes.
 import io
-import maze { Command, Frame, Heading, Maze, Postponed, Robot, Square }
+import maze { Command, Frame, Heading, Maze, Robot, Square }
 import random { Rng }
 import ./carve
 import ./draw
@@ -54,15 +54,10 @@ fn Session.tick(edit self, command: Command) {
   @ticks += 1
   if not @frame.walls.moving().is_empty() { @last_moving_tick = @ticks }
   @surprises += @frame.surprises.count()
-  if @table.is_stuck() { @give_up_on_stuck_target() }
-}
-
-fn Session.give_up_on_stuck_target(edit self) {
-  @table.cancel_postponed()
-  @stuck_targets += 1
-
-  // The frame is from before the cancel, and its changes mustn't be drawn as waiting.
-  @frame.postponed = Postponed {}
+  if @table.is_stuck() {
+    @table.cancel_postponed()
+    @stuck_targets += 1
+  }
 }
 
 fn Session.roam(edit self) {
@@ -75,12 +70,12 @@ fn Session.roam(edit self) {
 }
 
 fn Session.show(edit self) {
-  Console.print(draw.maps(@table, @frame, width, height))
+  Console.print(draw.maps(@table, width, height))
   Console.print(draw.camera(@frame))
 
   stale = @table.misremembered().count()
-  moving = @frame.walls.moving().count()
-  waiting = @frame.postponed.all().count()
+  moving = @table.walls.moving().count()
+  waiting = @table.pending.count()
   Console.print("Tick {@ticks}: {moving} moving, {waiting} postponed, {stale} misremembered.")
   Console.print(draw.bearings(@table.bearings()))
   Console.print("{@surprises.with_noun("surprise", "surprises")} since the last drawing.")

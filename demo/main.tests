@@ -134,6 +134,7 @@ test "it gives up on a stuck target in that very tick, and says so in the next d
   var drawn_at_once = copy session
   drawing = drawn_at_once.drawing()
   expect drawing.contains("0 postponed") and drawing.contains("Gave up on 1 stuck target.")
+  expect not drawing.contains("++") and not drawing.contains("▒▒")
 
   for _ in 0..3 { session.tick(:wait) }
   expect session.drawing().contains("Gave up on 1 stuck target.")
