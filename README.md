@@ -259,11 +259,11 @@ On a 63 by 63 maze a tick alone takes 0.5 to 0.9 µs, however slow the motors ar
 
 With `is_stuck()` after every tick, the batch takes about 1.2 s with AVX-512 (`lab ask`), since the maze only searches again once a wall has started or something is canceled. If the lab also cancels whenever it's stuck, that's about 5 s (`lab ask_and_cancel`). Most of it goes to 25 trials whose motors are so slow that a new target is stuck at every tick.
 
-The slowest single answer from `is_stuck` that we could find on 64 by 64 takes about 60 ms, and took up to 130 ms on a busy machine. It's for a table that was built to be slow, in bench/staircase.stet, and bench/main.stet times it. The slowest on a random table took about 10 ms.
+The slowest single answer from `is_stuck` that we could find on 64 by 64 takes about 60 ms, and took up to 130 ms on a busy machine. It's for a table that was built to be slow, in support/staircase.stet, and bench/main.stet times it. The slowest on a random table took about 10 ms.
 
 With `bearings()` after every tick, the batch takes about 2.7 s with AVX-512, or 5.6 s with AVX2 (`lab bearings`). If the plan is shown before each answer, so that it needs all three of its searches, that's about 5 s or 11 s (`lab plan_and_bearings`).
 
-The slowest single answer about the way home that we could find on 64 by 64 takes about 55 µs with AVX-512, or 125 µs with AVX2. That's for the bearings or for either way, and the time goes by the number of steps. The table is in bench/zigzag.stet, with a way of 2,646 steps, and bench/main.stet times it.
+The slowest single answer about the way home that we could find on 64 by 64 takes about 55 µs with AVX-512, or 125 µs with AVX2. That's for the bearings or for either way, and the time goes by the number of steps. The table is in support/zigzag.stet, with a way of 2,646 steps, and bench/main.stet times it.
 
 A carry on a 63 by 63 maze takes 3 to 20 µs on average, from fast motors to the slowest, and bench/main.stet times it. It makes a forecast for each tick at which a motor will stop, and with all 255 of those it took about 0.3 ms. A caller that never carries pays nothing for it.
 

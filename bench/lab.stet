@@ -5,9 +5,9 @@
 import io
 import maze { Bearings, Command, Frame, Layout, Maze, Robot, Square }
 import random { Rng }
-import /demo/carve
-import /demo/wander
-import ./rooms
+import /support/carve
+import /support/rooms
+import /support/wander
 
 const trials_of_each_kind = 25
 const ticks_in_a_trial = 5000

@@ -2,10 +2,10 @@
 // It also times the hardest question of whether a maze is stuck, the longest way home, and carries.
 import maze { CarryError, Command, Heading, Layout, Maze, Robot, Square }
 import random
-import /demo/carve
-import /demo/wander
-import ./staircase
-import ./zigzag
+import /support/carve
+import /support/staircase
+import /support/wander
+import /support/zigzag
 
 const ticks = 200_000
 

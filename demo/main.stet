@@ -5,9 +5,9 @@
 import io
 import maze { Command, Frame, Heading, Maze, Robot, Square }
 import random { Rng }
-import ./carve
+import /support/carve
+import /support/wander
 import ./draw
-import ./wander
 
 const width = 19
 const height = 13

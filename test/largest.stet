@@ -4,10 +4,10 @@ import maze {
   Bearings, CarryError, Frame, Heading, Layout, Maze, MazeError, Robot, Square, Squares,
 }
 import random { Rng }
-import /bench/staircase
-import /bench/zigzag
-import /demo/carve
-import /demo/wander
+import /support/carve
+import /support/staircase
+import /support/wander
+import /support/zigzag
 
 const exit = Square { x: 61, y: 61 }
 

@@ -1,9 +1,9 @@
 // Checks what the robot remembers, and what surprises it. tests/rules.tests does so in random
 // games.
 import random
-import /demo/carve
-import /demo/wander
 import /maze { Command, Frame, Maze, Robot, Square }
+import /support/carve
+import /support/wander
 import ./drawn { new_door_table, drive_unsurprised, maze_of, origin, old_door_table, remembered }
 
 test "the robot remembers what it has seen or been shown, until it forgets" {

@@ -1,9 +1,9 @@
 // Plays games on large tables beside the untuned controller, and expects the very same frames.
 import random { Rng }
-import /bench/rooms
-import /demo/carve
-import /demo/wander
 import /maze { CarryError, Command, Frame, Layout, Maze, Postponed, Robot, Square, Squares }
+import /support/carve
+import /support/rooms
+import /support/wander
 import ./plain
 import ./reference
 import ./samples

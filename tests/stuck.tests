@@ -1,9 +1,9 @@
 // Checks when a maze says that it's stuck.
 import random { Rng }
-import /bench/staircase
-import /demo/carve
-import /demo/wander
 import /maze { Command, Layout, Maze, Robot, Square }
+import /support/carve
+import /support/staircase
+import /support/wander
 import ./drawn { layout_of, maze_of, origin }
 import ./samples
 import ./steering
