@@ -1,7 +1,7 @@
 // Times ticks on the largest table, for a typical run and for the hardest ones that we know of.
 // It also times the hardest question of whether a maze is stuck, the longest way home, and carries.
-import maze { CarryError, Command, Heading, Layout, Maze, Robot, Square }
-import random
+import maze { CarryError, Command, Frame, Heading, Layout, Maze, Robot, Square }
+import random { Rng }
 import /support/carve
 import /support/staircase
 import /support/wander
@@ -18,35 +18,42 @@ fn main() {
   for travel_ticks in [4, 32, 255] { carry_about(travel_ticks) }
 }
 
-// The robot wanders through a series of mazes. It would take a long time to leave each changed wall
-// behind, so what's left of a target is canceled now and then.
-fn roam(travel_ticks: Int) {
+// A robot that wanders through a series of mazes.
+type Roaming { table: Maze, targets: List<Layout>, rng: Rng, ticks_done: Int = 0 }
+
+fn Roaming.new(travel_ticks: Int) -> Roaming {
   var rng = random.new(1)
   robot = Robot { square: Square { x: 31, y: 31 }, heading: :east }
-  var table =
+  table =
     Maze.new(carve.random_layout(edit rng, 63, 63), robot, Square { x: 61, y: 61 }, travel_ticks)
   targets = List.filled_by(101, _ => carve.random_layout(edit rng, 63, 63))
-
-  // Rehearse on a copy, so that choosing the commands isn't timed.
-  var rehearsal = copy table, commands = List<Command>()
-  while commands.size < ticks {
-    for command in wander.next_commands(edit rng, rehearsal.view()) {
-      _ = play(edit rehearsal, targets, commands.size, command)
-      commands.push(command)
-    }
-  }
-
-  time(
-    "roaming mazes, motors take {travel_ticks}",
-    commands.size,
-    n => play(edit table, targets, n, commands[n]),
-  )
+  Roaming { table, targets, rng }
 }
 
-fn play(edit table: Maze, targets: [Layout], n: Int, command: Command) -> maze.Frame {
-  if n % 1000 == 999 { table.cancel_postponed() }
-  if table.targets_left() == 0 { table.add_target(targets[n % targets.size]) }
-  table.tick(command)
+// It would take a long time to leave each changed wall behind, so what's left of a target is
+// canceled now and then.
+fn Roaming.tick(edit self, command: Command) -> Frame {
+  if @ticks_done % 1000 == 999 { @table.cancel_postponed() }
+  if @table.targets_left() == 0 { @table.add_target(@targets[@ticks_done % @targets.size]) }
+  @ticks_done += 1
+  @table.tick(command)
+}
+
+// Drives one stretch, and returns its commands.
+fn Roaming.drive(edit self) -> List<Command> {
+  commands = wander.next_commands(edit @rng, @table.view())
+  for command in commands { _ = @tick(command) }
+  commands
+}
+
+fn roam(travel_ticks: Int) {
+  var roaming = Roaming.new(travel_ticks)
+
+  // Rehearse on a copy, so that choosing the commands isn't timed.
+  var rehearsal = copy roaming, commands = List<Command>()
+  while commands.size < ticks { commands.append(rehearsal.drive()) }
+
+  time("roaming mazes, motors take {travel_ticks}", commands.size, n => roaming.tick(commands[n]))
 }
 
 // The forecast covers the whole table, and the camera sees between many pillars.
@@ -93,25 +100,15 @@ fn ask_about_a_zigzag() {
   Console.print("a zigzag: {(end - halfway).micros()} us for its way of {way.size - 1} steps")
 }
 
-// The robot wanders as before, and after each stretch a copy of it is carried to some floor.
+// After each stretch, a copy of the robot is carried to some floor.
 fn carry_about(travel_ticks: Int) {
-  var rng = random.new(1)
-  robot = Robot { square: Square { x: 31, y: 31 }, heading: :east }
-  var table =
-    Maze.new(carve.random_layout(edit rng, 63, 63), robot, Square { x: 61, y: 61 }, travel_ticks)
-  targets = List.filled_by(101, _ => carve.random_layout(edit rng, 63, 63))
-
   tries = ticks / 10
-  var n = 0, allowed = 0, total = 0s, slowest = 0s
+  var roaming = Roaming.new(travel_ticks), timing = Timing {}, allowed = 0
   for _ in 0..tries {
-    for command in wander.next_commands(edit rng, table.view()) {
-      _ = play(edit table, targets, n, command)
-      n += 1
-    }
-
-    square = rng.choice(table.walls.floor.list()) else panic("the exit is floor")
-    to = Robot { square, heading: Heading.all[rng.below(4)] }
-    var carried = copy table
+    _ = roaming.drive()
+    square = roaming.rng.choice(roaming.table.walls.floor.list()) else panic("the exit is floor")
+    to = Robot { square, heading: Heading.all[roaming.rng.below(4)] }
+    var carried = copy roaming.table
     start = Clock.monotonic()
     allowed += {
       _ = carried.carry(to)
@@ -120,30 +117,37 @@ fn carry_about(travel_ticks: Int) {
       0
     }
 
-    taken = Clock.monotonic() - start
-    total += taken
-    slowest = max(slowest, taken)
+    timing.add_since(start)
   }
 
-  mean = (total.float_seconds() * 1e6 / F64(tries)).to_fixed(2)
   Console.print(
-    "carrying, motors take {travel_ticks}: {mean} us, slowest {slowest.micros()} us, {100 * allowed / tries}% allowed"
+    "carrying, motors take {travel_ticks}: {timing.summary("us")}, {100 * allowed / tries}% allowed"
   )
 }
 
-fn time<E>(name: Str, count: Int, tick: fn(Int) -> maze.Frame fails E) {
-  var total = 0s, slowest = 0s, postponed = 0
+fn time<E>(name: Str, count: Int, tick: fn(Int) -> Frame fails E) {
+  var timing = Timing {}, postponed = 0
   for n in 0..count {
     start = Clock.monotonic()
     frame = tick(n)
-    taken = Clock.monotonic() - start
-    total += taken
-    slowest = max(slowest, taken)
+    timing.add_since(start)
     postponed += frame.postponed.all().count()
   }
 
-  mean = (total.float_seconds() * 1e6 / F64(count)).to_fixed(2)
-  Console.print(
-    "{name}: {mean} us a tick, slowest {slowest.micros()} us, {postponed / count} postponed"
-  )
+  Console.print("{name}: {timing.summary("us a tick")}, {postponed / count} postponed")
+}
+
+// How long some calls took.
+type Timing { count: Int = 0, total: Duration = 0s, slowest: Duration = 0s }
+
+fn Timing.add_since(edit self, start: MonotonicTime) {
+  taken = Clock.monotonic() - start
+  @count += 1
+  @total += taken
+  @slowest = max(@slowest, taken)
+}
+
+fn Timing.summary(self, unit_of_mean: Str) -> Text {
+  mean = (@total.float_seconds() * 1e6 / F64(@count)).to_fixed(2)
+  "{mean} {unit_of_mean}, slowest {@slowest.micros()} us"
 }
