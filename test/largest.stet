@@ -1,7 +1,8 @@
 // Roams the largest table for a long time, with the fastest motors and the slowest, and checks the
 // rules using only what a caller can see. It does so at every tick, except for the ways home.
 import maze {
-  Bearings, CarryError, Frame, Heading, Layout, Maze, MazeError, Robot, Square, Squares,
+  Bearings, CarryError, Frame, Heading, Layout, Maze, MazeError, Robot, Square, Squares, Surprises,
+  View,
 }
 import random { Rng }
 import /support/carve
@@ -48,18 +49,8 @@ fn roam(travel_ticks: Int, is_carried: Bool) {
       moving = frame.walls.moving()
       started += moving.without(was_moving).count()
 
-      seen = frame.view.floor.union(frame.view.walls)
-      if not seen.intersection(moving.union(was_moving)).is_empty() {
-        panic("a wall moved in view")
-      }
-
+      check_sight(frame.view, frame.surprises, moving.union(was_moving), wrong)
       if not has_route(frame) { panic("the robot was cut off") }
-
-      // The robot never sees a wall stop, so it was already wrong about all that surprises it.
-      surprises = frame.surprises.found_open.union(frame.surprises.found_closed)
-      if surprises != wrong.intersection(seen) {
-        panic("the surprises weren't the mistakes that the robot saw")
-      }
     }
 
     if stretch % 20 == 0 { check_ways_home(table) }
@@ -92,17 +83,19 @@ fn carry_anywhere(edit table: Maze, edit rng: Rng) -> Bool {
     return false
   }
 
-  seen = arrival.view.floor.union(arrival.view.walls)
-  if not seen.intersection(table.walls.moving()).is_empty() {
-    panic("a carry showed a moving wall")
-  }
-
-  surprises = arrival.surprises.found_open.union(arrival.surprises.found_closed)
-  if surprises != wrong.intersection(seen) {
-    panic("a carry's surprises weren't the mistakes that the robot saw")
-  }
-
+  check_sight(arrival.view, arrival.surprises, table.walls.moving(), wrong)
   true
+}
+
+// Checks what a tick or a carry showed, given the squares that the robot had wrong before it.
+fn check_sight(view: View, surprises: Surprises, moving: Squares, wrong: Squares) {
+  seen = view.floor.union(view.walls)
+  if not seen.intersection(moving).is_empty() { panic("a moving wall was in view") }
+
+  // The robot never sees a wall stop, so it was already wrong about all that surprises it.
+  if surprises.found_open.union(surprises.found_closed) != wrong.intersection(seen) {
+    panic("the surprises weren't the mistakes that the robot saw")
+  }
 }
 
 fn check_ways_home(table: Maze) {
