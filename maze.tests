@@ -1,15 +1,9 @@
+import ./tests/drawn {
+  closed_passage, drive_unsurprised, layout_of, loop_door, loop_table, loop_with_shortcut, maze_of,
+  new_door, new_door_table, old_door, old_door_table, open_passage, origin, passage_door, shortcut,
+  shortcut_alone,
+}
 import ./tests/steering
-
-const origin = Square { x: 0, y: 0 }
-
-// The robot starts in the northwest corner, facing east.
-fn maze_of(drawing: Str, exit: Square, travel_ticks: Int) -> Maze {
-  Maze.new(Layout.parse(drawing), Robot { square: origin, heading: :east }, exit, travel_ticks)
-}
-
-fn drive(edit maze: Maze, commands: [Command]) {
-  for command in commands { _ = maze.tick(command) }
-}
 
 // Returns the words in which a call is refused, if it is.
 fn refusal_of(call: fn() fails MazeError | LayoutError) -> Text? {
@@ -27,8 +21,8 @@ test "a maze that can't keep its promises is refused" {
 
 test "a target that doesn't fit is refused, and changes nothing" {
   var maze = maze_of("...", Square { x: 2, y: 0 }, 1)
-  expect maze.add_target(Layout.parse(each("....", "...\n###"))) fails MazeError.wrong_size
-  expect maze.add_target(Layout.parse("..#")) fails MazeError.exit_not_on_floor
+  expect maze.add_target(layout_of(each("....", ".../###"))) fails MazeError.wrong_size
+  expect maze.add_target(layout_of("..#")) fails MazeError.exit_not_on_floor
   expect maze.targets_left() == 0
 }
 
@@ -42,8 +36,7 @@ test "a frame tells of the view, a bump and the exit" {
 }
 
 test "targets are built in order, and each is complete before the next begins" {
-  var maze = maze_of(".#.#", origin, 2)
-  for drawing in [".###", ".#..", ".#.."] { maze.add_target(Layout.parse(drawing)) }
+  var maze = maze_of(".#.#", origin, 2, [".###", ".#..", ".#.."])
 
   var history = List<(Int?, Int?, Int)>()
   for _ in 0..6 {
@@ -58,13 +51,12 @@ test "targets are built in order, and each is complete before the next begins" {
 }
 
 test "a wall waits until the robot has left it behind and looks away" {
-  var maze = maze_of("......", Square { x: 5, y: 0 }, 1)
-  maze.add_target(Layout.parse("#....."))
+  var maze = maze_of("......", Square { x: 5, y: 0 }, 1, ["#....."])
   expect maze.tick(:wait).postponed.reason(origin) == :in_reach
   expect maze.tick(:forward).postponed.reason(origin) == :in_reach
-  drive(edit maze, [:turn_left])
+  drive_unsurprised(edit maze, [:turn_left])
   expect maze.walls.rising.is_empty()
-  drive(edit maze, [:turn_right])
+  drive_unsurprised(edit maze, [:turn_right])
   frame = maze.tick(:forward)
   expect frame.postponed.reason(origin) is none and frame.walls.rising.list() == [origin]
 }
@@ -72,16 +64,14 @@ test "a wall waits until the robot has left it behind and looks away" {
 test "a wall that's too far to reach still waits while it could be seen" {
   var maze = maze_of("......", origin, 1)
   far_end = Square { x: 5, y: 0 }
-  maze.add_target(Layout.parse(".....#"))
+  maze.add_target(layout_of(".....#"))
   expect maze.tick(:wait).postponed.reason(far_end) == :in_sight
   expect maze.tick(:turn_left).postponed.reason(far_end) == :in_sight
   expect maze.tick(:turn_left).walls.rising.list() == [far_end]
 }
 
 test "the old route stays open until the new one is all the way down" {
-  (old_door, new_door) = (Square { x: 3, y: 3 }, Square { x: 5, y: 3 })
-  var maze = maze_of("....##\n###.##\n###...\n###.##\n###...", Square { x: 4, y: 4 }, 2)
-  maze.add_target(Layout.parse("....##\n###.##\n###...\n#####.\n###..."))
+  var maze = maze_of(old_door_table, Square { x: 4, y: 4 }, 2, [new_door_table])
   for _ in 0..2 {
     frame = maze.tick(:wait)
     expect frame.postponed.reason(old_door) == :on_last_route and frame.walls.lowering.has(new_door)
@@ -92,41 +82,34 @@ test "the old route stays open until the new one is all the way down" {
 }
 
 test "a target that cuts the robot off stays unfinished until the robot is through" {
-  door = Square { x: 2, y: 2 }
-  var maze = maze_of("...\n##.\n##.\n##.\n##.", Square { x: 2, y: 4 }, 1)
-  maze.add_target(Layout.parse("...\n##.\n###\n##.\n##."))
+  var maze = maze_of(open_passage, Square { x: 2, y: 4 }, 1, [closed_passage])
   for _ in 0..500 {
-    expect maze.tick(:wait).postponed.reason(door) == :on_last_route
+    expect maze.tick(:wait).postponed.reason(passage_door) == :on_last_route
   }
 
-  drive(edit maze, [:forward, :forward, :turn_right, :forward, :forward, :forward, :forward, :wait])
-  expect maze.targets_left() == 0 and maze.walls.height(door) == 1
+  drive_unsurprised(edit maze, [:forward, :forward, :turn_right])
+  drive_unsurprised(edit maze, [:forward, :forward, :forward, :forward, :wait])
+  expect maze.targets_left() == 0 and maze.walls.height(passage_door) == 1
 }
 
 test "a target can shut the robot in so that only a cancel moves the series on" {
-  (old_door, new_door) = (Square { x: 2, y: 2 }, Square { x: 3, y: 0 })
-  start = "...#.\n##.#.\n##.#.\n##..."
-
-  // The new door can open if the robot goes through the old one to hide from it.
-  var both_doors = maze_of(start, origin, 2)
-  both_doors.add_target(Layout.parse(".....\n##.#.\n##.#.\n##..."))
+  // The shortcut can open if the robot goes through the door to hide from it.
+  var both_doors = maze_of(loop_table, origin, 2, [loop_with_shortcut])
   expect steering.can_move_a_wall(both_doors)
 
-  // But if the same target closes the old door, that happens first.
-  var maze = maze_of(start, origin, 2)
-  for drawing in [".....\n##.#.\n####.\n##...", start] { maze.add_target(Layout.parse(drawing)) }
-  drive(edit maze, [:wait, :wait, :wait])
-  expect maze.walls.height(old_door) == 2 and maze.pending.list() == [new_door]
+  // But if the same target closes the door, that happens first.
+  var maze = maze_of(loop_table, origin, 2, [shortcut_alone, loop_table])
+  drive_unsurprised(edit maze, [:wait, :wait, :wait])
+  expect maze.walls.height(loop_door) == 2 and maze.pending.list() == [shortcut]
   expect not steering.can_move_a_wall(maze)
 
   maze.cancel_postponed()
-  expect maze.tick(:wait).walls.lowering.list() == [old_door]
+  expect maze.tick(:wait).walls.lowering.list() == [loop_door]
 }
 
 test "canceling one change leaves the others pending" {
   (near, far) = (Square { x: 1, y: 0 }, Square { x: 2, y: 0 })
-  var maze = maze_of("...", origin, 3)
-  maze.add_target(Layout.parse(".##"))
+  var maze = maze_of("...", origin, 3, [".##"])
   expect maze.tick(:wait).postponed.all().list() == [near, far]
   expect maze.cancel(near) and not maze.cancel(near)
   expect not maze.cancel(Square { x: -1, y: 64 })
@@ -135,8 +118,7 @@ test "canceling one change leaves the others pending" {
 
 test "after a cancel, a moving wall finishes, and the next target asks for the change again" {
   (near, hidden) = (Square { x: 1, y: 0 }, Square { x: 3, y: 0 })
-  var maze = maze_of("..#.", origin, 2)
-  for _ in 0..2 { maze.add_target(Layout.parse(".###")) }
+  var maze = maze_of("..#.", origin, 2, [".###", ".###"])
   expect maze.tick(:wait).walls.rising.has(hidden) and not maze.cancel(hidden)
 
   maze.cancel_postponed()
@@ -150,11 +132,11 @@ test "a wall waits if another that's lowering would uncover it before it stopped
   // The robot can see the southeast corner down the east side, and later along the south side.
   (curtain, corner) = (Square { x: 2, y: 4 }, Square { x: 4, y: 4 })
   robot = Robot { square: Square { x: 1, y: 0 }, heading: :west }
-  var maze = Maze.new(Layout.parse(".....\n.###.\n.###.\n.###.\n..#.."), robot, origin, 6)
-  maze.add_target(Layout.parse(".....\n.###.\n.###.\n.###.\n....#"))
+  var maze = Maze.new(layout_of("...../.###./.###./.###./..#.."), robot, origin, 6)
+  maze.add_target(layout_of("...../.###./.###./.###./....#"))
   expect maze.tick(:wait).walls.lowering.has(curtain)
 
-  drive(edit maze, [:forward, :turn_left])
+  drive_unsurprised(edit maze, [:forward, :turn_left])
   frame = maze.tick(:forward)
   expect frame.walls.lowering.has(curtain) and frame.postponed.reason(corner) == :in_sight
 }
@@ -173,16 +155,15 @@ test "a refusal says why in words, and gives the first reason that applies" {
   var maze = maze_of("...", exit, 1)
   for (rows, words) in [
     ("..##", "a target has to be the same size as the table"),
-    ("..\n.", "row 1 doesn't match the layout's width"),
-    ("..\nx", "column 0 of row 1 is neither # nor a period"),
+    ("../.", "row 1 doesn't match the layout's width"),
+    ("../x", "column 0 of row 1 is neither # nor a period"),
   ] {
-    expect refusal_of(() => maze.add_target(Layout.parse(rows))) == words
+    expect refusal_of(() => maze.add_target(layout_of(rows))) == words
   }
 }
 
 test "a target that changes nothing still takes a tick" {
-  var maze = maze_of("...", Square { x: 2, y: 0 }, 1)
-  for _ in 0..3 { maze.add_target(Layout.parse("...")) }
+  var maze = maze_of("...", Square { x: 2, y: 0 }, 1, ["...", "...", "..."])
   expect maze.targets_left() == 3
   for left in [2, 1, 0] {
     expect maze.tick(:wait).targets_left == left
@@ -191,8 +172,7 @@ test "a target that changes nothing still takes a tick" {
 }
 
 test "a change can't be canceled before a tick has begun its target" {
-  var maze = maze_of("......", Square { x: 5, y: 0 }, 1)
-  maze.add_target(Layout.parse("#....."))
+  var maze = maze_of("......", Square { x: 5, y: 0 }, 1, ["#....."])
   expect not maze.cancel(origin)
   maze.cancel_postponed()
   expect maze.targets_left() == 1
@@ -200,9 +180,8 @@ test "a change can't be canceled before a tick has begun its target" {
 }
 
 test "the robot can drive on past the exit, and the walls keep moving" {
-  var maze = maze_of("......", Square { x: 2, y: 0 }, 1)
-  maze.add_target(Layout.parse("#....."))
-  drive(edit maze, [:forward])
+  var maze = maze_of("......", Square { x: 2, y: 0 }, 1, ["#....."])
+  drive_unsurprised(edit maze, [:forward])
   at_exit = maze.tick(:forward)
   expect at_exit.is_at_exit and at_exit.walls.rising.has(origin)
   expect at_exit.walls.height(origin) == 0

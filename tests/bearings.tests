@@ -1,16 +1,14 @@
 // Checks the ways home and the bearings. tests/rules.tests does so in random games.
 import /maze { Square }
 import ./drawn {
-  bearings_of, drive_unsurprised, layout_of, maze_of, new_door_table, old_door_table, origin,
+  bearings_of, drive_unsurprised, layout_of, loop_table, maze_of, new_door, new_door_table,
+  old_door, old_door_table, origin,
 }
-
-const old_door = Square { x: 3, y: 3 }
-const new_door = Square { x: 5, y: 3 }
 
 fn way_of(places: [(Int, Int)]) -> List<Square> { places.map(((x, y)) => Square { x, y }) }
 
 test "the true way goes around a wall that has just started, and the remembered way doesn't" {
-  var maze = maze_of(".../.#./.#./...", Square { x: 2, y: 3 }, 1, [])
+  var maze = maze_of(".../.#./.#./...", Square { x: 2, y: 3 }, 1)
   expect maze.remembered_way_home() is none
 
   maze.show_plan()
@@ -28,7 +26,7 @@ test "the true way goes around a wall that has just started, and the remembered 
 }
 
 test "at the exit, both ways are that one square" {
-  var maze = maze_of(".", origin, 255, [])
+  var maze = maze_of(".", origin, 255)
   for _ in 0..2 {
     expect maze.true_way_home() == [origin] and maze.remembered_way_home() == [origin]
     expect bearings_of(maze) == (:on_course, 0, 0)
@@ -38,7 +36,7 @@ test "at the exit, both ways are that one square" {
 }
 
 test "the robot is exploring for as long as the exit's square is unknown" {
-  var maze = maze_of("...#./##.#./##.#./##...", Square { x: 4, y: 0 }, 2, [])
+  var maze = maze_of(loop_table, Square { x: 4, y: 0 }, 2)
   expect bearings_of(maze) == (:exploring, 10, none)
   maze.show_plan()
   expect bearings_of(maze) == (:on_course, 10, 10)
@@ -47,7 +45,7 @@ test "the robot is exploring for as long as the exit's square is unknown" {
 }
 
 test "a robot that trusts the old door is misled, then lost, and then finds the new one" {
-  var maze = maze_of(old_door_table, Square { x: 4, y: 4 }, 2, [])
+  var maze = maze_of(old_door_table, Square { x: 4, y: 4 }, 2)
   maze.show_plan()
   maze.add_target(layout_of(new_door_table))
   for _ in 0..2 {
@@ -84,7 +82,7 @@ test "a plan that's shown while the old door rises misleads the robot" {
 }
 
 test "a shortcut makes the remembered way roundabout, once it's all the way down" {
-  var maze = maze_of("...../####./...../.####/.....", Square { x: 4, y: 4 }, 1, [])
+  var maze = maze_of("...../####./...../.####/.....", Square { x: 4, y: 4 }, 1)
   maze.show_plan()
   maze.add_target(layout_of("...../####./...../.###./....."))
   expect maze.tick(:wait).walls.lowering.list() == [Square { x: 4, y: 3 }]
@@ -94,7 +92,7 @@ test "a shortcut makes the remembered way roundabout, once it's all the way down
 }
 
 test "a robot whose way has closed is misled, even if the true way is shorter" {
-  var maze = maze_of("...../####./...../.####/.....", Square { x: 4, y: 4 }, 1, [])
+  var maze = maze_of("...../####./...../.####/.....", Square { x: 4, y: 4 }, 1)
   maze.show_plan()
   maze.add_target(layout_of("...../####./...../####./....."))
   drive_unsurprised(edit maze, [:wait, :wait])

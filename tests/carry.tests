@@ -1,13 +1,10 @@
 // Checks what a carry does, and when it's refused. tests/rules.tests does so in random games.
 import /maze { CarryError, Command, Heading, Maze, Robot, Square, View }
 import ./drawn {
-  bearings_of, drawing_of, drive_unsurprised, layout_of, maze_of, new_door_table, old_door_table,
-  origin, remembered,
+  bearings_of, closed_passage, drawing_of, drive_unsurprised, layout_of, loop_table, maze_of,
+  new_door, new_door_table, old_door, old_door_table, open_passage, origin, passage_door,
+  remembered,
 }
-
-const loop_table = "...#./##.#./##.#./##..."
-const old_door = Square { x: 3, y: 3 }
-const new_door = Square { x: 5, y: 3 }
 
 fn pose(x: Int, y: Int, heading: Heading) -> Robot { Robot { square: Square { x, y }, heading } }
 
@@ -34,7 +31,7 @@ fn expect_refusal(edit maze: Maze, to: Robot, why: CarryError) {
 }
 
 test "a carried robot learns its new view, and nothing of the way there" {
-  var maze = maze_of(loop_table, Square { x: 4, y: 0 }, 2, [])
+  var maze = maze_of(loop_table, Square { x: 4, y: 0 }, 2)
   arrival = maze.carry(pose(4, 3, :north))
   expect seen(maze, arrival.view) == "???#./???#./???#./????." and arrival.surprises.count() == 0
   expect arrival.view.at(3, 0) == :exit
@@ -45,7 +42,7 @@ test "a carried robot learns its new view, and nothing of the way there" {
 }
 
 test "a carry to a wall or off the table is refused" {
-  var maze = maze_of(loop_table, Square { x: 4, y: 0 }, 2, [])
+  var maze = maze_of(loop_table, Square { x: 4, y: 0 }, 2)
   expect_refusal(edit maze, pose(3, 0, :south), :not_floor)
   for outside in [5, -1, 64, Int.min_value(), Int.max_value()] {
     expect_refusal(edit maze, pose(outside, 0, :south), :off_table)
@@ -56,7 +53,7 @@ test "a carry to a wall or off the table is refused" {
 }
 
 test "a carry reports its surprises, and the next frame doesn't" {
-  var maze = maze_of(old_door_table, Square { x: 4, y: 4 }, 2, [])
+  var maze = maze_of(old_door_table, Square { x: 4, y: 4 }, 2)
   maze.show_plan()
   maze.add_target(layout_of(new_door_table))
   drive_unsurprised(edit maze, [:wait, :wait, :wait, :wait, :wait])
@@ -94,7 +91,7 @@ test "a change that a carry frees starts at the next tick" {
 
 test "the robot can be carried to the exit" {
   exit = Square { x: 5, y: 0 }
-  var maze = maze_of("......", exit, 1, [])
+  var maze = maze_of("......", exit, 1)
   _ = maze.carry(pose(5, 0, :north))
   expect maze.true_way_home() == [exit] and maze.remembered_way_home() == [exit]
   expect bearings_of(maze) == (:on_course, 0, 0)
@@ -103,14 +100,14 @@ test "the robot can be carried to the exit" {
 }
 
 test "the robot can be carried to its own square" {
-  var maze = maze_of("../..", Square { x: 1, y: 1 }, 1, [])
+  var maze = maze_of("../..", Square { x: 1, y: 1 }, 1)
   arrival = maze.carry(pose(0, 0, :south))
   expect seen(maze, arrival.view) == ".?/.." and remembered(maze) == "../.."
   expect maze.tick(:forward).robot == pose(0, 1, :south)
 }
 
 test "a carry to floor that has no route is refused, until the way is all the way down" {
-  var maze = maze_of("....#...", origin, 1, [])
+  var maze = maze_of("....#...", origin, 1)
   drive_unsurprised(edit maze, [:turn_left, :turn_left])
   beyond = pose(7, 0, :east)
   expect_refusal(edit maze, beyond, :no_route)
@@ -152,11 +149,10 @@ test "a wall that has started is no floor to be carried to, though it's still fl
 }
 
 test "a door that was on the last route closes once the robot is carried past it" {
-  door = Square { x: 2, y: 2 }
-  var maze = maze_of(".../##./##./##./##.", Square { x: 2, y: 4 }, 1, [".../##./###/##./##."])
-  expect maze.tick(:wait).postponed.reason(door) == :on_last_route
+  var maze = maze_of(open_passage, Square { x: 2, y: 4 }, 1, [closed_passage])
+  expect maze.tick(:wait).postponed.reason(passage_door) == :on_last_route
   _ = maze.carry(pose(2, 4, :south))
-  expect maze.tick(:wait).walls.rising.list() == [door]
+  expect maze.tick(:wait).walls.rising.list() == [passage_door]
 }
 
 test "a change that was long in reach starts as soon as the robot is carried away" {

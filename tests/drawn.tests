@@ -3,14 +3,29 @@ import /maze { Belief, Command, Layout, Maze, Robot, Square, Verdict }
 
 pub const origin = Square { x: 0, y: 0 }
 
-// The second has a door at (5, 3) in place of the one at (3, 3).
+// The second table has the new door in place of the old one.
 pub const old_door_table = "....##/###.##/###.../###.##/###..."
 pub const new_door_table = "....##/###.##/###.../#####./###..."
+pub const old_door = Square { x: 3, y: 3 }
+pub const new_door = Square { x: 5, y: 3 }
+
+// The way to the northeast corner loops around to the south, through a door. One target opens a
+// shortcut there, and the other also closes the door.
+pub const loop_table = "...#./##.#./##.#./##..."
+pub const loop_with_shortcut = "...../##.#./##.#./##..."
+pub const shortcut_alone = "...../##.#./####./##..."
+pub const loop_door = Square { x: 2, y: 2 }
+pub const shortcut = Square { x: 3, y: 0 }
+
+// The only way south is down a passage, and the second table has its door closed.
+pub const open_passage = ".../##./##./##./##."
+pub const closed_passage = ".../##./###/##./##."
+pub const passage_door = Square { x: 2, y: 2 }
 
 pub fn layout_of(rows: Str) -> Layout { Layout.parse(rows.replace("/", "\n")) }
 
 // The robot starts in the northwest corner, facing east.
-pub fn maze_of(rows: Str, exit: Square, travel_ticks: Int, targets: [Str]) -> Maze {
+pub fn maze_of(rows: Str, exit: Square, travel_ticks: Int, targets: [Str] = []) -> Maze {
   robot = Robot { square: origin, heading: :east }
   var maze = Maze.new(layout_of(rows), robot, exit, travel_ticks)
   for target in targets { maze.add_target(layout_of(target)) }

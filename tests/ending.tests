@@ -9,7 +9,7 @@ const east_end = Square { x: 5, y: 0 }
 fn restless_maze() -> Maze {
   below = "/######.#/######../#######."
   exit = Square { x: 7, y: 3 }
-  var maze = maze_of("........{below}", exit, 2, [])
+  var maze = maze_of("........{below}", exit, 2)
   _ = maze.carry(Robot { square: exit, heading: :south })
   for _ in 0..50 {
     for top in [".......#", "........"] { maze.add_target(layout_of(top + below)) }
@@ -83,7 +83,7 @@ test "a drop after a cancel takes the target that was next in line" {
 
 test "a target that's added after a drop follows the current one" {
   second = Square { x: 1, y: 0 }
-  var maze = maze_of("......", east_end, 1, [])
+  var maze = maze_of("......", east_end, 1)
   _ = maze.carry(Robot { square: Square { x: 4, y: 0 }, heading: :east })
   for rows in ["#.....", "##...."] { maze.add_target(layout_of(rows)) }
   expect maze.tick(:wait).walls.rising.list() == [origin]
@@ -100,7 +100,7 @@ test "a target that's added after a drop follows the current one" {
 }
 
 test "a start that's cut off stays so after a drop, until a target opens the way" {
-  var maze = maze_of("........", Square { x: 7, y: 0 }, 1, [])
+  var maze = maze_of("........", Square { x: 7, y: 0 }, 1)
   _ = maze.carry(Robot { square: Square { x: 6, y: 0 }, heading: :east })
   maze.add_target(layout_of(".#......"))
   drive_unsurprised(edit maze, [:wait, :wait])

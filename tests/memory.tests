@@ -4,13 +4,16 @@ import random
 import /maze { Command, Frame, Maze, Robot, Square }
 import /support/carve
 import /support/wander
-import ./drawn { new_door_table, drive_unsurprised, maze_of, origin, old_door_table, remembered }
+import ./drawn {
+  drive_unsurprised, loop_table, maze_of, new_door, new_door_table, old_door, old_door_table,
+  origin, remembered,
+}
 
 test "the robot remembers what it has seen or been shown, until it forgets" {
-  var maze = maze_of("...#./##.#./##.#./##...", Square { x: 4, y: 0 }, 2, [])
+  var maze = maze_of(loop_table, Square { x: 4, y: 0 }, 2)
   expect remembered(maze) == "...#?/?#.#?/?????/?????"
   maze.show_plan()
-  expect remembered(maze) == "...#./##.#./##.#./##..."
+  expect remembered(maze) == loop_table
   maze.forget()
   expect remembered(maze) == "...#?/?#.#?/?????/?????"
 
@@ -21,7 +24,7 @@ test "the robot remembers what it has seen or been shown, until it forgets" {
 }
 
 test "backing into a wall teaches that it's there, though it isn't in view" {
-  var maze = maze_of("./#", origin, 1, [])
+  var maze = maze_of("./#", origin, 1)
   drive_unsurprised(edit maze, [:turn_left, :wait])
   expect remembered(maze) == "./?"
   expect maze.tick(:back).has_bumped and remembered(maze) == "./#"
@@ -30,7 +33,7 @@ test "backing into a wall teaches that it's there, though it isn't in view" {
 }
 
 test "the rim teaches nothing, on any side" {
-  var maze = maze_of(".", origin, 255, [])
+  var maze = maze_of(".", origin, 255)
   for _ in 0..4 {
     frame = maze.tick(each(Command.forward, Command.back))
     expect frame.has_bumped and frame.surprises.count() == 0
@@ -44,15 +47,15 @@ test "the rim teaches nothing, on any side" {
 
 test "the plan has a moving wall as it stood before its motor started" {
   var maze = maze_of(old_door_table, Square { x: 4, y: 4 }, 2, [new_door_table])
-  expect maze.tick(:wait).walls.lowering.list() == [Square { x: 5, y: 3 }]
+  expect maze.tick(:wait).walls.lowering.list() == [new_door]
   maze.show_plan()
   expect remembered(maze) == old_door_table and maze.misremembered().is_empty()
 
   drive_unsurprised(edit maze, [:wait, :wait])
   maze.show_plan()
-  expect maze.walls.rising.list() == [Square { x: 3, y: 3 }]
+  expect maze.walls.rising.list() == [old_door]
   expect remembered(maze) == "....##/###.##/###.../###.#./###..."
-  expect maze.misremembered().list() == [Square { x: 3, y: 3 }]
+  expect maze.misremembered().list() == [old_door]
 
   drive_unsurprised(edit maze, [:wait, :wait])
   maze.show_plan()

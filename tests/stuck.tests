@@ -4,35 +4,35 @@ import /maze { Command, Layout, Maze, Robot, Square }
 import /support/carve
 import /support/staircase
 import /support/wander
-import ./drawn { layout_of, maze_of, origin }
+import ./drawn {
+  closed_passage, layout_of, loop_door, loop_table, loop_with_shortcut, maze_of, open_passage,
+  origin, passage_door, shortcut, shortcut_alone,
+}
 import ./samples
 import ./steering
 
-const loop_table = "...#./##.#./##.#./##..."
-
 test "a maze is stuck from when its last wall stops until a cancel" {
-  (old_door, new_door) = (Square { x: 2, y: 2 }, Square { x: 3, y: 0 })
-  var maze = maze_of(loop_table, origin, 2, ["...../##.#./####./##...", loop_table])
+  var maze = maze_of(loop_table, origin, 2, [shortcut_alone, loop_table])
   expect not maze.is_stuck()
   for _ in 0..2 {
-    expect maze.tick(:wait).walls.rising.list() == [old_door] and not maze.is_stuck()
+    expect maze.tick(:wait).walls.rising.list() == [loop_door] and not maze.is_stuck()
   }
 
   for command in [Command.wait, Command.wait, Command.forward] {
-    expect maze.tick(command).postponed.all().list() == [new_door] and maze.is_stuck()
+    expect maze.tick(command).postponed.all().list() == [shortcut] and maze.is_stuck()
   }
 
   maze.cancel_postponed()
   expect not maze.is_stuck()
   frame = maze.tick(:wait)
-  expect frame.postponed.all().list() == [old_door] and frame.targets_left == 1
+  expect frame.postponed.all().list() == [loop_door] and frame.targets_left == 1
 }
 
 test "it isn't stuck while the robot merely lingers" {
-  var maze = maze_of(loop_table, origin, 2, ["...../##.#./##.#./##..."])
+  var maze = maze_of(loop_table, origin, 2, [loop_with_shortcut])
   for _ in 0..501 {
     frame = maze.tick(:wait)
-    expect frame.postponed.reason(Square { x: 3, y: 0 }) == :in_sight
+    expect frame.postponed.reason(shortcut) == :in_sight
     expect frame.walls.moving().is_empty() and not maze.is_stuck()
   }
 }
@@ -68,8 +68,8 @@ test "no wall can rise on an empty table with motors of 2 or more" {
 }
 
 test "a door on the last route isn't stuck if the robot can hide beyond it" {
-  var maze = maze_of(".../##./##./##./##.", Square { x: 2, y: 4 }, 1, [".../##./###/##./##."])
-  expect maze.tick(:wait).postponed.reason(Square { x: 2, y: 2 }) == :on_last_route
+  var maze = maze_of(open_passage, Square { x: 2, y: 4 }, 1, [closed_passage])
+  expect maze.tick(:wait).postponed.reason(passage_door) == :on_last_route
   expect not maze.is_stuck()
 }
 
@@ -90,7 +90,7 @@ test "a cancel counts at once, either way, and a new target doesn't count" {
 }
 
 test "a maze with no target isn't stuck" {
-  var maze = maze_of(".", origin, 255, [])
+  var maze = maze_of(".", origin, 255)
   expect not maze.is_stuck()
   _ = maze.tick(:wait)
   expect not maze.is_stuck()
