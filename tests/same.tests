@@ -3,8 +3,8 @@ import random { Rng }
 import /maze { CarryError, Command, Frame, Layout, Maze, Postponed, Robot, Square, Squares }
 import /support/carve
 import /support/rooms
-import /support/wander
 import ./plain
+import ./playing { Playable, play }
 import ./reference
 import ./samples
 
@@ -112,10 +112,30 @@ fn Pair.new(layout: Layout, robot: Robot, exit: Square, travel_ticks: Int) -> Pa
   }
 }
 
-fn Pair.tick(edit self, command: Command) {
-  frame = @maze.tick(command)
-  expect frame.postponed == @untuned.tick(command)
-  @untuned.check_report(frame)
+Pair is Playable {
+  fn played(self) -> read Maze { @maze }
+  fn stretches_per_cancel(self) -> Int { 8 }
+
+  fn add_target(edit self, target: Layout) {
+    @maze.add_target(target)
+    @untuned.targets.push_back(target.floor)
+  }
+
+  fn tick(edit self, command: Command) {
+    frame = @maze.tick(command)
+    expect frame.postponed == @untuned.tick(command)
+    @untuned.check_report(frame)
+  }
+
+  fn cancel(edit self, square: Square) {
+    expect @maze.cancel(square)
+    @untuned.pending.remove(square)
+  }
+
+  fn cancel_postponed(edit self) {
+    @maze.cancel_postponed()
+    @untuned.pending = Squares {}
+  }
 }
 
 fn Pair.carry(edit self, to: Robot) {
@@ -127,30 +147,6 @@ fn Pair.carry(edit self, to: Robot) {
   }
 
   expect is_carried == @untuned.carry(to)
-}
-
-// The robot mostly wanders by what it sees, while the caller adds targets and cancels changes.
-fn Pair.play(edit self, edit rng: Rng, stretches: Int, new_layout: fn(edit Rng) -> Layout) {
-  for _ in 0..stretches {
-    if @maze.targets_left() < 2 {
-      target = new_layout(edit rng)
-      @maze.add_target(target)
-      @untuned.targets.push_back(target.floor)
-    }
-
-    for command in wander.next_commands(edit rng, @maze.view()) { @tick(command) }
-    if rng.below(4) == 0 { @tick(Command.all[rng.below(Command.all.size)]) }
-
-    if rng.below(8) == 0 and rng.choice(@maze.pending.list()) is some(square) {
-      expect @maze.cancel(square)
-      @untuned.pending.remove(square)
-    }
-
-    if rng.below(40) == 0 {
-      @maze.cancel_postponed()
-      @untuned.pending = Squares {}
-    }
-  }
 }
 
 fn lab_layout(edit rng: Rng, side: Int) -> Layout {
@@ -165,7 +161,7 @@ test "the lab's trials get the untuned controller's frames" {
   square = Square { x: middle, y: middle }
   layout = lab_layout(edit rng, side)
   var pair = Pair.new(layout, Robot { square, heading: :east }, Square { x: 1, y: 1 }, travel_ticks)
-  pair.play(edit rng, 80, (edit rng_now) => lab_layout(edit rng_now, side))
+  play(edit pair, edit rng, 80, (edit rng_now) => lab_layout(edit rng_now, side))
 }
 
 test "scattered walls of any size get the untuned controller's frames" (seed: u64) {
@@ -177,7 +173,7 @@ test "scattered walls of any size get the untuned controller's frames" (seed: u6
   travel_ticks = samples.any_travel_ticks(edit rng)
   layout = samples.joined(edit rng, width, height, robot.square, exit)
   var pair = Pair.new(layout, robot, exit, travel_ticks)
-  pair.play(edit rng, 10, (edit rng_now) => {
+  play(edit pair, edit rng, 10, (edit rng_now) => {
     percent = rng_now.below(70)
     samples.scattered(edit rng_now, width, height, percent, [exit])
   })
@@ -191,7 +187,7 @@ test "a robot that's carried about the lab's tables gets the untuned controller'
   layout = lab_layout(edit rng, side)
   var pair = Pair.new(layout, Robot { square: corner, heading: :east }, corner, travel_ticks)
   for _ in 0..60 {
-    pair.play(edit rng, 2, (edit rng_now) => lab_layout(edit rng_now, side))
+    play(edit pair, edit rng, 2, (edit rng_now) => lab_layout(edit rng_now, side))
     pair.carry(samples.any_robot(edit rng, side, side))
 
     // While walls are moving, the robot can seldom be set down far from where it was.

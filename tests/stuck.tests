@@ -3,11 +3,11 @@ import random { Rng }
 import /maze { Command, Layout, Maze, Robot, Square }
 import /support/carve
 import /support/staircase
-import /support/wander
 import ./drawn {
   closed_passage, layout_of, loop_door, loop_table, loop_with_shortcut, maze_of, open_passage,
   origin, passage_door, shortcut, shortcut_alone,
 }
+import ./playing { Playable, play }
 import ./samples
 import ./steering
 
@@ -109,34 +109,30 @@ fn Twins.ask(edit self) {
   }
 }
 
-fn Twins.tick(edit self, command: Command) {
-  expect @asked.tick(command) == @unasked.tick(command)
-  @ask()
-}
+Twins is Playable {
+  fn played(self) -> read Maze { @asked }
+  fn stretches_per_cancel(self) -> Int { 5 }
 
-// The robot roams, so that the easy changes get done and the close calls are left.
-fn Twins.play(edit self, edit rng: Rng, stretches: Int, new_layout: fn(edit Rng) -> Layout) {
-  for _ in 0..stretches {
-    if @asked.targets_left() < 2 {
-      target = new_layout(edit rng)
-      @asked.add_target(target)
-      @unasked.add_target(target)
-      @ask()
-    }
+  fn add_target(edit self, target: Layout) {
+    @asked.add_target(target)
+    @unasked.add_target(target)
+    @ask()
+  }
 
-    for command in wander.next_commands(edit rng, @asked.view()) { @tick(command) }
-    if rng.below(4) == 0 { @tick(Command.all[rng.below(Command.all.size)]) }
+  fn tick(edit self, command: Command) {
+    expect @asked.tick(command) == @unasked.tick(command)
+    @ask()
+  }
 
-    if rng.below(5) == 0 and rng.choice(@asked.pending.list()) is some(square) {
-      expect @asked.cancel(square) and @unasked.cancel(square)
-      @ask()
-    }
+  fn cancel(edit self, square: Square) {
+    expect @asked.cancel(square) and @unasked.cancel(square)
+    @ask()
+  }
 
-    if rng.below(40) == 0 {
-      @asked.cancel_postponed()
-      @unasked.cancel_postponed()
-      @ask()
-    }
+  fn cancel_postponed(edit self) {
+    @asked.cancel_postponed()
+    @unasked.cancel_postponed()
+    @ask()
   }
 }
 
@@ -149,7 +145,7 @@ test "the answer is what trying every way of steering finds, and changes no fram
   layout = samples.joined(edit rng, width, height, robot.square, exit)
   maze = Maze.new(layout, robot, exit, rng.between(1, 8))
   var twins = Twins { asked: maze, unasked: maze }
-  twins.play(edit rng, 30, (edit rng_now) => {
+  play(edit twins, edit rng, 30, (edit rng_now) => {
     percent = rng_now.between(15, 60)
     samples.scattered(edit rng_now, width, height, percent, [exit])
   })
@@ -163,7 +159,7 @@ test "a carry never changes the answer" (seed: u64) {
   maze = Maze.new(layout, robot, Square { x: 7, y: 5 }, rng.between(1, 12))
   var twins = Twins { asked: maze, unasked: maze }
   for _ in 0..15 {
-    twins.play(edit rng, 2, (edit rng_now) => carve.random_layout(edit rng_now, 9, 7))
+    play(edit twins, edit rng, 2, (edit rng_now) => carve.random_layout(edit rng_now, 9, 7))
     was_stuck = twins.asked.is_stuck()
     to = samples.any_robot(edit rng, 9, 7)
     arrival = twins.asked.carry(to) catch _ { continue }
@@ -181,7 +177,7 @@ test "the same is true in a series of carved mazes, which gives both answers man
     layout = carve.random_layout(edit rng, 11, 9)
     maze = Maze.new(layout, robot, Square { x: 9, y: 7 }, travel_ticks)
     var twins = Twins { asked: maze, unasked: maze }
-    twins.play(edit rng, 600, (edit rng_now) => carve.random_layout(edit rng_now, 11, 9))
+    play(edit twins, edit rng, 600, (edit rng_now) => carve.random_layout(edit rng_now, 11, 9))
     times_stuck += twins.times_stuck
     times_waiting += twins.times_waiting
   }
