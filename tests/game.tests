@@ -1,6 +1,6 @@
 // Makes each call on a maze and on the plain model together, and checks that they agree.
 import random { Rng }
-import /maze { CarryError, Command, Maze, Robot, Square }
+import /maze { CarryError, Command, Layout, Maze, Robot, Square }
 import ./plain
 import ./samples
 import ./table { Table }
@@ -54,23 +54,19 @@ pub fn Game.carry(edit self, to: Robot) -> CarryError? {
   none
 }
 
-// Does what a caller might do between two ticks.
-pub fn Game.meddle(edit self, edit rng: Rng) {
-  if @table.targets.size < 2 and rng.below(3) == 0 {
-    percent = rng.between(15, 60)
-    target = samples.scattered(edit rng, @width, @height, percent, [@table.exit])
-    @maze.add_target(target)
-    @table.targets.push_back(target)
-  }
+fn Game.add_target(edit self, target: Layout) {
+  @maze.add_target(target)
+  @table.targets.push_back(target)
+}
 
-  square = samples.any_square(edit rng, @width, @height)
+fn Game.cancel(edit self, square: Square) {
   expect @maze.cancel(square) == @table.pending.has(square)
   _ = @table.pending.swap_remove(square)
+}
 
-  if rng.below(12) == 0 {
-    @maze.cancel_postponed()
-    @table.pending.clear()
-  }
+pub fn Game.cancel_postponed(edit self) {
+  @maze.cancel_postponed()
+  @table.pending.clear()
 }
 
 // Returns how many targets went.
@@ -87,18 +83,31 @@ pub fn Game.drop_later_targets(edit self) -> Int {
   dropped
 }
 
+pub fn Game.show_plan(edit self) {
+  @maze.show_plan()
+  @table.show_plan()
+}
+
+fn Game.forget(edit self) {
+  @maze.forget()
+  @table.memory.clear()
+  @table.look()
+}
+
+// Does what a caller might do between two ticks.
+pub fn Game.meddle(edit self, edit rng: Rng) {
+  if @table.targets.size < 2 and rng.below(3) == 0 {
+    percent = rng.between(15, 60)
+    @add_target(samples.scattered(edit rng, @width, @height, percent, [@table.exit]))
+  }
+
+  @cancel(samples.any_square(edit rng, @width, @height))
+  if rng.below(12) == 0 { @cancel_postponed() }
+}
+
 // Now and then, shows the plan or has the robot forget.
 pub fn Game.meddle_with_memory(edit self, edit rng: Rng) {
-  if rng.below(10) == 0 {
-    @maze.show_plan()
-    @table.show_plan()
-  }
-
-  if rng.below(25) == 0 {
-    @maze.forget()
-    @table.memory.clear()
-    @table.look()
-  }
-
+  if rng.below(10) == 0 { @show_plan() }
+  if rng.below(25) == 0 { @forget() }
   @table.check_memory(@maze)
 }

@@ -37,24 +37,27 @@ fn expect_no_steering_catches_a_wall(maze: Maze, ticks_left: Int) {
   }
 }
 
+// Returns a maze that's a few ticks into a target. Its motors are fast enough to try all steering.
+fn maze_under_way(edit rng: Rng) -> Maze {
+  travel_ticks = rng.between(1, 3)
+  var maze = Game.new(edit rng, 9, 9, travel_ticks).maze
+  maze.add_target(samples.scattered(edit rng, 9, 9, 35, [maze.exit]))
+  for _ in 0..rng.between(1, 4) { _ = maze.tick(any_command(edit rng)) }
+  maze
+}
+
 test "no way of steering sees or touches a moving wall" (seed: u64) {
   var rng = random.new(seed)
-  travel_ticks = rng.between(1, 3)
-  var game = Game.new(edit rng, 9, 9, travel_ticks)
-  game.maze.add_target(samples.scattered(edit rng, 9, 9, 35, [game.table.exit]))
-  for _ in 0..rng.between(1, 4) { _ = game.maze.tick(any_command(edit rng)) }
-  expect_no_steering_catches_a_wall(game.maze, travel_ticks)
+  maze = maze_under_way(edit rng)
+  expect_no_steering_catches_a_wall(maze, maze.walls.full_height)
 }
 
 test "no way of steering sees or touches a moving wall after a carry" (seed: u64) {
   var rng = random.new(seed)
-  travel_ticks = rng.between(1, 3)
-  var game = Game.new(edit rng, 9, 9, travel_ticks)
-  game.maze.add_target(samples.scattered(edit rng, 9, 9, 35, [game.table.exit]))
-  for _ in 0..rng.between(1, 4) { _ = game.maze.tick(any_command(edit rng)) }
+  var maze = maze_under_way(edit rng)
   for _ in 0..20 {
-    _ = game.maze.carry(samples.any_robot(edit rng, 9, 9)) catch _ { continue }
-    expect_no_steering_catches_a_wall(game.maze, travel_ticks)
+    _ = maze.carry(samples.any_robot(edit rng, 9, 9)) catch _ { continue }
+    expect_no_steering_catches_a_wall(maze, maze.walls.full_height)
   }
 }
 
@@ -78,8 +81,7 @@ test "every rule holds after the plan goes out of date, which gives each verdict
   var rng = random.new(1), verdicts = List<Verdict>()
   for _ in 0..150 {
     var game = Game.new(edit rng, 8, 8, 1)
-    game.maze.show_plan()
-    game.table.show_plan()
+    game.show_plan()
     for _ in 0..100 {
       game.meddle(edit rng)
       game.meddle_with_memory(edit rng)
@@ -149,8 +151,7 @@ test "any series can be ended, and the robot then carried to any floor with a ro
   }
 
   _ = game.drop_later_targets()
-  game.maze.cancel_postponed()
-  game.table.pending.clear()
+  game.cancel_postponed()
   for _ in 0..travel_ticks {
     _ = game.carry(samples.any_robot(edit rng, 8, 8))
     game.tick(any_command(edit rng))
