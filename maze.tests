@@ -81,6 +81,20 @@ test "the old route stays open until the new one is all the way down" {
   expect frame.walls.floor.has(new_door) and frame.walls.rising.list() == [old_door]
 }
 
+test "the old door rises a step in each tick, while the robot drives on" {
+  var maze = maze_of(old_door_table, Square { x: 4, y: 4 }, 2, [new_door_table])
+  var history = List<(Sight, Reason?, Int?)>()
+  for command in [Command.wait, Command.wait, Command.wait, Command.forward, Command.forward] {
+    frame = maze.tick(command)
+    history.push(
+      (frame.view.at(2, 0), frame.postponed.reason(old_door), frame.walls.height(old_door))
+    )
+  }
+
+  expect history[..2].all(state => state == (:floor, :on_last_route, 0))
+  expect history[2..] == [(:floor, none, 0), (:floor, none, 1), (:wall, none, 2)]
+}
+
 test "a target that cuts the robot off stays unfinished until the robot is through" {
   var maze = maze_of(open_passage, Square { x: 2, y: 4 }, 1, [closed_passage])
   for _ in 0..500 {

@@ -69,6 +69,28 @@ test "a carry reports its surprises, and the next frame doesn't" {
   expect bearings_of(maze) == (:on_course, 3, 3)
 }
 
+test "a carry to face the old door is refused until it's up, and then leaves the robot lost" {
+  var maze = maze_of(old_door_table, Square { x: 4, y: 4 }, 2, [new_door_table])
+  maze.show_plan()
+  drive_unsurprised(edit maze, [:wait, :wait, :wait, :wait])
+  expect_refusal(edit maze, pose(3, 1, :south), :could_catch_a_wall)
+
+  drive_unsurprised(edit maze, [:wait])
+  arrival = maze.carry(pose(3, 1, :south))
+  expect arrival.view.at(2, 0) == :wall and arrival.surprises.count() == 1
+  _ = maze.carry(pose(0, 0, :east))
+  expect bearings_of(maze) == (:lost, 10, none)
+}
+
+test "a refused carry says why in words" {
+  expect CarryError.all.map(why => "{why}") == [
+    "the robot can't be set down off the table",
+    "the robot can't be set down on a wall, even one that's moving",
+    "the robot would have no route to the exit from there",
+    "the robot could see or touch a moving wall from there before it stops",
+  ]
+}
+
 test "a carry takes no tick, and the motors go on from where they were" {
   var maze = maze_of(old_door_table, Square { x: 4, y: 4 }, 2, [new_door_table])
   walls = maze.tick(:wait).walls

@@ -118,6 +118,24 @@ test "a start that's cut off stays so after a drop, until a target opens the way
   expect maze.robot == start
 }
 
+test "a series that seals off the start behind the robot can be ended, and the way opened" {
+  var maze = maze_of("........", Square { x: 7, y: 0 }, 1)
+  for _ in 0..10 {
+    for rows in [".#......", "..#....."] { maze.add_target(layout_of(rows)) }
+  }
+
+  drive_unsurprised(edit maze, List.filled(7, Command.forward))
+  expect maze.drop_later_targets() == 15
+  maze.cancel_postponed()
+  drive_unsurprised(edit maze, [:wait])
+  expect maze.carry(start) fails CarryError.no_route
+
+  maze.add_target(layout_of("........"))
+  drive_unsurprised(edit maze, [:wait, :wait])
+  _ = maze.carry(start)
+  expect maze.robot == start
+}
+
 test "a target that only opens the way back waits until the robot looks away" {
   door = Square { x: 1, y: 0 }
   var maze = maze_of("......", east_end, 1, [".#...."])
