@@ -253,6 +253,8 @@ proof fn tick_catches_no_wall(was: Maze, now: Maze, command: Command) {
   }
 
   no_wall_is_touched(was.walls, was.robot, command)
+
+  // A bump leaves the robot as it was, so the same command covers the walls that have just started.
   no_wall_is_touched(now.walls, now.robot, command)
   no_wall_is_seen(was.walls, was.robot, command, now.walls.floor)
 }
