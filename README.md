@@ -114,7 +114,7 @@ back at the start: true
 | `true_way_home()`, `remembered_way_home()` | These give a shortest route over the real floor, and over remembered floor if there is one. In a tie, each step prefers north, then east, south and west. |
 | `bearings()` | It gives the lengths of those two ways, and a verdict. |
 
-A Frame's `view` is what the camera sees, 45 degrees to each side and at any distance. Show a participant only `view.at(ahead, right)`, which is `:floor`, `:wall`, `:exit` or `:unseen`. Its `walls` have each square's `height`, and the sets `floor`, `rising` and `lowering`. Its `postponed` has `all()` the squares that are waiting, and each one's `reason`, which is `:in_reach`, `:in_sight` or `:on_last_route`. Its `surprises` are the known squares that the tick found changed. It also has `robot`, `has_bumped`, `is_at_exit` and `targets_left`. A Frame is about 10 KB, so copy it only to keep it. `stet doc maze.stet` lists every type and call.
+A Frame's `view` is what the camera sees, 45 degrees to each side and at any distance. Show a participant only `view.at(ahead, right)`, which is `:floor`, `:wall`, `:exit` or `:unseen`. Its `walls` have each square's `height`, and the sets `floor`, `rising` and `lowering`. Its `postponed` has `all()` the squares that are waiting, and each one's `reason`, which is `:in_reach`, `:in_sight` or `:on_last_route`. Its `surprises` are the known squares that the tick found changed. It also has `robot`, `has_bumped`, `is_at_exit` and `targets_left`. A Frame is about 10 KB, so copy it only to keep it. `stet doc lab/maze -v` lists every type and call.
 
 The verdict is the first of these that applies:
 
